@@ -1,0 +1,34 @@
+// A ship and a sea for other modules' tests.
+import ./curve { Curve, Point }
+import ./sea { Sea, WaveSystem }
+import ./ship { Cargo, Ship }
+
+pub fn curve_of(pairs: [(F64, F64)]) -> Curve {
+  Curve.new(pairs.map(((tilt, lever)) => Point { tilt, lever })) catch e { panic("{e.message}") }
+}
+
+// Her GM is 2 metres, and her curve ends at 60 degrees.
+pub fn box_ship() -> Ship {
+  Ship {
+    length: 260.0,
+    beam: 40.0,
+    draught: 12.0,
+    roll_period: 24.0,
+    linear_damping: 0.03,
+    quadratic_damping: 0.3,
+    gm_change: 0.5,
+    curve: curve_of([(10.0, 0.34907), (20.0, 0.78), (35.0, 1.3), (50.0, 0.8), (60.0, 0.0)]),
+    cargo: [
+      Cargo { name: "top", tonnes: 10.0, height: 25.0, offset: 18.0 },
+      Cargo { name: "hold", tonnes: 30.0, height: -8.0, offset: -5.0 },
+    ],
+  }
+}
+
+// It comes from the north.
+pub fn sea_for(ship: Ship, height: F64, period: F64 = 12.0) -> Sea {
+  Sea {
+    systems: [WaveSystem { height, period, from: 0.0, spread: 20.0, peakedness: 3.3 }],
+    resonance: ship.frequency(),
+  }
+}
