@@ -1,0 +1,126 @@
+import math { pi, tau }
+import random
+import ./plain { roll_plainly }
+import ./samples { box_ship, curve_of, sea_for }
+import ./sea { Wave }
+
+const still_water = Train { waves: [] }
+
+fn trains_of(sea: sea.Sea, seed: Int, count: Int) -> List<Train> {
+  List.filled_by(count, number => sea.train(seed, number))
+}
+
+fn expect_close(found: Outcome, expected: Outcome, tolerance: F64) {
+  expect (found is :failed) == (expected is :failed)
+  if found is :finished(peaks) and expected is :finished(plain) {
+    expect peaks.tilt.is_near(plain.tilt, tolerance * plain.tilt)
+    expect peaks.forces.size == plain.forces.size
+    for i, force in plain.forces { expect peaks.forces[i].is_near(force, tolerance * force) }
+  }
+}
+
+test "short runs match the plain integrator" (seed: u32) {
+  set_time_limit(120s)
+  var rng = random.new(seed)
+  ship = Ship {
+    ..box_ship(),
+    length: 80.0 + 250.0 * rng.float(),
+    roll_period: 10.0 + 20.0 * rng.float(),
+    quadratic_damping: rng.float(),
+  }
+
+  sea = sea_for(ship, 1.0 + 9.0 * rng.float(), 8.0 + 8.0 * rng.float())
+  (knots, course) = (25.0 * rng.float(), 360.0 * rng.float())
+  run = ship.plan_run(sea, knots, 10.0 * rng.float(), 120.0)
+  train = sea.train(seed, 0)
+  found = roll(ship, [train], knots, course, run)[0]
+
+  // With the same steps only rounding differs. With shorter ones, the choice of step is tested too.
+  expect_close(found, roll_plainly(ship, train, knots, course, run), 0.0005)
+  expect_close(
+    found,
+    roll_plainly(ship, train, knots, course, Run { ..run, steps: 4 * run.steps }),
+    0.01,
+  )
+}
+
+test "each lane of each batch matches the plain integrator, failures included" {
+  ship = Ship {
+    ..box_ship(),
+    curve: curve_of([(5.0, 0.17), (10.0, 0.3), (14.0, 0.2)]),
+    roll_period: 14.0,
+  }
+
+  sea = sea_for(ship, 8.0)
+  trains = trains_of(sea, 7, 35)
+  run = ship.plan_run(sea, 8.0, 1.0, 60.0)
+  outcomes = roll(ship, trains, 8.0, 80.0, run)
+  expect 5 <= outcomes.count(outcome => outcome is :failed) <= 30
+  for i, train in trains {
+    expect_close(outcomes[i], roll_plainly(ship, train, 8.0, 80.0, run), 0.0005)
+  }
+}
+
+test "a trial's outcome doesn't depend on its lane or its neighbours" {
+  ship = box_ship()
+  sea = sea_for(ship, 6.0)
+  tidal_wave = Train { waves: [Wave { amplitude: 500.0, frequency: 0.26, phase: 0.0, from: 0.0 }] }
+  train = sea.train(1, 0)
+  run = ship.plan_run(sea, 5.0, 1.0, 120.0)
+  alone = roll(ship, [train], 5.0, 90.0, run)[0]
+  expect alone is :finished(_)
+
+  lane = each(0, 15, 16)
+  var trains = List.filled(17, tidal_wave), expected = List.filled(17, Outcome.failed)
+  trains[lane] = train
+  expected[lane] = alone
+  expect roll(ship, trains, 5.0, 90.0, run) == expected
+}
+
+test "rhythmic weakening builds the same roll as in the plain integrator" {
+  ship = box_ship()
+  train = Train { waves: [Wave { amplitude: 2.0, frequency: tau / 12.0, phase: 0.0, from: 0.0 }] }
+  run = Run { start_tilt: 1.0, seconds: 900.0, steps: 3000 }
+  found = roll(ship, [train], 0.0, 0.0, run)[0]
+  expect found is :finished(peaks) and peaks.tilt > 15.0
+  expect_close(found, roll_plainly(ship, train, 0.0, 0.0, run), 0.0005)
+}
+
+test "a wave that she keeps pace with doesn't drift in half an hour" {
+  ship = box_ship()
+  train = Train { waves: [Wave { amplitude: 3.0, frequency: 1.0, phase: 1.0, from: 0.0 }] }
+  knots = 2.0 * gravity * 3600.0 / 1852.0 + each(0.0, 0.05)
+  run = Run { start_tilt: 0.0, seconds: 1800.0, steps: 9000 }
+  expect ship.meet(train.waves[0], knots, 120.0).frequency.abs() < 0.002
+  expect_close(
+    roll(ship, [train], knots, 120.0, run)[0],
+    roll_plainly(ship, train, knots, 120.0, run),
+    0.0005,
+  )
+}
+
+test "a trial fails from the first step past the end, to either side, even if she comes back" {
+  // Her curve stops while it's still rising, so the numbers would bring her upright again.
+  ship = Ship { ..box_ship(), curve: curve_of([(20.0, 0.7)]) }
+  side = each(1.0, -1.0)
+  run = Run { start_tilt: side * 20.01, seconds: 60.0, steps: 200 }
+  expect roll(ship, [still_water], 0.0, 0.0, run) == [:failed]
+  expect roll(ship, [still_water], 0.0, 0.0, Run { ..run, start_tilt: side * 19.99 })[0]
+    is :finished(_)
+}
+
+test "a trial can fail on its last step, and not on the one after" {
+  ship = Ship { ..box_ship(), curve: curve_of([(5.0, 0.17)]) }
+  train = Train { waves: [Wave { amplitude: 20.0, frequency: 0.26, phase: 0.0, from: 0.0 }] }
+  runs = List.filled_by(100, i => Run { start_tilt: 0.0, seconds: F64(i + 1) / 4.0, steps: i + 1 })
+  first = runs.find_where(run => roll_plainly(ship, train, 0.0, 90.0, run) is :failed)
+  expect first is not none
+  expect runs.find_where(run => roll(ship, [train], 0.0, 90.0, run) == [:failed]) == first
+}
+
+test "the series is close to the sine" {
+  for i in -100..=100 {
+    x = pi * F64(i) / 100.0
+    expect F64(sine(F32(x))).is_near(x.sin(), 0.0001)
+  }
+}
