@@ -1,0 +1,79 @@
+// What all the trials of one speed and course add up to.
+import ./outcome { Outcome, Peaks }
+
+// A tilt in degrees, and a sideways force for each cargo in kilonewtons.
+pub data Limits { tilt: F64, forces: List<F64> }
+
+// From the calmest to the worst.
+pub type Grade = calm | rough | failing
+
+pub fn Grade.is_calmer_than(self, other: Grade) -> Bool { Int(self) < Int(other) }
+
+pub data Tally {
+  trials: Int,
+  failures: Int,
+  over_limits: Int,  // trials that finished, but reached a limit
+  peaks: Peaks?,     // the worst of all the trials, which isn't known if any failed
+}
+
+pub spec fn stays_under(outcome: Outcome, limits: Limits) -> Bool {
+  outcome is :finished(peaks)
+    and peaks.tilt < limits.tilt
+    and peaks.forces.size == limits.forces.size
+    and every i in 0..limits.forces.size { peaks.forces[i] < limits.forces[i] }
+}
+
+pub fn Tally.of(outcomes: [Outcome], limits: Limits) -> Tally {
+  claim result.trials == outcomes.size
+  claim result.failures == outcomes.count(outcome => outcome is :failed)
+  claim (result.grade() == :calm) == every outcome in outcomes { stays_under(outcome, limits) }
+  claim (result.grade() == :failing) == any outcome in outcomes { outcome is :failed }
+
+  // No trial is counted under two headings, or under none.
+  claim result.failures
+      + result.over_limits
+      + outcomes.count(outcome => stays_under(outcome, limits))
+    == outcomes.size
+
+  var failures = 0, over_limits = 0
+  for outcome in outcomes {
+    match outcome {
+      :failed => failures += 1
+      :finished(peaks) => if not is_under(peaks, limits) { over_limits += 1 }
+    }
+  }
+
+  Tally {
+    trials: outcomes.size,
+    failures,
+    over_limits,
+    peaks: worst_peaks(outcomes, limits.forces.size),
+  }
+}
+
+pub fn Tally.grade(self) -> Grade {
+  if @failures > 0 { :failing } else if @over_limits > 0 { :rough } else { :calm }
+}
+
+fn is_under(peaks: Peaks, limits: Limits) -> Bool {
+  require peaks.forces.size == limits.forces.size
+
+  claim result == stays_under(:finished(peaks), limits)
+
+  for i, limit in limits.forces {
+    if not (peaks.forces[i] < limit) { return false }
+  }
+
+  peaks.tilt < limits.tilt
+}
+
+fn worst_peaks(outcomes: [Outcome], cargo_count: Size) -> Peaks? {
+  var worst = Peaks { tilt: 0.0, forces: List.filled(cargo_count, 0.0) }
+  for outcome in outcomes {
+    :finished(peaks) = outcome else return none
+    worst.tilt = max(worst.tilt, peaks.tilt)
+    for i, force in peaks.forces { worst.forces[i] = max(worst.forces[i], force) }
+  }
+
+  worst
+}
