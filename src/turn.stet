@@ -1,0 +1,66 @@
+// The smallest change of course into a calmer region.
+import ./tally { Grade }
+
+// Courses are numbered clockwise, at equal intervals all round the compass.
+pub data Turn {
+  to: Size,
+  intervals: Int,  // positive to starboard
+}
+
+// The number of intervals between two courses, the short way round.
+pub spec fn apart(a: Int, b: Int, count: Int) -> Int { min((a - b).abs(), count - (a - b).abs()) }
+
+// The turn is to the nearest course that has the calmest of the grades.
+pub spec fn is_best_turn(grades: [Grade], from: Int, turn: Turn) -> Bool {
+  turn.to < grades.size
+    and grades[turn.to].is_calmer_than(grades[from])
+    and (from + turn.intervals - turn.to == 0
+      or (from + turn.intervals - turn.to).abs() == grades.size)
+    and turn.intervals.abs() == apart(from, turn.to, grades.size)
+    and every other, grade in grades {
+      grades[turn.to].is_calmer_than(grade)
+        or (grade == grades[turn.to] and apart(from, other, grades.size) >= turn.intervals.abs())
+    }
+}
+
+// A tie goes to starboard.
+pub fn best_turn(grades: [Grade], from: Size) -> Turn? {
+  require from < grades.size
+
+  claim (result is none) == every grade in grades { not grade.is_calmer_than(grades[from]) }
+  claim if result is some(turn) { is_best_turn(grades, from, turn) }
+
+  // Nobody is sent to a course where trials failed, or left on a bad one when a calm one exists.
+  claim if result is some(turn) { grades[turn.to] != :failing }
+  claim if grades[from] != :calm and grades.has(:calm) {
+    result is some(turn) and grades[turn.to] == :calm
+  }
+
+  var best = Turn { to: from, intervals: 0 }
+  for to, grade in grades {
+    intervals = short_way(from, to, grades.size)
+    is_nearer =
+      intervals.abs() < best.intervals.abs() or (intervals > 0 and intervals == -best.intervals)
+    if grade.is_calmer_than(grades[best.to]) or (grade == grades[best.to] and is_nearer) {
+      best = Turn { to, intervals }
+    }
+  }
+
+  if best.to == from { none } else { best }
+}
+
+// A half turn is made to starboard.
+fn short_way(from: Size, to: Size, count: Size) -> Int {
+  clockwise = if to >= from { to - from } else { to - from + count }
+  if 2 * clockwise <= count { clockwise } else { clockwise - count }
+}
+
+// Whether the ship has to swing through a worse course than the one that she's on.
+pub fn Turn.crosses_worse(self, grades: [Grade], from: Size) -> Bool {
+  for passed in 1..@intervals.abs() {
+    course = (from + passed * @intervals.sign()).floor_mod(grades.size)
+    if grades[from].is_calmer_than(grades[course]) { return true }
+  }
+
+  false
+}
