@@ -1,0 +1,66 @@
+import ./samples { curve_of, small_study }
+
+test "every field reaches its place" {
+  ship = Ship {
+    length: 100.0,
+    beam: 16.0,
+    draught: 6.0,
+    roll_period: 12.0,
+    linear_damping: 0.04,
+    quadratic_damping: 0.2,
+    gm_change: 0.3,
+    curve: curve_of([(10.0, 0.2), (30.0, 0.5)]),
+    cargo: [Cargo { name: "crane", tonnes: 20.0, height: 9.0, offset: -3.0 }],
+  }
+
+  waves = WaveSystem { height: 4.0, period: 11.0, from: 90.0, spread: 10.0, peakedness: 3.3 }
+  expect parse(small_study) == Study {
+    ship,
+    sea: Sea { systems: [waves], resonance: tau / 12.0 },
+    limits: Limits { tilt: 15.0, forces: [60.0] },
+    speeds: [0.0, 12.0],
+    course_step: 45,
+    trials: 3,
+    minutes: 1.0,
+    seed: 5,
+    start_tilt: 1.0,
+  }
+}
+
+test "waves and cargo may be repeated, and cargo may be left out" {
+  more =
+    parse(small_study + "\nwaves height=1 period=9 from=0\ncargo name=b tonnes=1 height=0 limit=7")
+  expect more.sea.systems.map(system => system.spread) == [10.0, 20.0]
+  expect more.limits.forces == [60.0, 7.0]
+  expect parse(small_study.replace("cargo", "#")).ship.cargo.is_empty()
+}
+
+// What's wrong with the small study after one replacement.
+fn problem(before: Str, after: Str) -> Text {
+  _ = parse(small_study.replace(before, after)) catch e { return "{e.line else 0}: {e.message}" }
+  "nothing"
+}
+
+test "a mistake is named, with its line" {
+  expect problem("damping", "dumping").starts_with("2: a line can't begin with dumping, only with")
+  expect problem("damping", "#") == "0: there's no damping line"
+  expect problem("righting", "#") == "0: there's no righting line"
+  expect problem("waves", "#") == "0: there's no waves line"
+  expect problem("seed=5", "\nlimits tilt=9") == "10: there's already a limits line"
+  expect problem("seed=5", "sead=5").starts_with("9: trials has no sead.")
+  expect problem("gm_change=0.3", "") == "1: ship needs gm_change="
+  expect problem("linear=0.04", "linear=-1") == "2: linear must be a number that's 0 or more"
+  expect problem("lever=0.2", "lever=0")
+    == "0: the first righting lever past upright must be above 0"
+  expect problem("height=4", "height=28").starts_with("5: waves of this period would break")
+  expect problem("height=4", "height=26") == "nothing"
+  expect problem("from=90", "from=361") == "5: from must be a compass direction, from 0 to 360"
+  expect problem("spread=10", "peakedness=0.5") == "5: peakedness must be 1 or more"
+  expect problem("crane", each("", "a,b", "\"", "a\u{1b}[2J")).starts_with("6: a name must be")
+  expect problem("limits", "cargo name=crane\nlimits") == "7: there's already a cargo named crane"
+  expect problem("0,12", "12,12") == "8: speeds must rise"
+  expect problem("=45", "=50") == "8: course_step must divide 360"
+  expect problem("count=3", "count=0") == "9: count must be a whole number from 1 to 1000000"
+  expect problem("seed=5", "start_tilt=0") == "9: start_tilt must be a number above 0"
+  expect problem("seed=5", "start_tilt=30").starts_with("9: start_tilt must be before")
+}
