@@ -38,10 +38,10 @@ pub const small_study = """
   ship length=100 beam=16 draught=6 roll_period=12 gm_change=0.3
   damping linear=0.04 quadratic=0.2
   righting tilt=10 lever=0.2
-  righting tilt=30 lever=0.5
+  righting tilt=18 lever=0.3
   waves height=4 period=11 from=90 spread=10
   cargo name=crane tonnes=20 height=9 offset=-3 limit=60
-  limits tilt=15
+  limits tilt=12
   chart speeds=0,12 course_step=45
   trials count=3 minutes=1 seed=5
   """

@@ -26,6 +26,11 @@ pub data Study {
   start_tilt: F64,
 }
 
+pub fn Study.course_count(self) -> Size { 360 / @course_step }
+
+// In compass degrees.
+pub fn Study.course(self, index: Int) -> Int { index * @course_step }
+
 pub fn parse(text: Str) -> Study {
   all = lines.parse(text)
   for line in all {

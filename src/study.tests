@@ -9,7 +9,7 @@ test "every field reaches its place" {
     linear_damping: 0.04,
     quadratic_damping: 0.2,
     gm_change: 0.3,
-    curve: curve_of([(10.0, 0.2), (30.0, 0.5)]),
+    curve: curve_of([(10.0, 0.2), (18.0, 0.3)]),
     cargo: [Cargo { name: "crane", tonnes: 20.0, height: 9.0, offset: -3.0 }],
   }
 
@@ -17,7 +17,7 @@ test "every field reaches its place" {
   expect parse(small_study) == Study {
     ship,
     sea: Sea { systems: [waves], resonance: tau / 12.0 },
-    limits: Limits { tilt: 15.0, forces: [60.0] },
+    limits: Limits { tilt: 12.0, forces: [60.0] },
     speeds: [0.0, 12.0],
     course_step: 45,
     trials: 3,
@@ -62,5 +62,5 @@ test "a mistake is named, with its line" {
   expect problem("=45", "=50") == "8: course_step must divide 360"
   expect problem("count=3", "count=0") == "9: count must be a whole number from 1 to 1000000"
   expect problem("seed=5", "start_tilt=0") == "9: start_tilt must be a number above 0"
-  expect problem("seed=5", "start_tilt=30").starts_with("9: start_tilt must be before")
+  expect problem("seed=5", "start_tilt=18").starts_with("9: start_tilt must be before")
 }
