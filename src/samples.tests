@@ -1,7 +1,10 @@
 // A ship and a sea for other modules' tests.
+import ./chart { Ring }
 import ./curve { Curve, Point }
+import ./outcome { Outcome, Peaks }
 import ./sea { Sea, WaveSystem }
-import ./ship { Cargo, Ship }
+import ./ship { Cargo, Run, Ship }
+import ./tally { Limits, Tally }
 
 pub fn curve_of(pairs: [(F64, F64)]) -> Curve {
   Curve.new(pairs.map(((tilt, lever)) => Point { tilt, lever })) catch e { panic("{e.message}") }
@@ -45,3 +48,21 @@ pub const small_study = """
   chart speeds=0,12 course_step=45
   trials count=3 minutes=1 seed=5
   """
+
+// Made-up results under the small study's limits, with a mark for each course: `.` is calm, `#`
+// tilts too far, `f` has too much force, and `X` has two failures.
+pub fn small_ring(knots: F64, marks: Str) -> Ring {
+  tallies = marks.bytes.map(mark => {
+    outcome: Outcome = match mark {
+      '.' => :finished(Peaks { tilt: 5.0, forces: [20.0] })
+      '#' => :finished(Peaks { tilt: 12.0, forces: [50.0] })
+      'f' => :finished(Peaks { tilt: 9.0, forces: [75.0] })
+      else => :failed
+    }
+
+    quiet = Outcome.finished(Peaks { tilt: 1.0, forces: [1.0] })
+    Tally.of([outcome, quiet, outcome], Limits { tilt: 12.0, forces: [60.0] })
+  })
+
+  Ring { knots, run: Run { start_tilt: 1.0, seconds: 60.0, steps: 100 }, tallies }
+}

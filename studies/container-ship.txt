@@ -1,7 +1,7 @@
 # An invented container ship in a northerly gale, with a swell from the west.
 # Lengths are in metres, periods in seconds, and angles in degrees.
 
-ship length=262 beam=40 draught=12.3 roll_period=24 gm_change=0.55
+ship length=262 beam=40 draught=12.3 roll_period=24 gm_change=0.5
 damping linear=0.025 quadratic=0.25
 
 # The righting curve, which stops where water would flood in.
@@ -14,7 +14,7 @@ righting tilt=30 lever=1.26
 righting tilt=35 lever=1.28
 righting tilt=40 lever=1.15
 
-waves height=7.5 period=13 from=0 spread=20
+waves height=6 period=13 from=0 spread=20
 waves height=3 period=17 from=270 spread=10 peakedness=6
 
 # Heights are above her centre of gravity, offsets to starboard, and limits in kilonewtons.

@@ -1,0 +1,92 @@
+// The training chart's tables, which have a row for each course and a column for each speed.
+import unicode
+import ./chart { Ring }
+import ./outcome { Peaks }
+import ./study { Study }
+import ./turn
+
+pub fn summary(study: Study, rings: [Ring]) -> Text {
+  ship = study.ship
+  var text =
+    "GM is {ship.curve.metacentric_height().to_fixed(2)} m, and she rolls in {ship.roll_period} s. "
+  text.add("Her righting curve ends at {ship.curve.end().to_fixed(1)} degrees.\n")
+  for system in study.sea.systems {
+    text.add("Waves of {system.height} m and {system.period} s come from {system.from} degrees.\n")
+  }
+
+  tallies = rings.flat_map(ring => ring.tallies)
+  calm = tallies.count(tally => tally.grade() == :calm)
+  failures = tallies.sum(tally => tally.failures)
+  trials = tallies.sum(tally => tally.trials)
+  text.add(
+    "Each speed and course had {study.trials.with_noun("trial", "trials")} of {study.minutes} min.\n"
+  )
+  text.add("Calm: {calm.with_commas()} of {tallies.size.with_commas()} speeds and courses. ")
+  text.add("Failed: {failures.with_commas()} of {trials.with_commas()} trials.\n")
+  text
+}
+
+// A table of tilts, and one of forces for each cargo.
+pub fn peaks(study: Study, rings: [Ring]) -> Text {
+  var text = "Peak tilt in degrees (limit {study.limits.tilt})\n"
+  text.add("  # reaches the limit   X3: 3 trials passed the end of the righting curve\n")
+  text.add(grid(study, rings, ring => peak_column(ring, study.limits.tilt, worst => worst.tilt)))
+  for i, cargo in study.ship.cargo {
+    limit = study.limits.forces[i]
+    text.add("\nPeak sideways force on {cargo.name} in kN (limit {limit})\n")
+    text.add(grid(study, rings, ring => peak_column(ring, limit, worst => worst.forces[i])))
+  }
+
+  text
+}
+
+fn peak_column(ring: Ring, limit: F64, pick: fn(Peaks) -> F64) -> List<Text> {
+  ring.tallies.map(tally => {
+    worst = tally.peaks else return "X{tally.failures} "
+    peak = pick(worst)
+    "{peak.to_fixed(1)}{if peak < limit { " " } else { "#" }}"
+  })
+}
+
+pub fn turns(study: Study, rings: [Ring]) -> Text {
+  key = """
+    Smallest turn to a calm course at the same speed
+      S30: 30 degrees to starboard   P30: to port   . calm already
+      ~ no course is calm, and the turn only gets clear of the failures
+      ! she swings through courses where trials failed
+      none: no course is calmer at this speed
+    """
+
+  key + "\n" + grid(study, rings, ring => turn_column(ring, study.course_step))
+}
+
+fn turn_column(ring: Ring, course_step: Int) -> List<Text> {
+  grades = ring.grades()
+  List.filled_by(grades.size, from => {
+    best = turn.best_turn(grades, from)
+      else return if grades[from] == :calm { ". " } else { "none " }
+    side = if best.intervals > 0 { "S" } else { "P" }
+    mark = if best.crosses_worse(grades, from) {
+      "!"
+    } else if grades[best.to] != :calm {
+      "~"
+    } else {
+      " "
+    }
+
+    "{side}{best.intervals.abs() * course_step}{mark}"
+  })
+}
+
+// Each entry of a column ends with a mark or a space, so that the digits line up.
+fn grid(study: Study, rings: [Ring], column: fn(Ring) -> List<Text>) -> Text {
+  var rows: List<List<Text>> = [["course"]]
+  for i in 0..study.course_count() { rows.push([study.course(i).zero_pad(3)]) }
+  for ring in rings {
+    rows[0].push("{ring.knots} kn ")
+    for i, entry in column(ring) { rows[i + 1].push(entry) }
+  }
+
+  table = unicode.format_table(rows, List.filled(rings.size + 1, unicode.Align.right))
+  table.lines().map(line => "{line.trim_end()}\n").join("")
+}

@@ -1,0 +1,45 @@
+import ./samples { small_ring, small_study }
+
+fn quarters() -> Study { Study { ..study.parse(small_study), course_step: 90 } }
+
+test "the summary adds up the tallies" {
+  expect summary(quarters(), [small_ring(0.0, ".#X#"), small_ring(7.5, "X.X.")]) == """
+    GM is 1.15 m, and she rolls in 12 s. Her righting curve ends at 18.0 degrees.
+    Waves of 4 m and 11 s come from 90 degrees.
+    Each speed and course had 3 trials of 1 min.
+    Calm: 3 of 8 speeds and courses. Failed: 6 of 24 trials.
+
+    """
+}
+
+test "a peak is marked against its own limit, and failures are counted in its place" {
+  expect peaks(quarters(), [small_ring(0.0, ".#X."), small_ring(7.5, "f..X")]) == """
+    Peak tilt in degrees (limit 12)
+      # reaches the limit   X3: 3 trials passed the end of the righting curve
+    course  0 kn   7.5 kn
+       000   5.0      9.0
+       090  12.0#     5.0
+       180    X2      5.0
+       270   5.0       X2
+
+    Peak sideways force on crane in kN (limit 60)
+    course  0 kn   7.5 kn
+       000  20.0     75.0#
+       090  50.0     20.0
+       180    X2     20.0
+       270  20.0       X2
+
+    """
+}
+
+test "each kind of advice has its mark" {
+  rings = [small_ring(0.0, "#X.#"), small_ring(1.0, "X#XX"), small_ring(2.0, "XXXX")]
+  expect turns(quarters(), rings).ends_with("""
+    course  0 kn   1 kn   2 kn
+       000  S180!   S90~  none
+       090   S90   none   none
+       180     .    P90~  none
+       270   P90   S180~  none
+
+    """)
+}
