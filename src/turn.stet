@@ -23,7 +23,7 @@ pub spec fn is_best_turn(grades: [Grade], from: Int, turn: Turn) -> Bool {
     }
 }
 
-// A tie goes to starboard.
+// A tie goes to starboard, unless that swings her through worse courses and port doesn't.
 pub fn best_turn(grades: [Grade], from: Size) -> Turn? {
   require from < grades.size
 
@@ -46,10 +46,22 @@ pub fn best_turn(grades: [Grade], from: Size) -> Turn? {
     }
   }
 
-  if best.to == from { none } else { best }
+  if best.to == from { return none }
+  if best.intervals > 0 and best.crosses_worse(grades, from) {
+    to = if from >= best.intervals {
+      from - best.intervals
+    } else {
+      from - best.intervals + grades.size
+    }
+
+    to_port = Turn { to, intervals: -best.intervals }
+    if grades[to] == grades[best.to] and not to_port.crosses_worse(grades, from) { return to_port }
+  }
+
+  best
 }
 
-// A half turn is made to starboard.
+// A half turn counts as one to starboard.
 fn short_way(from: Size, to: Size, count: Size) -> Int {
   clockwise = if to >= from { to - from } else { to - from + count }
   if 2 * clockwise <= count { clockwise } else { clockwise - count }

@@ -21,6 +21,22 @@ test intervals {
   "X##.####", 0 => 3
   "XXXXXX#X", 0 => -2
   "#XXXXXXX", 0 => none
+  "#X.###.#", 0 => -2
+  "#X.###.X", 0 => 2
+  "#X##.###", 0 => -4
+  "#X.##.##", 0 => 2
+}
+
+fn grade_after(grades: [Grade], from: Size, turn: Int) -> Grade {
+  grades[(from + turn).floor_mod(grades.size)]
+}
+
+fn is_clear(grades: [Grade], from: Size, turn: Int) -> Bool {
+  for part in min(turn, 0)..=max(turn, 0) {
+    if Int(grade_after(grades, from, part)) > Int(grades[from]) { return false }
+  }
+
+  true
 }
 
 // Swings out to each side in turn, as a helmsman would.
@@ -28,9 +44,9 @@ fn search(grades: [Grade], from: Size) -> Int? {
   wanted = try Grade.all.first_where(grade => grades.has(grade))
   if grades[from] == wanted { return none }
   for size in 1..grades.size {
-    for turn in [size, -size] {
-      if grades[(from + turn).floor_mod(grades.size)] == wanted { return turn }
-    }
+    open = [size, -size].filter(turn => grade_after(grades, from, turn) == wanted)
+    first = open.first() else continue
+    return open.first_where(turn => is_clear(grades, from, turn)) else first
   }
 
   none
