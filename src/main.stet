@@ -4,8 +4,10 @@
 import cli
 import io
 import system
+import terminal
 import ./chart
 import ./lines { Invalid }
+import ./rose
 import ./ship
 import ./study
 import ./tables
@@ -17,7 +19,7 @@ data Options {
 
 Options is cli.Cli { file as "STUDY" }
 
-fn render(input: [u8]) -> Text {
+fn render(input: [u8], in_colour: Bool) -> Text {
   text = input.utf8() else fail Invalid { line: none, message: "the study isn't UTF-8 text" }
   entered = study.parse(text)
   rings = chart.survey(entered) catch ship.TooManySteps(_) {
@@ -27,9 +29,12 @@ fn render(input: [u8]) -> Text {
     }
   }
 
-  [tables.summary(entered, rings), tables.peaks(entered, rings), tables.turns(entered, rings)].join(
-    "\n"
-  )
+  [
+    tables.summary(entered, rings),
+    rose.draw(rings, in_colour),
+    tables.peaks(entered, rings),
+    tables.turns(entered, rings),
+  ].join("\n")
 }
 
 // Prints the message on standard error, with any control characters escaped, and returns the code.
@@ -40,7 +45,8 @@ fn report(exit_code: u8, message: Str) -> u8 {
 fn main() -> u8 {
   options = cli.read<Options>("rollchart") catch e { return cli.report(e) }
   input = io.reader_or_stdin(options.file?.path()).read_all() catch e { return report(2, "{e}") }
-  output = render(input) catch e {
+  in_colour = terminal.palette(:output) is not :plain | :no_color
+  output = render(input, in_colour) catch e {
     return report(1, if e.line is some(line) { "line {line}: {e.message}" } else { e.message })
   }
 

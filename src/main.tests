@@ -17,7 +17,13 @@ test "a study is charted from a file or from standard input" with scenarios {
   with_tool(() => {
     result = run_command("study")
     expect result.exit_code == 0 and result.stderr == ""
-    for title in ["Calm: ", "Peak tilt", "Peak sideways force on crane", "Smallest turn"] {
+    for title in [
+      "Calm: ",
+      "the rose",
+      "Peak tilt",
+      "Peak sideways force on crane",
+      "Smallest turn",
+    ] {
       expect result.stdout.contains(title)
     }
 
