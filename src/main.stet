@@ -1,4 +1,4 @@
-// rollchart [STUDY]
+// rollchart [--csv] [STUDY]
 //
 // Rolls a ship through random seas at every speed and course, and prints a training chart.
 import cli
@@ -9,17 +9,21 @@ import ./chart
 import ./lines { Invalid }
 import ./rose
 import ./ship
+import ./spreadsheet
 import ./study
 import ./tables
 
 // Rolls a loaded ship through random seas, and charts the speeds and courses to avoid.
 data Options {
   file: cli.File?,  // the ship, the sea and the cargo, or standard input if it's left out
+  csv: Bool,        // print a row of numbers for each speed and course, in place of the chart
 }
 
 Options is cli.Cli { file as "STUDY" }
 
-fn render(input: [u8], in_colour: Bool) -> Text {
+type Format = csv | chart(in_colour: Bool)
+
+fn render(input: [u8], format: Format) -> Text {
   text = input.utf8() else fail Invalid { line: none, message: "the study isn't UTF-8 text" }
   entered = study.parse(text)
   rings = chart.survey(entered) catch ship.TooManySteps(_) {
@@ -29,12 +33,15 @@ fn render(input: [u8], in_colour: Bool) -> Text {
     }
   }
 
-  [
-    tables.summary(entered, rings),
-    rose.draw(rings, in_colour),
-    tables.peaks(entered, rings),
-    tables.turns(entered, rings),
-  ].join("\n")
+  match format {
+    :csv => spreadsheet.csv(entered, rings)
+    :chart(in_colour) => [
+      tables.summary(entered, rings),
+      rose.draw(rings, in_colour),
+      tables.peaks(entered, rings),
+      tables.turns(entered, rings),
+    ].join("\n")
+  }
 }
 
 // Prints the message on standard error, with any control characters escaped, and returns the code.
@@ -46,7 +53,7 @@ fn main() -> u8 {
   options = cli.read<Options>("rollchart") catch e { return cli.report(e) }
   input = io.reader_or_stdin(options.file?.path()).read_all() catch e { return report(2, "{e}") }
   in_colour = terminal.palette(:output) is not :plain | :no_color
-  output = render(input, in_colour) catch e {
+  output = render(input, if options.csv { :csv } else { :chart(in_colour) }) catch e {
     return report(1, if e.line is some(line) { "line {line}: {e.message}" } else { e.message })
   }
 

@@ -31,6 +31,14 @@ test "a study is charted from a file or from standard input" with scenarios {
   })
 }
 
+test "--csv prints a header and a row for each speed and course" with scenarios {
+  with_tool(() => {
+    rows =
+      run_command("--csv study").stdout.lines().map(line => line.split(',').list()[..2].join(","))
+    expect rows == ["knots,course", "12,0", "12,180"]
+  })
+}
+
 test "a bad study exits with 1, and prints no chart" with scenarios {
   with_tool(() => {
     expect run_command("", input: "")

@@ -1,0 +1,36 @@
+// The chart as CSV, with a row for each speed and course. No field can need quotes.
+import ./chart { Ring }
+import ./study { Study }
+import ./turn
+
+pub fn csv(study: Study, rings: [Ring]) -> Text {
+  var text =
+    "knots,course,grade,trials,failures,over_limits,turn,turn_grade,turn_crosses_failures,tilt"
+  for cargo in study.ship.cargo { text.add(",kn_on_{cargo.name}") }
+  text.add("\n")
+  for ring in rings {
+    grades = ring.grades()
+    for i, tally in ring.tallies {
+      text.add("{ring.knots},{study.course(i)},{grades[i].name},")
+      text.add("{tally.trials},{tally.failures},{tally.over_limits},")
+      if turn.best_turn(grades, i) is some(best) {
+        text.add(
+          "{best.intervals * study.course_step},{grades[best.to].name},{best.crosses_worse(grades, i)},"
+        )
+      } else {
+        text.add(",,,")
+      }
+
+      if tally.peaks is some(peaks) {
+        text.add(peaks.tilt.to_fixed(3))
+        for force in peaks.forces { text.add(",{force.to_fixed(3)}") }
+      } else {
+        text.add(",".repeat(study.ship.cargo.size))
+      }
+
+      text.add("\n")
+    }
+  }
+
+  text
+}

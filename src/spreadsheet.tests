@@ -1,0 +1,17 @@
+import ./samples { small_ring, small_study }
+
+test "each speed and course has a row, with blanks for what isn't known" {
+  quarters = Study { ..study.parse(small_study), course_step: 90 }
+  expect csv(quarters, [small_ring(0.0, "#X.X"), small_ring(7.5, "XfXX")]) == """
+    knots,course,grade,trials,failures,over_limits,turn,turn_grade,turn_crosses_failures,tilt,kn_on_crane
+    0,0,rough,3,0,2,180,calm,true,12.000,50.000
+    0,90,failing,3,2,0,90,calm,false,,
+    0,180,calm,3,0,0,,,,5.000,20.000
+    0,270,failing,3,2,0,-90,calm,false,,
+    7.5,0,failing,3,2,0,90,rough,false,,
+    7.5,90,rough,3,0,2,,,,9.000,75.000
+    7.5,180,failing,3,2,0,-90,rough,false,,
+    7.5,270,failing,3,2,0,180,rough,false,,
+
+    """
+}
