@@ -44,6 +44,36 @@ test "short runs match the plain integrator" (seed: u32) {
   )
 }
 
+fn awkward_ships() -> List<Ship> {
+  ship = box_ship()
+  [
+    Ship { ..ship, linear_damping: 0.0, quadratic_damping: 0.0 },
+    Ship { ..ship, linear_damping: 8.0, quadratic_damping: 20.0 },
+    Ship { ..ship, length: 30.0, beam: 8.0, draught: 3.0, roll_period: 5.0 },
+    Ship {
+      ..ship,
+      curve: curve_of([(3.0, 0.02), (6.0, 0.5), (90.0, 2.0), (180.0, 0.1)]),
+      gm_change: 0.2,
+    },
+  ]
+}
+
+test "the steps are short enough for awkward ships" {
+  set_time_limit(120s)
+  ship = awkward_ships()[each(0..4)]
+  (knots, course) = each((0.0, 90.0), (20.0, 30.0), (15.0, 140.0))
+  sea = sea_for(ship, 5.0)
+  run = ship.plan_run(sea, knots, 5.0, 120.0)
+  train = sea.train(3, 0)
+  found = roll(ship, [train], knots, course, run)[0]
+  expect found is :finished(_)
+  expect_close(
+    found,
+    roll_plainly(ship, train, knots, course, Run { ..run, steps: 4 * run.steps }),
+    0.01,
+  )
+}
+
 test "each lane of each batch matches the plain integrator, failures included" {
   ship = Ship {
     ..box_ship(),

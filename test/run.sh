@@ -6,9 +6,20 @@ study="$(dirname "$0")/../studies/container-ship.txt"
 "$PROGRAM" "$study" > chart
 grep -q 'of 216 speeds and courses. Failed: [0-9,]* of 6,912 trials' chart
 
-# The chart doesn't depend on how the work is shared out.
-STET_CORES=1 "$PROGRAM" < "$study" > one-core
-cmp chart one-core
+# She rolls in 24 seconds, so slow head seas meet her twice in each roll, and fast ones don't.
+"$PROGRAM" --csv "$study" > rows
+grep -q '^3,0,failing,32,' rows
+grep -q '^24,0,calm,32,0,0,' rows
+
+# A row is calm just when it has no failures and its peaks are under the study's limits.
+awk -F, 'NR > 1 && ($3 == "calm") != ($5 == 0 && $10 < 20 && $11 < 55 && $12 < 700) { exit 1 }' rows
+
+# It's the rhythmic weakening that does it: with steady stability, nothing fails.
+sed 's/gm_change=[0-9.]*/gm_change=0/' "$study" | "$PROGRAM" | grep 'Failed: 0 of' > /dev/null
+
+# The results don't depend on how the work is shared out.
+STET_CORES=1 "$PROGRAM" --csv < "$study" > one-core
+cmp rows one-core
 
 code=0
 "$PROGRAM" missing 2> err || code=$?
