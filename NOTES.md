@@ -13,3 +13,15 @@
 4. Short runs match a plain integrator within tolerance.
 5. The turn that I'm shown leads somewhere calmer, and no smaller turn gets as calm.
 6. The same study always gives the same chart.
+
+## Other rules
+- The righting curve is straight between its points, and the same to both sides. A ship whose first lever isn't positive is refused, since she has no upright roll period.
+- A trial starts at rest, heeled to starboard by `start_tilt`, in the full sea. Its peaks and its failure are judged at every step, including the start.
+- Every speed and course meets the same wave trains. Raising `count` keeps the earlier trains and adds more.
+- Where any trial failed, no peaks are shown, since nothing is known past the curve's end. The CSV leaves them blank.
+- The grades are calm, rough (over a limit, with no failures) and failing. A CSV turn is in degrees, positive to starboard, and blank if no course is calmer.
+- A turn keeps the speed, and ends on one of the chart's courses. A tie goes to starboard, unless only port avoids swinging through a worse grade. The smallest turn is shown even if it swings through one, with a warning.
+- Peaks are judged before they're rounded for printing.
+- Where several speeds or courses share a character of the rose, the worst shows. The rose is coloured only on a terminal, and not if NO_COLOR is set.
+- A number in a study is 0, or from a millionth to a million in size, so that 32-bit lanes can hold what's made from it. A seed is any whole number from 0 up to 2^63 - 1. A trial that needs over 2^24 steps, about a month at sea, is refused as too long to be accurate.
+- Waves higher than a seventh of their length are refused, as they would break. So are unknown or repeated fields, and cargo names that repeat or have a comma, a quote or a control character.
