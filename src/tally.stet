@@ -7,7 +7,11 @@ pub data Limits { tilt: F64, forces: List<F64> }
 // From the calmest to the worst.
 pub type Grade = calm | rough | failing
 
-pub fn Grade.is_calmer_than(self, other: Grade) -> Bool { Int(self) < Int(other) }
+pub fn Grade.is_calmer_than(self, other: Grade) -> Bool {
+  claim result == ((self == :calm and other != :calm) or (self == :rough and other == :failing))
+
+  Int(self) < Int(other)
+}
 
 pub data Tally {
   trials: Int,
