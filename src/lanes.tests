@@ -1,7 +1,8 @@
 import math { pi, tau }
 import random
 import ./plain { roll_plainly }
-import ./samples { box_ship, curve_of, sea_for }
+import ./reference { roll_for_reference }
+import ./samples { any_ship, box_ship, curve_of, sea_for }
 import ./sea { Wave }
 
 const still_water = Train { waves: [] }
@@ -42,6 +43,18 @@ test "short runs match the plain integrator" (seed: u32) {
     roll_plainly(ship, train, knots, course, Run { ..run, steps: 4 * run.steps }),
     0.01,
   )
+}
+
+test "the lanes give the reference's answers to the last bit" (seed: u32) {
+  set_time_limit(120s)
+  var rng = random.new(seed)
+  ship = any_ship(edit rng)
+  sea = sea_for(ship, 14.0 * rng.float(), 8.0 + 8.0 * rng.float())
+  (knots, course) = (25.0 * rng.float(), 360.0 * rng.float())
+  run = ship.plan_run(sea, knots, ship.curve.end() * rng.float(), 1.0 + 20.0 * rng.float())
+  trains = trains_of(sea, seed, 1 + rng.below(3))
+  expect roll(ship, trains, knots, course, run)
+    == roll_for_reference(ship, trains, knots, course, run)
 }
 
 fn awkward_ships() -> List<Ship> {

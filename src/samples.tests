@@ -1,4 +1,5 @@
 // A ship and a sea for other modules' tests.
+import random
 import ./chart { Ring }
 import ./curve { Curve, Point }
 import ./outcome { Outcome, Peaks }
@@ -25,6 +26,38 @@ pub fn box_ship() -> Ship {
       Cargo { name: "top", tonnes: 10.0, height: 25.0, offset: 18.0 },
       Cargo { name: "hold", tonnes: 30.0, height: -8.0, offset: -5.0 },
     ],
+  }
+}
+
+// Her curve has up to 70 points, which may be evenly spaced or crowded together.
+pub fn any_ship(edit rng: random.Rng) -> Ship {
+  (count, end, crowding) = (1 + rng.below(70), 15.0 + 70.0 * rng.float(), 1.0 + F64(rng.below(3)))
+  (gm, stiffening) = (0.5 + 3.0 * rng.float(), 3.0 * rng.float())
+  points = List.filled_by(count, i => {
+    share = (F64(i + 1) / F64(count)).pow(crowding)
+    (
+      end * share,
+      gm * (end * share).to_radians() * (1.0 + stiffening * share) * (1.1 - share * share),
+    )
+  })
+
+  var cargo = List<Cargo>()
+  for i in 0..rng.below(5) {
+    (height, offset) = (45.0 * rng.float() - 15.0, 40.0 * rng.float() - 20.0)
+    cargo.push(Cargo { name: "piece-{i}", tonnes: 1.0 + 30.0 * rng.float(), height, offset })
+  }
+
+  length = 60.0 + 340.0 * rng.float()
+  Ship {
+    length,
+    beam: length / 7.0,
+    draught: length / 22.0,
+    roll_period: 8.0 + 22.0 * rng.float(),
+    linear_damping: 0.08 * rng.float(),
+    quadratic_damping: rng.float(),
+    gm_change: 0.3 * gm * rng.float(),
+    curve: curve_of(points),
+    cargo,
   }
 }
 

@@ -1,5 +1,5 @@
 #!/bin/sh
-# Runs the built program, $PROGRAM, on the finest chart, and on a great many trials.
+# Runs the built program, $PROGRAM, on the finest chart, a great many trials, and the large ship.
 set -eu
 grep -v -e '^chart' -e '^trials' "$(dirname "$0")/../studies/container-ship.txt" > ship
 
@@ -10,3 +10,10 @@ grep -q 'of 9,360 speeds and courses. Failed: [0-9,]* of 159,120 trials' chart
 { cat ship; echo 'chart speeds=3 course_step=180'; echo 'trials count=100001 minutes=1'; } > many
 "$PROGRAM" --csv many > rows
 [ "$(grep -c ',100001,' rows)" = 2 ]
+
+"$PROGRAM" "$(dirname "$0")/../studies/large-ship.txt" > chart
+grep -q 'Calm: 976 of 1,872 speeds and courses. Failed: 2,082 of 93,600 trials' chart
+
+# This is the checksum of the first version's CSV, which rolled every trial with reference.tests.
+"$PROGRAM" --csv "$(dirname "$0")/../studies/large-ship.txt" > rows
+[ "$(cksum < rows)" = '2405232512 292179' ]
