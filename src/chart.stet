@@ -1,6 +1,7 @@
 // Runs a study's trials at every speed and course.
 import parallel
-import ./lanes
+import ./lanes { Trial }
+import ./outcome { Outcome }
 import ./sea { Train }
 import ./ship { Run }
 import ./study { Study }
@@ -39,7 +40,7 @@ fn trains_of(study: Study) -> List<Train> {
 // Every course has a tally, and each says just what happened in that course's own trials.
 spec fn is_faithful(ring: Ring, study: Study, trains: [Train]) -> Bool {
   ring.tallies.size == study.course_count() and every i, tally in ring.tallies {
-    outcomes = lanes.roll(study.ship, trains, ring.knots, F64(study.course(i)), ring.run)
+    outcomes = roll_course(study, trains, ring.knots, i, ring.run)
     tally.trials == study.trials
       and tally.failures == outcomes.count(outcome => outcome is :failed)
       and (tally.grade() == :calm)
@@ -54,7 +55,16 @@ fn survey_ring(study: Study, trains: [Train], knots: F64, run: Run) -> Ring {
 
   tallies = parallel.filled_by(
     study.course_count(),
-    i => Tally.of(lanes.roll(study.ship, trains, knots, F64(study.course(i)), run), study.limits),
+    i => Tally.of(roll_course(study, trains, knots, i, run), study.limits),
   )
   Ring { knots, run, tallies }
+}
+
+fn roll_course(study: Study, trains: [Train], knots: F64, index: Int, run: Run) -> List<Outcome> {
+  claim result.size == trains.size
+
+  course = F64(study.course(index))
+  trials =
+    List.filled_by(trains.size, train => Trial { train, knots, course, run, last_step: run.steps })
+  lanes.roll(study.ship, trains, trials)
 }

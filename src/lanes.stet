@@ -1,75 +1,55 @@
-// Rolls the ship through many wave trains at once, with one trial in each SIMD lane. The equation
-// is in ship.stet, and plain.tests solves it one trial at a time.
+// Rolls the ship through many trials at once, with one in each SIMD lane. The equation is in
+// ship.stet. Every sum is rounded just as in reference.tests, so the answers have the same bits.
+import ./hull { Hull, Water }
 import ./outcome { Outcome, Peaks }
-import ./sea { Train, gravity }
-import ./ship { Push, Run, Ship }
+import ./rows { Row, add, lanes, larger, moved, sine, zeros }
+import ./sea { Train, Wave, gravity }
+import ./ship { Run, Ship }
 
-const lanes = 16
+// The water is worked out for this many steps at a time, a few waves at once, so that those waves
+// can stay in registers.
+const block_steps = 32
+const group_size = 4
 
-type Row = [F32; lanes]
+// One train at one speed and course. It's followed up to `last_step`, which may be before the end.
+pub data Trial { train: Size, knots: F64, course: F64, run: Run, last_step: Size }
 
-const zeros: Row = [0.0; lanes]
-
-// Returns each train's outcome, in order. No trial depends on the others.
-pub fn roll(ship: Ship, trains: [Train], knots: F64, course: F64, run: Run) -> List<Outcome> {
-  claim result.size == trains.size
+// Returns each trial's outcome, in order. No trial depends on the others, but a batch takes as long
+// as its longest.
+pub fn roll(ship: Ship, trains: [Train], trials: [Trial]) -> List<Outcome> {
+  claim result.size == trials.size
 
   hull = Hull.new(ship)
-  dt = run.seconds / F64(run.steps)
   var outcomes = List<Outcome>()
-  while outcomes.size < trains.size {
-    batch = trains[outcomes.size..min(outcomes.size + lanes, trains.size)]
-    var waves = Waves.new()
-    for lane, train in batch {
-      for i, wave in train.waves { waves.put(i, lane, ship.meet(wave, knots, course), dt) }
-    }
-
-    var record = Record {
-      is_past_end: zeros,
-      tilt: zeros,
-      loads: List.filled(ship.cargo.size, zeros),
-    }
-
-    integrate(hull, edit waves, F32(run.start_tilt.to_radians()), F32(dt), run.steps, edit record)
-
-    // The last batch may have spare lanes, which are not trials.
-    for lane in 0..batch.size { outcomes.push(record.outcome(lane, ship)) }
+  while outcomes.size < trials.size {
+    batch = trials[outcomes.size..min(outcomes.size + lanes, trials.size)]
+    outcomes.append(roll_batch(ship, hull, trains, batch))
   }
 
   outcomes
 }
 
-// The ship's constants, in the form that the inner loop uses.
-data Hull {
-  stiffness: F32,  // the natural frequency squared
-  linear_damping: F32,
-  quadratic_damping: F32,
-  end: F32,
-  pieces: List<Piece>,
-  places: List<Place>,
-}
+fn roll_batch(ship: Ship, hull: Hull, trains: [Train], batch: [Trial]) -> List<Outcome> {
+  require batch.size <= lanes
 
-// A segment of the righting curve, which gives the angular acceleration in place of the lever.
-data Piece { start: F32, intercept: F32, slope: F32 }
+  claim result.size == batch.size
 
-// Where a piece of cargo is stowed.
-data Place { height: F32, offset: F32 }
-
-fn Hull.new(ship: Ship) -> Hull {
-  stiffness = ship.frequency() * ship.frequency()
-  scale = stiffness / ship.curve.metacentric_height()
-  Hull {
-    stiffness: F32(stiffness),
-    linear_damping: F32(2.0 * ship.linear_damping * ship.frequency()),
-    quadratic_damping: F32(ship.quadratic_damping),
-    end: F32(ship.curve.end().to_radians()),
-    pieces: ship.curve.segments().map(segment => Piece {
-      start: F32(segment.start),
-      intercept: F32(scale * segment.intercept),
-      slope: F32(scale * segment.slope),
-    }),
-    places: ship.cargo.map(cargo => Place { height: F32(cargo.height), offset: F32(cargo.offset) }),
+  // Spare lanes are upright in still water.
+  var motion = Motion {}, waves = meet_waves(ship, trains, batch)
+  for lane, trial in batch {
+    motion.tilt[lane] = F32(trial.run.start_tilt.to_radians())
+    motion.dt[lane] = F32(trial.run.step_seconds())
   }
+
+  var record = Record { loads: List.filled(ship.cargo.size, zeros) }
+  var outcomes = List.filled(batch.size, Outcome.failed), noted = 0
+  for lane in List.filled_by(batch.size, lane => lane).sorted_by(lane => batch[lane].last_step) {
+    integrate(hull, edit waves, edit motion, batch[lane].last_step + 1 - noted, edit record)
+    noted = batch[lane].last_step + 1
+    outcomes[lane] = record.outcome(lane, ship)
+  }
+
+  outcomes
 }
 
 // One wave of each lane's train, which is advanced by half steps with no call of sin or cos. The
@@ -83,65 +63,123 @@ data Oscillator {
   weakening: Row = zeros,
 }
 
-data Water { slope: Row = zeros, weakening: Row = zeros }
-
 data Waves {
-  oscillators: List<Oscillator>,
-  now: Water,
-  slope_ahead: Row,  // the sum of `slope * sin` over the oscillators
+  groups: List<[Oscillator; group_size]>,
+  now: Water = Water {},
+  slope_ahead: Row = zeros,  // the sum of `slope * sin` over the oscillators
 }
 
-fn Waves.new() -> Waves { Waves { oscillators: [], now: Water {}, slope_ahead: zeros } }
+simd fn meet_waves(ship: Ship, trains: [Train], batch: [Trial]) -> Waves {
+  require batch.size <= lanes
 
-fn Waves.put(edit self, index: Int, lane: Int, push: Push, dt: F64) {
-  quarter = push.frequency * dt / 4.0
-  (cos, sin) = (push.phase.cos(), push.phase.sin())
-  (quarter_cos, quarter_sin) = (quarter.cos(), quarter.sin())
-  sin_ahead = sin * quarter_cos + cos * quarter_sin
+  var knots = [0.0; lanes], course = [0.0; lanes], dt = [0.0; lanes], count = 0
+  for lane, trial in batch {
+    (knots[lane], course[lane], dt[lane]) = (trial.knots, trial.course, trial.run.step_seconds())
+    count = max(count, trains[trial.train].waves.size)
+  }
 
-  // A short wave's slope can fade to a subnormal number, which some processors are very slow at.
-  slope = if push.slope.abs() < 1e-20 { 0.0 } else { push.slope / (2.0 * quarter_cos) }
+  var waves = Waves { groups: List.filled(count.ceil_div(group_size), [Oscillator {}; group_size]) }
+  for i in 0..count {
+    var amplitude = [0.0; lanes]
+    var frequency = [0.0; lanes]
+    var phase = [0.0; lanes]
+    var from = [0.0; lanes]
+    for lane, trial in batch {
+      wave = trains[trial.train].waves.get(i) else continue
+      (amplitude[lane], frequency[lane]) = (wave.amplitude, wave.frequency)
+      (phase[lane], from[lane]) = (wave.phase, wave.from)
+    }
 
-  @oscillators.grow_to(index + 1, Oscillator {})
-  edit oscillator = @oscillators[index]
-  oscillator.cos[lane] = F32(cos)
-  oscillator.sin[lane] = F32(sin_ahead)
-  oscillator.turn[lane] = F32(2.0 * quarter_sin)
-  oscillator.slope[lane] = F32(slope)
-  oscillator.weakening[lane] = F32(push.weakening)
-  @now.slope[lane] += F32(push.slope * sin)
-  @now.weakening[lane] += F32(push.weakening * cos)
-  @slope_ahead[lane] += F32(slope * sin_ahead)
+    var oscillator = Oscillator {}
+    for k in 0..lanes {
+      wave = Wave {
+        amplitude: amplitude[k],
+        frequency: frequency[k],
+        phase: phase[k],
+        from: from[k],
+      }
+
+      push = ship.meet(wave, knots[k], course[k])
+      quarter = push.frequency * dt[k] / 4.0
+      (cos, sin) = (push.phase.cos(), push.phase.sin())
+      (quarter_cos, quarter_sin) = (quarter.cos(), quarter.sin())
+      sin_ahead = sin * quarter_cos + cos * quarter_sin
+
+      // A short wave's slope can fade to a subnormal number, which some processors are very slow
+      // at.
+      slope = if push.slope.abs() < 1e-20 { 0.0 } else { push.slope / (2.0 * quarter_cos) }
+
+      oscillator.cos[k] = F32(cos)
+      oscillator.sin[k] = F32(sin_ahead)
+      oscillator.turn[k] = F32(2.0 * quarter_sin)
+      oscillator.slope[k] = F32(slope)
+      oscillator.weakening[k] = F32(push.weakening)
+      waves.now.slope[k] += F32(push.slope * sin)
+      waves.now.weakening[k] += F32(push.weakening * cos)
+      waves.slope_ahead[k] += F32(slope * sin_ahead)
+    }
+
+    waves.groups[i / group_size][i % group_size] = oscillator
+  }
+
+  waves
 }
 
-// Moves on by one step, and returns the water at its start, its middle and its end.
-inline fn Waves.advance(edit self) -> (Water, Water, Water) {
-  var slopes = [zeros; 2], weakenings = [zeros; 2]
-  for edit oscillator in @oscillators {
-    var cos = oscillator.cos, sin = oscillator.sin
-    for half in 0..2 {
+// Moves on by half a step for each item of `halves`, and sets it to the water at that time.
+simd fn Waves.advance(edit self, edit halves: [Water]) {
+  halves.fill(Water {})
+  for edit group in @groups { add_group(edit group, edit halves) }
+  for edit water in halves {
+    for k in 0..lanes {
+      ahead = water.slope[k]
+      water.slope[k] = @slope_ahead[k] + ahead
+      @slope_ahead[k] = ahead
+    }
+  }
+}
+
+// Rows are copied a lane at a time, since one that's copied whole isn't kept in registers.
+inline fn add_group(edit group: [Oscillator; group_size], edit halves: [Water]) {
+  var cos = [zeros; group_size], sin = [zeros; group_size], turn = [zeros; group_size]
+  for i in 0..group_size {
+    for k in 0..lanes {
+      cos[i][k] = group[i].cos[k]
+      sin[i][k] = group[i].sin[k]
+      turn[i][k] = group[i].turn[k]
+    }
+  }
+
+  for edit water in halves {
+    var slope = zeros, weakening = zeros
+    for k in 0..lanes {
+      (slope[k], weakening[k]) = (water.slope[k], water.weakening[k])
+    }
+
+    for i in 0..group_size {
       for k in 0..lanes {
-        cos[k] = (-oscillator.turn[k]).mul_add(sin[k], cos[k])
-        sin[k] = oscillator.turn[k].mul_add(cos[k], sin[k])
-        slopes[half][k] = oscillator.slope[k].mul_add(sin[k], slopes[half][k])
-        weakenings[half][k] = oscillator.weakening[k].mul_add(cos[k], weakenings[half][k])
+        cos[i][k] = (-turn[i][k]).mul_add(sin[i][k], cos[i][k])
+        sin[i][k] = turn[i][k].mul_add(cos[i][k], sin[i][k])
+        slope[k] = group[i].slope[k].mul_add(sin[i][k], slope[k])
+        weakening[k] = group[i].weakening[k].mul_add(cos[i][k], weakening[k])
       }
     }
 
-    oscillator.cos = cos
-    oscillator.sin = sin
+    for k in 0..lanes {
+      (water.slope[k], water.weakening[k]) = (slope[k], weakening[k])
+    }
   }
 
-  middle = Water { slope: add(@slope_ahead, slopes[0]), weakening: weakenings[0] }
-  end = Water { slope: add(slopes[0], slopes[1]), weakening: weakenings[1] }
-  @slope_ahead = slopes[1]
-  (replace(edit @now, end), middle, end)
+  for i in 0..group_size {
+    for k in 0..lanes { (group[i].cos[k], group[i].sin[k]) = (cos[i][k], sin[i][k]) }
+  }
 }
+
+data Motion { tilt: Row = zeros, rate: Row = zeros, dt: Row = zeros }
 
 // The worst that each lane has seen. Tilts are in radians, and loads in metres a second squared.
 data Record {
-  is_past_end: Row,  // 1 from the moment that a lane fails
-  tilt: Row,
+  is_past_end: Row = zeros,  // 1 from the moment that a lane fails
+  tilt: Row = zeros,
   loads: List<Row>,
 }
 
@@ -174,115 +212,48 @@ inline fn Record.note(
   for i, place in hull.places {
     var load = @loads[i]
     for k in 0..lanes {
-      sideways =
-        place.offset.mul_add(swing[k], (-place.height).mul_add(acceleration[k], downhill[k]))
-      load[k] = larger(load[k], sideways.abs())
+      load[k] = larger(load[k], place.load(downhill[k], acceleration[k], swing[k]))
     }
 
     @loads[i] = load
   }
 }
 
-// The classical Runge-Kutta method. A pass notes the state that it starts from, so there's one more
-// pass than `steps`, to note where the last step ended.
+// The classical Runge-Kutta method. Each step notes the state that it starts from.
 simd fn integrate(
   hull: Hull,
   edit waves: Waves,
-  start_tilt: F32,
-  dt: F32,
+  edit motion: Motion,
   steps: Int,
   edit record: Record,
 ) {
-  var tilt = [start_tilt; lanes], rate = zeros
-  half_dt = dt / 2.0
-  for _ in 0..=steps {
-    (start, middle, end) = waves.advance()
+  var tilt = motion.tilt, rate = motion.rate, half_dt = zeros, sixth_dt = zeros
+  (dt, two) = (motion.dt, [F32(2); lanes])
+  for k in 0..lanes { (half_dt[k], sixth_dt[k]) = (dt[k] / 2.0, dt[k] / 6.0) }
 
-    // The tilts of two stages are known at once, so each pass over the curve serves both.
-    rate1 = rate
-    (righting1, righting2) = hull.righting(tilt, moved(tilt, rate1, half_dt))
-    a1 = hull.acceleration(start, righting1, rate1)
-    record.note(hull, start, tilt, rate1, a1)
-    rate2 = moved(rate1, a1, half_dt)
-    a2 = hull.acceleration(middle, righting2, rate2)
-    rate3 = moved(rate1, a2, half_dt)
-    (righting3, righting4) = hull.righting(moved(tilt, rate2, half_dt), moved(tilt, rate3, dt))
-    a3 = hull.acceleration(middle, righting3, rate3)
-    rate4 = moved(rate1, a3, dt)
-    a4 = hull.acceleration(end, righting4, rate4)
-    tilt = moved(tilt, moved(add(rate1, rate4), add(rate2, rate3), 2.0), dt / 6.0)
-    rate = moved(rate1, moved(add(a1, a4), add(a2, a3), 2.0), dt / 6.0)
-  }
-}
-
-// The still-water righting acceleration at two rows of tilts.
-inline fn Hull.righting(self, first: Row, second: Row) -> (Row, Row) {
-  var sizes = [zeros; 2], found = [zeros; 2]
-  for k in 0..lanes {
-    sizes[0][k] = first[k].abs()
-    sizes[1][k] = second[k].abs()
-  }
-
-  for piece in @pieces {
-    for row in 0..2 {
-      for k in 0..lanes {
-        on_piece = piece.slope.mul_add(sizes[row][k], piece.intercept)
-        found[row][k] = if sizes[row][k] >= piece.start { on_piece } else { found[row][k] }
-      }
+  var water = [Water {}; 2 * block_steps + 1]
+  for first in 0..steps by block_steps {
+    count = min(block_steps, steps - first)
+    water[0] = waves.now
+    waves.advance(edit water[1..=2 * count])
+    waves.now = water[2 * count]
+    for step in 0..count {
+      rate1 = rate
+      a1 = hull.acceleration(water[2 * step], hull.righting(tilt).0, rate1)
+      righting2 = hull.righting(moved(tilt, rate1, half_dt)).0
+      rate2 = moved(rate1, a1, half_dt)
+      a2 = hull.acceleration(water[2 * step + 1], righting2, rate2)
+      rate3 = moved(rate1, a2, half_dt)
+      righting3 = hull.righting(moved(tilt, rate2, half_dt)).0
+      righting4 = hull.righting(moved(tilt, rate3, dt)).0
+      record.note(hull, water[2 * step], tilt, rate1, a1)
+      a3 = hull.acceleration(water[2 * step + 1], righting3, rate3)
+      rate4 = moved(rate1, a3, dt)
+      a4 = hull.acceleration(water[2 * step + 2], righting4, rate4)
+      tilt = moved(tilt, moved(add(rate1, rate4), add(rate2, rate3), two), sixth_dt)
+      rate = moved(rate1, moved(add(a1, a4), add(a2, a3), two), sixth_dt)
     }
   }
 
-  for k in 0..lanes {
-    found[0][k] = if first[k] < 0.0 { -found[0][k] } else { found[0][k] }
-    found[1][k] = if second[k] < 0.0 { -found[1][k] } else { found[1][k] }
-  }
-
-  (found[0], found[1])
-}
-
-inline fn Hull.acceleration(self, water: Water, righting: Row, rate: Row) -> Row {
-  var total = zeros
-  for k in 0..lanes {
-    undamped = (water.weakening[k] - 1.0).mul_add(righting[k], @stiffness * water.slope[k])
-    damping = @quadratic_damping.mul_add(rate[k].abs(), @linear_damping)
-    total[k] = (-damping).mul_add(rate[k], undamped)
-  }
-
-  total
-}
-
-inline fn moved(from: Row, rate: Row, time: F32) -> Row {
-  var to = zeros
-  for k in 0..lanes { to[k] = rate[k].mul_add(time, from[k]) }
-  to
-}
-
-inline fn add(a: Row, b: Row) -> Row {
-  var sum = zeros
-  for k in 0..lanes { sum[k] = a[k] + b[k] }
-  sum
-}
-
-// This is one instruction, where `max` takes more to handle NaNs.
-inline fn larger(a: F32, b: F32) -> F32 {
-  if a > b { a } else { b }
-}
-
-// The Taylor series of sin(x) / x, in powers of x², with the highest first.
-const sine_series: [F32; 7] = [
-  1.0 / 6_227_020_800.0,
-  -1.0 / 39_916_800.0,
-  1.0 / 362_880.0,
-  -1.0 / 5040.0,
-  1.0 / 120.0,
-  -1.0 / 6.0,
-  1.0,
-]
-
-// It's within 0.0001 of the sine for up to half a turn either way.
-inline fn sine(x: F32) -> F32 {
-  square = x * x
-  var sum = sine_series[0]
-  for i in 1..7 { sum = sum.mul_add(square, sine_series[i]) }
-  x * sum
+  (motion.tilt, motion.rate) = (tilt, rate)
 }

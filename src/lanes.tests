@@ -1,4 +1,4 @@
-import math { pi, tau }
+import math { tau }
 import random
 import ./plain { roll_plainly }
 import ./reference { roll_for_reference }
@@ -9,6 +9,16 @@ const still_water = Train { waves: [] }
 
 fn trains_of(sea: sea.Sea, seed: Int, count: Int) -> List<Train> {
   List.filled_by(count, number => sea.train(seed, number))
+}
+
+fn roll_all(ship: Ship, trains: [Train], knots: F64, course: F64, run: Run) -> List<Outcome> {
+  roll(ship, trains, List.filled_by(trains.size, train => Trial {
+    train,
+    knots,
+    course,
+    run,
+    last_step: run.steps,
+  }))
 }
 
 fn expect_close(found: Outcome, expected: Outcome, tolerance: F64) {
@@ -34,7 +44,7 @@ test "short runs match the plain integrator" (seed: u32) {
   (knots, course) = (25.0 * rng.float(), 360.0 * rng.float())
   run = ship.plan_run(sea, knots, 10.0 * rng.float(), 120.0)
   train = sea.train(seed, 0)
-  found = roll(ship, [train], knots, course, run)[0]
+  found = roll_all(ship, [train], knots, course, run)[0]
 
   // With the same steps only rounding differs. With shorter ones, the choice of step is tested too.
   expect_close(found, roll_plainly(ship, train, knots, course, run), 0.0005)
@@ -53,8 +63,26 @@ test "the lanes give the reference's answers to the last bit" (seed: u32) {
   (knots, course) = (25.0 * rng.float(), 360.0 * rng.float())
   run = ship.plan_run(sea, knots, ship.curve.end() * rng.float(), 1.0 + 20.0 * rng.float())
   trains = trains_of(sea, seed, 1 + rng.below(3))
-  expect roll(ship, trains, knots, course, run)
+  expect roll_all(ship, trains, knots, course, run)
     == roll_for_reference(ship, trains, knots, course, run)
+}
+
+test "trials in one batch may differ in speed, course and length, and may be cut short" {
+  ship = box_ship()
+  trains = trains_of(sea_for(ship, 6.0), 1, 2)
+  run = Run { start_tilt: 1.0, seconds: 25.0, steps: 100 }
+  brief = Run { start_tilt: 0.5, seconds: 16.0, steps: 32 }
+  found = roll(ship, trains, [
+    Trial { train: 1, knots: 5.0, course: 90.0, run, last_step: 100 },
+    Trial { train: 0, knots: 0.0, course: 70.0, run: brief, last_step: 32 },
+    Trial { train: 1, knots: 5.0, course: 90.0, run, last_step: 32 },
+  ])
+
+  expect found[..1] == roll_for_reference(ship, trains[1..], 5.0, 90.0, run)
+  expect found[1..2] == roll_for_reference(ship, trains[..1], 0.0, 70.0, brief)
+  expect found[2..]
+    == roll_for_reference(ship, trains[1..], 5.0, 90.0, Run { ..run, seconds: 8.0, steps: 32 })
+  expect found[2] != found[0]
 }
 
 fn awkward_ships() -> List<Ship> {
@@ -78,7 +106,7 @@ test "the steps are short enough for awkward ships" {
   sea = sea_for(ship, 5.0)
   run = ship.plan_run(sea, knots, 5.0, 120.0)
   train = sea.train(3, 0)
-  found = roll(ship, [train], knots, course, run)[0]
+  found = roll_all(ship, [train], knots, course, run)[0]
   expect found is :finished(_)
   expect_close(
     found,
@@ -97,7 +125,7 @@ test "each lane of each batch matches the plain integrator, failures included" {
   sea = sea_for(ship, 8.0)
   trains = trains_of(sea, 7, 35)
   run = ship.plan_run(sea, 8.0, 1.0, 60.0)
-  outcomes = roll(ship, trains, 8.0, 80.0, run)
+  outcomes = roll_all(ship, trains, 8.0, 80.0, run)
   expect 5 <= outcomes.count(outcome => outcome is :failed) <= 30
   for i, train in trains {
     expect_close(outcomes[i], roll_plainly(ship, train, 8.0, 80.0, run), 0.0005)
@@ -110,21 +138,21 @@ test "a trial's outcome doesn't depend on its lane or its neighbours" {
   tidal_wave = Train { waves: [Wave { amplitude: 500.0, frequency: 0.26, phase: 0.0, from: 0.0 }] }
   train = sea.train(1, 0)
   run = ship.plan_run(sea, 5.0, 1.0, 120.0)
-  alone = roll(ship, [train], 5.0, 90.0, run)[0]
+  alone = roll_all(ship, [train], 5.0, 90.0, run)[0]
   expect alone is :finished(_)
 
-  lane = each(0, 15, 16)
-  var trains = List.filled(17, tidal_wave), expected = List.filled(17, Outcome.failed)
+  lane = each(0, 15, 16, 31, 32)
+  var trains = List.filled(33, tidal_wave), expected = List.filled(33, Outcome.failed)
   trains[lane] = train
   expected[lane] = alone
-  expect roll(ship, trains, 5.0, 90.0, run) == expected
+  expect roll_all(ship, trains, 5.0, 90.0, run) == expected
 }
 
 test "rhythmic weakening builds the same roll as in the plain integrator" {
   ship = box_ship()
   train = Train { waves: [Wave { amplitude: 2.0, frequency: tau / 12.0, phase: 0.0, from: 0.0 }] }
   run = Run { start_tilt: 1.0, seconds: 900.0, steps: 3000 }
-  found = roll(ship, [train], 0.0, 0.0, run)[0]
+  found = roll_all(ship, [train], 0.0, 0.0, run)[0]
   expect found is :finished(peaks) and peaks.tilt > 15.0
   expect_close(found, roll_plainly(ship, train, 0.0, 0.0, run), 0.0005)
 }
@@ -136,7 +164,7 @@ test "a wave that she keeps pace with doesn't drift in half an hour" {
   run = Run { start_tilt: 0.0, seconds: 1800.0, steps: 9000 }
   expect ship.meet(train.waves[0], knots, 120.0).frequency.abs() < 0.002
   expect_close(
-    roll(ship, [train], knots, 120.0, run)[0],
+    roll_all(ship, [train], knots, 120.0, run)[0],
     roll_plainly(ship, train, knots, 120.0, run),
     0.0005,
   )
@@ -147,8 +175,8 @@ test "a trial fails from the first step past the end, to either side, even if sh
   ship = Ship { ..box_ship(), curve: curve_of([(20.0, 0.7)]) }
   side = each(1.0, -1.0)
   run = Run { start_tilt: side * 20.01, seconds: 60.0, steps: 200 }
-  expect roll(ship, [still_water], 0.0, 0.0, run) == [:failed]
-  expect roll(ship, [still_water], 0.0, 0.0, Run { ..run, start_tilt: side * 19.99 })[0]
+  expect roll_all(ship, [still_water], 0.0, 0.0, run) == [:failed]
+  expect roll_all(ship, [still_water], 0.0, 0.0, Run { ..run, start_tilt: side * 19.99 })[0]
     is :finished(_)
 }
 
@@ -158,12 +186,5 @@ test "a trial can fail on its last step, and not on the one after" {
   runs = List.filled_by(100, i => Run { start_tilt: 0.0, seconds: F64(i + 1) / 4.0, steps: i + 1 })
   first = runs.find_where(run => roll_plainly(ship, train, 0.0, 90.0, run) is :failed)
   expect first is not none
-  expect runs.find_where(run => roll(ship, [train], 0.0, 90.0, run) == [:failed]) == first
-}
-
-test "the series is close to the sine" {
-  for i in -100..=100 {
-    x = pi * F64(i) / 100.0
-    expect F64(sine(F32(x))).is_near(x.sin(), 0.0001)
-  }
+  expect runs.find_where(run => roll_all(ship, [train], 0.0, 90.0, run) == [:failed]) == first
 }

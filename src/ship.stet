@@ -43,7 +43,7 @@ pub data Push { frequency: F64, phase: F64, slope: F64, weakening: F64 }
 pub fn Ship.frequency(self) -> F64 { tau / @roll_period }
 
 // `course` is in compass degrees.
-pub fn Ship.meet(self, wave: Wave, knots: F64, course: F64) -> Push {
+pub inline fn Ship.meet(self, wave: Wave, knots: F64, course: F64) -> Push {
   number = wave_number(wave.frequency)
   bearing = wave.from - course.to_radians()
   (along, across) = (number * bearing.cos(), number * bearing.sin())
@@ -63,7 +63,7 @@ pub fn Ship.meet(self, wave: Wave, knots: F64, course: F64) -> Push {
 // Grim's effective wave: how much of a wave acts as one of the ship's own length, with its crest
 // amidships. `span` is the wave's angle over half her length. This is 2 span sin(span) / (pi² -
 // span²), arranged so that it's exact where that would divide 0 by 0.
-fn effective_crest(span: F64) -> F64 {
+inline fn effective_crest(span: F64) -> F64 {
   gap = pi - span
   sinc = if gap == 0.0 { 1.0 } else { gap.sin() / gap }
   2.0 * span / (pi + span) * sinc
@@ -71,6 +71,8 @@ fn effective_crest(span: F64) -> F64 {
 
 // A trial starts at rest at `start_tilt` degrees, and takes `steps` equal steps in `seconds`.
 pub data Run { start_tilt: F64, seconds: F64, steps: Int where 1 <= it <= max_steps }
+
+pub fn Run.step_seconds(self) -> F64 { @seconds / F64(@steps) }
 
 pub data TooManySteps {}
 

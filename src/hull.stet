@@ -1,0 +1,148 @@
+// The ship's constants, in the form that the inner loops use.
+import ./rows { Row, lanes, zeros }
+import ./ship { Ship }
+
+// A table of this size fits in two registers, and one shuffle reads it for every lane.
+const table_size = 32
+
+pub data Hull {
+  stiffness: F32,  // the natural frequency squared
+  linear_damping: F32,
+  quadratic_damping: F32,
+  end: F32,
+  pieces: PieceTable,
+  later_pieces: List<Piece>,  // any that don't fit in the table
+  places: List<Place>,
+}
+
+// A segment of the righting curve, which gives the angular acceleration in place of the lever.
+pub data Piece { start: F32, intercept: F32, slope: F32 }
+
+// Where a piece of cargo is stowed.
+pub data Place { height: F32, offset: F32 }
+
+// Tilts are divided into equal cells. A lookup starts at the first piece of the tilt's cell, and
+// moves on once for each piece that starts inside the cell and below the tilt.
+pub data PieceTable {
+  cells_a_radian: F32,
+  most_starts: Int,  // in any one cell
+  first_pieces: [u32; table_size],
+  ends: [F32; table_size],  // NaN for the last piece, so that no tilt is past it
+  intercepts: [F32; table_size],
+  slopes: [F32; table_size],
+}
+
+pub fn Hull.new(ship: Ship) -> Hull {
+  stiffness = ship.frequency() * ship.frequency()
+  scale = stiffness / ship.curve.metacentric_height()
+  pieces = ship.curve.segments().map(segment => Piece {
+    start: F32(segment.start),
+    intercept: F32(scale * segment.intercept),
+    slope: F32(scale * segment.slope),
+  })
+
+  Hull {
+    stiffness: F32(stiffness),
+    linear_damping: F32(2.0 * ship.linear_damping * ship.frequency()),
+    quadratic_damping: F32(ship.quadratic_damping),
+    end: F32(ship.curve.end().to_radians()),
+    pieces: PieceTable.new(pieces.first_items(table_size)),
+    later_pieces: copy pieces[min(table_size, pieces.size)..],
+    places: ship.cargo.map(cargo => Place { height: F32(cargo.height), offset: F32(cargo.offset) }),
+  }
+}
+
+fn PieceTable.new(pieces: [Piece]) -> PieceTable {
+  require 1 <= pieces.size <= table_size
+
+  last_start = pieces[pieces.size - 1].start
+  var table = PieceTable {
+    cells_a_radian: if pieces.size == 1 { 0.0 } else { (F32(table_size) - 0.5) / last_start },
+    most_starts: 0,
+    first_pieces: [0; table_size],
+    ends: [F32.nan(); table_size],
+    intercepts: [0.0; table_size],
+    slopes: [0.0; table_size],
+  }
+
+  for i, piece in pieces {
+    table.intercepts[i] = piece.intercept
+    table.slopes[i] = piece.slope
+    if i > 0 { table.ends[i - 1] = piece.start }
+  }
+
+  start_cells = pieces[1..].map(piece => table.cell(piece.start))
+  for cell in 0..table_size {
+    table.first_pieces[cell] = u32(start_cells.count(start => start < cell))
+    table.most_starts = max(table.most_starts, start_cells.count(start => start == cell))
+  }
+
+  table
+}
+
+inline fn PieceTable.cell(self, size: F32) -> Int {
+  (size * @cells_a_radian).to_int_clamped(0, table_size - 1)
+}
+
+// Returns the still-water righting acceleration at each tilt, and the curve's slope there.
+pub inline fn Hull.righting(self, tilt: Row) -> (Row, Row) {
+  (first_pieces, ends) = (@pieces.first_pieces, @pieces.ends)
+  (intercepts, slopes) = (@pieces.intercepts, @pieces.slopes)
+  var size = zeros, index = [u32(0); lanes], slope = zeros, found = zeros
+  for k in 0..lanes {
+    size[k] = tilt[k].abs()
+    index[k] = first_pieces[@pieces.cell(size[k])]
+  }
+
+  // No index passes the last piece's. The masks only tell the compiler so.
+  for _ in 0..@pieces.most_starts {
+    for k in 0..lanes {
+      index[k] = if size[k] >= ends[index[k] & (table_size - 1)] { index[k] +% 1 } else { index[k] }
+    }
+  }
+
+  for k in 0..lanes {
+    slope[k] = slopes[index[k] & (table_size - 1)]
+    found[k] = slope[k].mul_add(size[k], intercepts[index[k] & (table_size - 1)])
+  }
+
+  for piece in @later_pieces {
+    var reached: u32 = 0
+    for k in 0..lanes {
+      reached |= if size[k] >= piece.start { u32(1) << k } else { 0 }
+    }
+
+    if reached == 0 { break }
+    for k in 0..lanes {
+      on_piece = piece.slope.mul_add(size[k], piece.intercept)
+      found[k] = if size[k] >= piece.start { on_piece } else { found[k] }
+      slope[k] = if size[k] >= piece.start { piece.slope } else { slope[k] }
+    }
+  }
+
+  for k in 0..lanes {
+    found[k] = if tilt[k] < 0.0 { -found[k] } else { found[k] }
+  }
+
+  (found, slope)
+}
+
+// What the waves do to the ship at one moment, as in ship.stet's equation.
+pub data Water { slope: Row = zeros, weakening: Row = zeros }
+
+pub inline fn Hull.acceleration(self, water: Water, righting: Row, rate: Row) -> Row {
+  var total = zeros
+  for k in 0..lanes {
+    undamped = (water.weakening[k] - 1.0).mul_add(righting[k], @stiffness * water.slope[k])
+    damping = @quadratic_damping.mul_add(rate[k].abs(), @linear_damping)
+    total[k] = (-damping).mul_add(rate[k], undamped)
+  }
+
+  total
+}
+
+// The size of the sideways force on each tonne. `downhill` is gravity's part of it, and `swing` is
+// the square of the rate of roll.
+pub inline fn Place.load(self, downhill: F32, acceleration: F32, swing: F32) -> F32 {
+  @offset.mul_add(swing, (-@height).mul_add(acceleration, downhill)).abs()
+}

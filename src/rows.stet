@@ -1,0 +1,44 @@
+// A row holds one number for each SIMD lane.
+
+// That's two vectors with AVX-512, so one has work to do while the other waits for a result.
+pub const lanes = 32
+
+pub type Row = [F32; lanes]
+
+pub const zeros: Row = [0.0; lanes]
+
+pub inline fn moved(from: Row, rate: Row, time: Row) -> Row {
+  var to = zeros
+  for k in 0..lanes { to[k] = rate[k].mul_add(time[k], from[k]) }
+  to
+}
+
+pub inline fn add(a: Row, b: Row) -> Row {
+  var sum = zeros
+  for k in 0..lanes { sum[k] = a[k] + b[k] }
+  sum
+}
+
+// This is one instruction, where `max` takes more to handle NaNs.
+pub inline fn larger(a: F32, b: F32) -> F32 {
+  if a > b { a } else { b }
+}
+
+// The Taylor series of sin(x) / x, in powers of x², with the highest first.
+const sine_series: [F32; 7] = [
+  1.0 / 6_227_020_800.0,
+  -1.0 / 39_916_800.0,
+  1.0 / 362_880.0,
+  -1.0 / 5040.0,
+  1.0 / 120.0,
+  -1.0 / 6.0,
+  1.0,
+]
+
+// It's within 0.0001 of the sine for up to half a turn either way.
+pub inline fn sine(x: F32) -> F32 {
+  square = x * x
+  var sum = sine_series[0]
+  for i in 1..7 { sum = sum.mul_add(square, sine_series[i]) }
+  x * sum
+}
