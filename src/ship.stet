@@ -8,7 +8,7 @@ import math { pi, tau }
 import ./curve { Curve }
 import ./sea { Sea, Wave, wave_number }
 
-const metres_a_second_in_a_knot = 1852.0 / 3600.0
+pub const metres_a_second_in_a_knot = 1852.0 / 3600.0
 
 // After more steps than this, rounding to 32 bits has spoiled the waves' phases.
 pub const max_steps = 1 << 24
