@@ -1,0 +1,80 @@
+import random
+import ./encounter { wave_rows }
+import ./samples { any_ship, box_ship, sea_for }
+import ./sea { Train, Wave }
+import ./ship { Ship }
+
+// Reads `blocks` blocks from a window that's made for `steps`, and checks some steps of each.
+fn expect_true_water(
+  ship: Ship,
+  train: Train,
+  knots: F64,
+  course: F64,
+  spacing: Spacing,
+  steps: Int,
+  blocks: Int,
+) -> Accuracy {
+  (rows, window, dt) = (wave_rows(ship, train), Window.new(steps, spacing), 0.2)
+  passages = [
+    Passage { waves: rows, heading: Heading.new(ship, 3.0, 10.0) },
+    Passage { waves: rows, heading: Heading.new(ship, knots, course) },
+  ]
+
+  pushes = train.waves.map(wave => ship.meet(wave, knots, course))
+  var surface = Surface.new(window, spacing, dt)
+  var water = List.filled(surface.block_steps(), Water {})
+  for block in -1..blocks {
+    surface.read_block(window, passages, block, edit water)
+    Accuracy { deviation, blur } = surface.accuracy
+    for step in [0, 1, water.size / 2 + 1, water.size - 1] {
+      time = dt * F64(block * water.size + step)
+      slope = pushes.sum(push => push.slope * (push.frequency * time + push.phase).sin())
+      weakening = pushes.sum(push => push.weakening * (push.frequency * time + push.phase).cos())
+
+      // The error is worst at a window's ends. Rounding also leaks a little into the other signal.
+      (slope_size, weakening_size) = (F64(deviation.slope[1]), F64(deviation.weakening[1]))
+      expect F64(water[step].slope[1]).is_near(
+        slope,
+        F64(blur.slope[1]) + 10.0 * wave_error * (slope_size + 0.01 * weakening_size),
+      )
+      expect F64(water[step].weakening[1]).is_near(
+        weakening,
+        F64(blur.weakening[1]) + 10.0 * wave_error * (weakening_size + 0.01 * slope_size),
+      )
+      expect water[step].slope[2] == 0.0 and water[step].weakening[lanes - 1] == 0.0
+    }
+  }
+
+  surface.accuracy
+}
+
+test "the water is the sum of the waves, from one window to the next" (seed: u32) {
+  set_time_limit(120s)
+  var rng = random.new(seed)
+  ship = any_ship(edit rng)
+  train = sea_for(ship, 9.0 * rng.float(), 6.0 + 12.0 * rng.float()).train(seed, 0)
+  _ = expect_true_water(
+    ship,
+    train,
+    25.0 * rng.float(),
+    360.0 * rng.float(),
+    2 + rng.below(7),
+    1,
+    12,
+  )
+}
+
+test "each size of window is accurate to its end" {
+  set_time_limit(120s)
+  (steps, blocks) = each((600, 45), (9000, 172))
+  train = sea_for(box_ship(), 6.0).train(1, 0)
+  Accuracy { deviation, blur } = expect_true_water(box_ship(), train, 12.0, 50.0, 2, steps, blocks)
+  expect 0.0 < blur.slope[1] < 0.001 * deviation.slope[1]
+  expect 0.0 < blur.weakening[1] < 0.001 * deviation.weakening[1]
+}
+
+test "so is a wave that she keeps pace with, or overtakes" {
+  train = Train { waves: [Wave { amplitude: 3.0, frequency: 1.0, phase: 1.0, from: 0.0 }] }
+  knots = 2.0 * sea.gravity * 3600.0 / 1852.0 + each(-3.0, 0.0, 0.05, 6.0, 20.0)
+  _ = expect_true_water(box_ship(), train, knots, 120.0, 4, 1, 3)
+}
