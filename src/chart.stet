@@ -1,11 +1,20 @@
-// Runs a study's trials at every speed and course.
+// Runs a study's trials at every speed and course. All are sketched, and those that the chart
+// depends on are then rolled in full.
 import parallel
+import ./encounter { WaveRow, wave_rows }
 import ./lanes { Trial }
-import ./outcome { Outcome }
+import ./rows
+import ./screen { Course, Verdict }
 import ./sea { Train }
 import ./ship { Run }
 import ./study { Study }
 import ./tally { Grade, Tally, stays_under }
+
+// No more trains than this are in memory at once.
+const trains_at_once = 256
+
+// A core sketches about this many trials at a time.
+const sector_trials = 800
 
 // One speed's results. Tally number `i` is for the course `i * course_step`.
 pub data Ring { knots: F64, run: Run, tallies: List<Tally> }
@@ -14,33 +23,46 @@ pub fn Ring.grades(self) -> List<Grade> { @tallies.map(tally => tally.grade()) }
 
 // Returns a ring for each of the study's speeds.
 pub fn survey(study: Study) -> List<Ring> {
-  claim if succeeds {
+  tested claim if succeeds {
     result.size == study.speeds.size and every i, ring in result {
-      identical(ring.knots, study.speeds[i]) and is_faithful(ring, study, trains_of(study))
+      identical(ring.knots, study.speeds[i]) and is_faithful(ring, study)
     }
   }
 
   // All the runs are planned first, so one that's too long is refused before any work.
-  runs = study.speeds.map(
-    knots => study.ship.plan_run(study.sea, knots, study.start_tilt, 60.0 * study.minutes)
-  )
-  trains = trains_of(study)
-  var rings = List<Ring>()
-  for i, knots in study.speeds { rings.push(survey_ring(study, trains, knots, runs[i])) }
+  var rings = study.speeds.map(knots => Ring {
+    knots,
+    run: study.ship.plan_run(study.sea, knots, study.start_tilt, 60.0 * study.minutes),
+    tallies: List.filled(study.course_count(), Tally.of([], study.limits)),
+  })
+
+  // Every speed and course meets the same trains, so that luck doesn't favour one over its
+  // neighbour.
+  for first in 0..study.trials by trains_at_once {
+    trains = parallel.filled_by(
+      min(trains_at_once, study.trials - first),
+      i => study.sea.train(study.seed, first + i),
+    )
+    doubts = sketch_all(study, trains, edit rings)
+    settle(study, trains, doubts, edit rings)
+  }
+
   rings
 }
 
-// Every speed and course meets the same trains, so that luck doesn't favour one over its neighbour.
-fn trains_of(study: Study) -> List<Train> {
-  claim result.size == study.trials
-
-  parallel.filled_by(study.trials, number => study.sea.train(study.seed, number))
-}
-
-// Every course has a tally, and each says just what happened in that course's own trials.
-spec fn is_faithful(ring: Ring, study: Study, trains: [Train]) -> Bool {
+// Every course has a tally, and each says just what rolling all its trials in full would.
+spec fn is_faithful(ring: Ring, study: Study) -> Bool {
+  trains = List.filled_by(study.trials, number => study.sea.train(study.seed, number))
   ring.tallies.size == study.course_count() and every i, tally in ring.tallies {
-    outcomes = roll_course(study, trains, ring.knots, i, ring.run)
+    trials = List.filled_by(study.trials, train => Trial {
+      train,
+      knots: ring.knots,
+      course: F64(study.course(i)),
+      run: ring.run,
+      last_step: ring.run.steps,
+    })
+
+    outcomes = lanes.roll(study.ship, trains, trials)
     tally.trials == study.trials
       and tally.failures == outcomes.count(outcome => outcome is :failed)
       and (tally.grade() == :calm)
@@ -48,23 +70,74 @@ spec fn is_faithful(ring: Ring, study: Study, trains: [Train]) -> Bool {
   }
 }
 
-fn survey_ring(study: Study, trains: [Train], knots: F64, run: Run) -> Ring {
-  require trains.size == study.trials
+// Neighbouring courses at one speed.
+data Sector { ring: Size, first: Size, count: Size }
 
-  claim identical(result.knots, knots) and is_faithful(result, study, trains)
+// A trial that has to be rolled in full.
+data Doubt { ring: Size, course: Size, train: Size, last_step: Size }
 
-  tallies = parallel.filled_by(
-    study.course_count(),
-    i => Tally.of(roll_course(study, trains, knots, i, run), study.limits),
-  )
-  Ring { knots, run, tallies }
+// Counts the trials that their sketches settle, and returns the rest.
+fn sketch_all(study: Study, trains: [Train], edit rings: List<Ring>) -> List<Doubt> {
+  waves = parallel.map(trains, train => wave_rows(study.ship, train))
+  width = sector_trials.ceil_div(trains.size)
+  var sectors = List<Sector>(), doubts = List<Doubt>()
+  for ring in reverse 0..rings.size {
+    for first in 0..study.course_count() by width {
+      sectors.push(Sector { ring, first, count: min(width, study.course_count() - first) })
+    }
+  }
+
+  found = parallel.map(sectors, sector => sketch_sector(study, waves, rings[sector.ring], sector))
+  for i, sector in sectors {
+    for j, verdicts in found[i] {
+      var grades = List<Grade>()
+      for train, verdict in verdicts {
+        match verdict {
+          :sure(grade) => grades.push(grade)
+          :doubtful(last_step) =>
+            doubts.push(Doubt { ring: sector.ring, course: sector.first + j, train, last_step })
+        }
+      }
+
+      rings[sector.ring].tallies[sector.first + j].add(
+        Tally.of_grades(grades, study.limits.forces.size)
+      )
+    }
+  }
+
+  doubts
 }
 
-fn roll_course(study: Study, trains: [Train], knots: F64, index: Int, run: Run) -> List<Outcome> {
-  claim result.size == trains.size
+fn sketch_sector(
+  study: Study,
+  waves: [List<WaveRow>],
+  ring: Ring,
+  sector: Sector,
+) -> List<List<Verdict>> {
+  courses = List.filled_by(sector.count, i => Course {
+    degrees: F64(study.course(sector.first + i)),
+    worst: ring.tallies[sector.first + i].peaks,
+  })
 
-  course = F64(study.course(index))
-  trials =
-    List.filled_by(trains.size, train => Trial { train, knots, course, run, last_step: run.steps })
-  lanes.roll(study.ship, trains, trials)
+  screen.screen(study, waves, ring.knots, ring.run, courses)
+}
+
+// Rolls the doubtful trials, with those of a like length side by side, and counts them.
+fn settle(study: Study, trains: [Train], take doubts: List<Doubt>, edit rings: List<Ring>) {
+  doubts.sort_by_int(doubt => -doubt.last_step)
+  found = parallel.map(doubts.chunks(rows.lanes).list(), batch => {
+    lanes.roll(study.ship, trains, batch.map(doubt => Trial {
+      train: doubt.train,
+      knots: rings[doubt.ring].knots,
+      course: F64(study.course(doubt.course)),
+      run: rings[doubt.ring].run,
+      last_step: doubt.last_step,
+    }))
+  })
+
+  for i, doubt in doubts {
+    rings[doubt.ring].tallies[doubt.course].add(
+      Tally.of([found[i / rows.lanes][i % rows.lanes]], study.limits)
+    )
+  }
 }

@@ -1,7 +1,10 @@
+import random
 import ./plain { roll_plainly }
-import ./samples { small_study }
+import ./reference { roll_for_reference }
+import ./samples { any_study, small_study }
 
 test "the chart agrees with rolling every trial plainly, and judging it by hand" {
+  set_max_claim_steps(1_000_000_000)
   set_time_limit(120s)
   entered = study.parse(small_study)
   rings = survey(entered)
@@ -28,6 +31,48 @@ test "the chart agrees with rolling every trial plainly, and judging it by hand"
       }
     }
   }
+}
+
+fn expect_reference_tallies(entered: Study) {
+  trains = List.filled_by(entered.trials, number => entered.sea.train(entered.seed, number))
+  for ring in survey(entered) {
+    for i, tally in ring.tallies {
+      outcomes =
+        roll_for_reference(entered.ship, trains, ring.knots, F64(entered.course(i)), ring.run)
+      expect tally == Tally.of(outcomes, entered.limits)
+    }
+  }
+}
+
+test "every tally is the same as from rolling every trial in full" (seed: u32) {
+  set_time_limit(120s)
+  var rng = random.new(seed)
+  expect_reference_tallies(any_study(edit rng))
+}
+
+test "so it is with more trains than are held at once" {
+  set_time_limit(120s)
+  expect_reference_tallies(Study {
+    ..quick_study(),
+    course_step: 360,
+    trials: trains_at_once + 5,
+    minutes: 0.5,
+  })
+}
+
+test "a limit that a peak just reaches, or just misses, is judged by the full roll" {
+  set_time_limit(120s)
+  entered = Study { ..quick_study(), course_step: 360, trials: 8, minutes: 0.5 }
+  worst = survey(entered)[0].tallies[0].peaks else panic("no trial fails")
+  (tilt, force, over_limits) = each(
+    (worst.tilt, 1e6, 1),
+    (worst.tilt + 1e-9, 1e6, 0),
+    (90.0, worst.forces[0], 1),
+    (90.0, worst.forces[0] + 1e-9, 0),
+  )
+
+  limited = Study { ..entered, limits: tally.Limits { tilt, forces: [force] } }
+  expect survey(limited)[0].tallies[0].over_limits == over_limits
 }
 
 fn quick_study() -> Study {

@@ -1,6 +1,6 @@
 // The fast Fourier transform, with a separate signal in each lane.
 import math { tau }
-import ./rows { lanes }
+import ./rows { Row, add, lanes, subtract, zeros }
 
 // One item from each of two transforms that are done together. It's four rows: the real and the
 // imaginary part for the first, and then for the second.
@@ -41,35 +41,58 @@ simd fn split_in_four(edit slots: [Slot], circle: [Phasor]) {
   (quarter, stride) = (slots.size / 4, circle.size / slots.size)
   for i in 0..quarter {
     (once, twice, thrice) = (circle[i * stride], circle[2 * i * stride], circle[3 * i * stride])
-    (a, b, c, d) = (i, i + quarter, i + 2 * quarter, i + 3 * quarter)
     for part in 0..2 {
-      (re, im) = (2 * part * lanes, (2 * part + 1) * lanes)
-      var out = [[F32(0); lanes]; 8]
-      for k in 0..lanes {
-        (sum_re, sum_im) =
-          (slots[a][re + k] + slots[c][re + k], slots[a][im + k] + slots[c][im + k])
-        (gap_re, gap_im) =
-          (slots[a][re + k] - slots[c][re + k], slots[a][im + k] - slots[c][im + k])
-        (odd_re, odd_im) =
-          (slots[b][re + k] + slots[d][re + k], slots[b][im + k] + slots[d][im + k])
-        (side_re, side_im) =
-          (slots[d][im + k] - slots[b][im + k], slots[b][re + k] - slots[d][re + k])
-        (out[0][k], out[1][k]) = (sum_re + odd_re, sum_im + odd_im)
-        (out[2][k], out[3][k]) = once.turn(gap_re + side_re, gap_im + side_im)
-        (out[4][k], out[5][k]) = twice.turn(sum_re - odd_re, sum_im - odd_im)
-        (out[6][k], out[7][k]) = thrice.turn(gap_re - side_re, gap_im - side_im)
-      }
-
-      for j in 0..4 {
-        edit slot = slots[i + j * quarter]
-        for k in 0..lanes {
-          (slot[re + k], slot[im + k]) = (out[2 * j][k], out[2 * j + 1][k])
-        }
-      }
+      (a, b) = (load(slots[i], part), load(slots[i + quarter], part))
+      (c, d) = (load(slots[i + 2 * quarter], part), load(slots[i + 3 * quarter], part))
+      (sum, gap, odd, side) = (a.plus(c), a.minus(c), b.plus(d), b.minus(d).times_i())
+      store(edit slots[i], part, sum.plus(odd))
+      store(edit slots[i + quarter], part, gap.plus(side).turned(once))
+      store(edit slots[i + 2 * quarter], part, sum.minus(odd).turned(twice))
+      store(edit slots[i + 3 * quarter], part, gap.minus(side).turned(thrice))
     }
   }
 }
 
-pub inline fn Phasor.turn(self, re: F32, im: F32) -> (F32, F32) {
-  ((-@sin).mul_add(im, @cos * re), @sin.mul_add(re, @cos * im))
+// A complex number in each lane.
+pub data Complex { re: Row, im: Row }
+
+// Which of a slot's two transforms.
+pub type Part = Int where 0 <= it < 2
+
+pub inline fn load(slot: Slot, part: Part) -> Complex {
+  var re = zeros, im = zeros
+  for k in 0..lanes {
+    (re[k], im[k]) = (slot[2 * part * lanes + k], slot[(2 * part + 1) * lanes + k])
+  }
+
+  Complex { re, im }
+}
+
+pub inline fn store(edit slot: Slot, part: Part, value: Complex) {
+  for k in 0..lanes { slot[2 * part * lanes + k] = value.re[k] }
+  for k in 0..lanes { slot[(2 * part + 1) * lanes + k] = value.im[k] }
+}
+
+pub inline fn Complex.plus(self, other: Complex) -> Complex {
+  Complex { re: add(@re, other.re), im: add(@im, other.im) }
+}
+
+pub inline fn Complex.minus(self, other: Complex) -> Complex {
+  Complex { re: subtract(@re, other.re), im: subtract(@im, other.im) }
+}
+
+inline fn Complex.times_i(self) -> Complex {
+  var re = zeros
+  for k in 0..lanes { re[k] = -@im[k] }
+  Complex { re, im: @re }
+}
+
+pub inline fn Complex.turned(self, by: Phasor) -> Complex {
+  var re = zeros, im = zeros
+  for k in 0..lanes {
+    re[k] = (-by.sin).mul_add(@im[k], by.cos * @re[k])
+    im[k] = by.sin.mul_add(@re[k], by.cos * @im[k])
+  }
+
+  Complex { re, im }
 }

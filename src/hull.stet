@@ -1,5 +1,5 @@
 // The ship's constants, in the form that the inner loops use.
-import ./rows { Row, lanes, zeros }
+import ./rows { Row, any_lane, lanes, moved, zeros }
 import ./ship { Ship }
 
 // A table of this size fits in two registers, and one shuffle reads it for every lane.
@@ -84,11 +84,11 @@ inline fn PieceTable.cell(self, size: F32) -> Int {
   (size * @cells_a_radian).to_int_clamped(0, table_size - 1)
 }
 
-// Returns the still-water righting acceleration at each tilt, and the curve's slope there.
-pub inline fn Hull.righting(self, tilt: Row) -> (Row, Row) {
+// Returns the intercept and the slope of the piece that each tilt is on.
+inline fn Hull.pieces_at(self, tilt: Row) -> (Row, Row) {
   (first_pieces, ends) = (@pieces.first_pieces, @pieces.ends)
   (intercepts, slopes) = (@pieces.intercepts, @pieces.slopes)
-  var size = zeros, index = [u32(0); lanes], slope = zeros, found = zeros
+  var size = zeros, index = [u32(0); lanes], intercept = zeros, slope = zeros
   for k in 0..lanes {
     size[k] = tilt[k].abs()
     index[k] = first_pieces[@pieces.cell(size[k])]
@@ -102,29 +102,51 @@ pub inline fn Hull.righting(self, tilt: Row) -> (Row, Row) {
   }
 
   for k in 0..lanes {
+    intercept[k] = intercepts[index[k] & (table_size - 1)]
     slope[k] = slopes[index[k] & (table_size - 1)]
-    found[k] = slope[k].mul_add(size[k], intercepts[index[k] & (table_size - 1)])
   }
 
   for piece in @later_pieces {
-    var reached: u32 = 0
+    if not any_lane(k => size[k] >= piece.start) { break }
     for k in 0..lanes {
-      reached |= if size[k] >= piece.start { u32(1) << k } else { 0 }
-    }
-
-    if reached == 0 { break }
-    for k in 0..lanes {
-      on_piece = piece.slope.mul_add(size[k], piece.intercept)
-      found[k] = if size[k] >= piece.start { on_piece } else { found[k] }
+      intercept[k] = if size[k] >= piece.start { piece.intercept } else { intercept[k] }
       slope[k] = if size[k] >= piece.start { piece.slope } else { slope[k] }
     }
   }
 
+  (intercept, slope)
+}
+
+// The still-water righting acceleration.
+pub inline fn Hull.righting(self, tilt: Row) -> Row {
+  (intercept, slope) = @pieces_at(tilt)
+  var found = zeros
   for k in 0..lanes {
-    found[k] = if tilt[k] < 0.0 { -found[k] } else { found[k] }
+    size = slope[k].mul_add(tilt[k].abs(), intercept[k])
+    found[k] = if tilt[k] < 0.0 { -size } else { size }
   }
 
-  (found, slope)
+  found
+}
+
+// The righting acceleration on one piece of the curve, to one side.
+pub data Line { intercept: Row, slope: Row }
+
+pub inline fn Hull.line_at(self, tilt: Row) -> Line {
+  (to_starboard, slope) = @pieces_at(tilt)
+  var intercept = zeros
+  for k in 0..lanes {
+    intercept[k] = if tilt[k] < 0.0 { -to_starboard[k] } else { to_starboard[k] }
+  }
+
+  Line { intercept, slope }
+}
+
+pub inline fn Line.at(self, tilt: Row) -> Row { moved(@intercept, @slope, tilt) }
+
+// How much more the damping slows her for each bit more of this rate.
+pub inline fn Hull.damping_slope(self, rate: F32) -> F32 {
+  (2.0 * @quadratic_damping).mul_add(rate.abs(), @linear_damping)
 }
 
 // What the waves do to the ship at one moment, as in ship.stet's equation.

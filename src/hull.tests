@@ -11,7 +11,7 @@ test "a lookup finds the last piece that starts at or below the tilt" (seed: u32
     start = F32(segment.start)
     var tilt = zeros
     tilt[..5].copy_from([start, -start, start.nextafter(0.0), start * 1.01, 100.0])
-    (righting, slope) = hull.righting(tilt)
+    (righting, slope) = (hull.righting(tilt), hull.pieces_at(tilt).1)
     for k in 0..5 {
       on = segments.last_where(other => F32(other.start) <= tilt[k].abs())
         else panic("0 is a start")

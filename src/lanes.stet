@@ -239,13 +239,13 @@ simd fn integrate(
     waves.now = water[2 * count]
     for step in 0..count {
       rate1 = rate
-      a1 = hull.acceleration(water[2 * step], hull.righting(tilt).0, rate1)
-      righting2 = hull.righting(moved(tilt, rate1, half_dt)).0
+      a1 = hull.acceleration(water[2 * step], hull.righting(tilt), rate1)
+      righting2 = hull.righting(moved(tilt, rate1, half_dt))
       rate2 = moved(rate1, a1, half_dt)
       a2 = hull.acceleration(water[2 * step + 1], righting2, rate2)
       rate3 = moved(rate1, a2, half_dt)
-      righting3 = hull.righting(moved(tilt, rate2, half_dt)).0
-      righting4 = hull.righting(moved(tilt, rate3, dt)).0
+      righting3 = hull.righting(moved(tilt, rate2, half_dt))
+      righting4 = hull.righting(moved(tilt, rate3, dt))
       record.note(hull, water[2 * step], tilt, rate1, a1)
       a3 = hull.acceleration(water[2 * step + 1], righting3, rate3)
       rate4 = moved(rate1, a3, dt)

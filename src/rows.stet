@@ -7,6 +7,13 @@ pub type Row = [F32; lanes]
 
 pub const zeros: Row = [0.0; lanes]
 
+// A row that's copied whole is kept in memory, and one that's copied like this in registers.
+pub inline fn loaded(row: Row) -> Row {
+  var held = zeros
+  for k in 0..lanes { held[k] = row[k] }
+  held
+}
+
 pub inline fn moved(from: Row, rate: Row, time: Row) -> Row {
   var to = zeros
   for k in 0..lanes { to[k] = rate[k].mul_add(time[k], from[k]) }
@@ -17,6 +24,21 @@ pub inline fn add(a: Row, b: Row) -> Row {
   var sum = zeros
   for k in 0..lanes { sum[k] = a[k] + b[k] }
   sum
+}
+
+pub inline fn subtract(a: Row, b: Row) -> Row {
+  var difference = zeros
+  for k in 0..lanes { difference[k] = a[k] - b[k] }
+  difference
+}
+
+pub inline fn any_lane(is_true: fn(Size) -> Bool) -> Bool {
+  var found: u32 = 0
+  for k in 0..lanes {
+    found |= if is_true(k) { u32(1) << k } else { 0 }
+  }
+
+  found != 0
 }
 
 // This is one instruction, where `max` takes more to handle NaNs.

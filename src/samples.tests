@@ -5,6 +5,7 @@ import ./curve { Curve, Point }
 import ./outcome { Outcome, Peaks }
 import ./sea { Sea, WaveSystem }
 import ./ship { Cargo, Run, Ship }
+import ./study { Study }
 import ./tally { Limits, Tally }
 
 pub fn curve_of(pairs: [(F64, F64)]) -> Curve {
@@ -66,6 +67,26 @@ pub fn sea_for(ship: Ship, height: F64, period: F64 = 12.0) -> Sea {
   Sea {
     systems: [WaveSystem { height, period, from: 0.0, spread: 20.0, peakedness: 3.3 }],
     resonance: ship.frequency(),
+  }
+}
+
+// It has a few short trials, which start far enough over that some reach a limit or fail.
+pub fn any_study(edit rng: random.Rng) -> Study {
+  ship = any_ship(edit rng)
+  end = ship.curve.end()
+  Study {
+    sea: sea_for(ship, 14.0 * rng.float(), 9.0 + 7.0 * rng.float()),
+    limits: Limits {
+      tilt: end * rng.float(),
+      forces: ship.cargo.map(cargo => cargo.tonnes * 9.0 * rng.float()),
+    },
+    speeds: [25.0 * rng.float()],
+    course_step: 120,
+    trials: 3 + rng.below(8),
+    minutes: 0.3 + 0.3 * rng.float(),
+    seed: rng.below(1000),
+    start_tilt: 0.01 + 0.9 * end * rng.float().powi(2),
+    ship,
   }
 }
 

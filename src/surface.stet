@@ -4,14 +4,16 @@
 // transform makes a whole window of samples. A wave's frequency falls between the transform's bins,
 // so it's spread over the nearest few by a Kaiser-Bessel kernel. The kernel tapers the window and
 // the spline dulls short waves, both by known factors, which are divided out.
+import hint
 import math { pi, tau }
 import ./encounter { Heading, WaveRow, fraction, sine_of_turns }
-import ./fourier { Phasor, Slot, empty_slot }
+import ./fourier { Complex, Part, Phasor, Slot, empty_slot }
 import ./hull { Water }
 import ./rows { Row, lanes, sine, zeros }
+import ./ship { Run }
 
 // The water is given out in blocks of this many spacings.
-pub const block_spacings = 8
+pub const block_spacings = 4
 pub const max_spacing = 8
 
 // The steps from one sample to the next.
@@ -19,9 +21,12 @@ pub type Spacing = Int where 2 <= it <= max_spacing
 
 // The bins that a wave is spread over, and the kernel's shape. With these, the middle two thirds of
 // a window have each wave to within about `wave_error` of its size.
-const taps = 6
-const kernel_shape = 12.35
-pub const wave_error = 1e-4
+const taps = 8
+const kernel_shape = 16.6
+const wave_error = 5e-6
+
+// The lanes' oscillators wander from a true wave by up to this share in each step, from rounding.
+const step_error = 1e-9
 
 // The bins below 0 that a slow wave can reach.
 const margin = taps / 2
@@ -40,7 +45,7 @@ pub data Sample { slot: u16, is_odd: Bool, scale: F32 }
 
 // Returns the smallest window that lasts for a run, or the largest that suits the cache.
 pub fn Window.new(steps: Int, spacing: Spacing) -> Window {
-  needed = steps / spacing + 3 * block_spacings
+  needed = steps / spacing + 2 * block_spacings
   size = [128, 512].first_where(size => needed <= 2 * (size / 3)) else 2048
   samples = List.filled_by(2 * (size / 3), i => {
     time = i - size / 3
@@ -59,9 +64,13 @@ pub fn Window.new(steps: Int, spacing: Spacing) -> Window {
 // The train that a lane meets, and how.
 pub data Passage { waves: [WaveRow], heading: Heading }
 
-// How large each lane's water is, and the most that the spline and the waves left out can add to
-// it.
-pub data Accuracy { deviation: Water = Water {}, blur: Water = Water {} }
+// How far the water may be from that in lanes.stet.
+pub data Accuracy {
+  deviation: Water = Water {},  // the standard deviation of the water itself
+  share: F32,                   // the error in each wave, as a share of it
+  blur: Water = Water {},       // the most that the spline and the waves left out can add
+  blur_time: F32,               // all of the blur turns by a radian in less than this
+}
 
 pub type Surface {
   pub readonly accuracy: Accuracy,
@@ -71,15 +80,21 @@ pub type Surface {
   first: Int,  // the number of the window's first sample
 }
 
-pub fn Surface.new(window: Window, spacing: Spacing, dt: F64) -> Surface {
+pub fn Surface.new(window: Window, spacing: Spacing, run: Run) -> Surface {
+  dt = run.step_seconds()
+  accuracy = Accuracy {
+    share: F32(wave_error + step_error * F64(run.steps)),
+    blur_time: F32(F64(spacing) * dt / (tau * most_turns)),
+  }
+
   slots = List.filled(margin + window.circle.size / 2, empty_slot)
-  Surface { accuracy: Accuracy {}, spacing, dt, slots, first: 0 }
+  Surface { accuracy, spacing, dt, slots, first: 0 }
 }
 
 pub fn Surface.block_steps(self) -> Size { block_spacings * @spacing }
 
-// Writes the water at each step of a block. A run asks for its blocks in order, and begins with
-// block -1, which is before its start.
+// Writes the water at each half step of a block, including both its ends. A run has to ask for its
+// blocks in order, from 0.
 pub simd fn Surface.read_block(
   edit self,
   window: Window,
@@ -87,59 +102,66 @@ pub simd fn Surface.read_block(
   block: Int,
   edit water: [Water],
 ) {
-  require water.size >= @block_steps()
+  require water.size > 2 * @block_steps()
+
+  hint.no_inline()
 
   // The spline reads one sample before each spacing, and one after it.
   first = block * block_spacings - 1
-  if block == -1 or first + block_spacings + 3 > @first + window.samples.size {
+  if block == 0 or first + block_spacings + 3 > @first + window.samples.size {
     @fill_window(window, passages, first)
   }
 
-  weights = spline_weights[@spacing]
-  var slopes = [zeros; 4], weakenings = [zeros; 4]
-  for i in 0..block_spacings + 3 {
-    sample = window.samples[first - @first + i]
-    (slot, at) = (@slots[sample.slot], if sample.is_odd { 2 * lanes } else { 0 })
-    for j in 0..3 {
+  weights = spline_weights[@spacing][..2 * @spacing]
+  samples = window.samples[first - @first..][..block_spacings + 3]
+  var a = @sample(samples[0]), b = @sample(samples[1]), c = @sample(samples[2])
+  for i in 0..block_spacings {
+    d = @sample(samples[i + 3])
+    for half, weight in weights {
+      edit out = water[2 * i * @spacing + half]
       for k in 0..lanes {
-        (slopes[j][k], weakenings[j][k]) = (slopes[j + 1][k], weakenings[j + 1][k])
+        out.weakening[k] = blend(weight, a.re[k], b.re[k], c.re[k], d.re[k])
+        out.slope[k] = blend(weight, a.im[k], b.im[k], c.im[k], d.im[k])
       }
     }
 
     for k in 0..lanes {
-      weakenings[3][k] = sample.scale * slot[at + k]
-      slopes[3][k] = sample.scale * slot[at + lanes + k]
+      (a.re[k], b.re[k], c.re[k]) = (b.re[k], c.re[k], d.re[k])
+      (a.im[k], b.im[k], c.im[k]) = (b.im[k], c.im[k], d.im[k])
     }
+  }
 
-    if i < 3 { continue }
-    for step in 0..@spacing {
-      edit out = water[(i - 3) * @spacing + step]
-      for k in 0..lanes {
-        out.slope[k] = blend(weights[step], slopes, k)
-        out.weakening[k] = blend(weights[step], weakenings, k)
-      }
-    }
+  edit last = water[2 * @block_steps()]
+  for k in 0..lanes {
+    last.weakening[k] = blend(weights[0], a.re[k], b.re[k], c.re[k], 0.0)
+    last.slope[k] = blend(weights[0], a.im[k], b.im[k], c.im[k], 0.0)
   }
 }
 
-inline fn blend(weights: [F32; 4], samples: [Row; 4], k: Size) -> F32 {
-  require k < lanes
+inline fn Surface.sample(self, sample: Sample) -> Complex {
+  tapered = fourier.load(@slots[sample.slot], Int(sample.is_odd))
+  var re = zeros, im = zeros
+  for k in 0..lanes {
+    (re[k], im[k]) = (sample.scale * tapered.re[k], sample.scale * tapered.im[k])
+  }
 
-  var sum = weights[0] * samples[0][k]
-  for j in 1..4 { sum = weights[j].mul_add(samples[j][k], sum) }
-  sum
+  Complex { re, im }
 }
 
-// The cubic B-spline's weights, for each spacing and each step within it.
+inline fn blend(weight: [F32; 4], a: F32, b: F32, c: F32, d: F32) -> F32 {
+  weight[3].mul_add(d, weight[2].mul_add(c, weight[1].mul_add(b, weight[0] * a)))
+}
+
+// The cubic B-spline's weights, for each spacing and each half step within it.
 const spline_weights = all_spline_weights()
 
-fn all_spline_weights() -> [[[F32; 4]; max_spacing]; max_spacing + 1] {
-  var weights = [[[F32(0); 4]; max_spacing]; max_spacing + 1]
+fn all_spline_weights() -> [[[F32; 4]; 2 * max_spacing]; max_spacing + 1] {
+  var weights = [[[F32(0); 4]; 2 * max_spacing]; max_spacing + 1]
   for spacing in 1..=max_spacing {
-    for step in 0..spacing {
-      t = F32(step) / F32(spacing)
+    for half in 0..2 * spacing {
+      t = F32(half) / F32(2 * spacing)
       u = 1.0 - t
-      weights[spacing][step] = [
+      weights[spacing][half] = [
         u * u * u / 6.0,
         2.0 / 3.0 - t * t * (1.0 - t / 2.0),
         2.0 / 3.0 - u * u * (1.0 - u / 2.0),
@@ -155,8 +177,9 @@ fn all_spline_weights() -> [[[F32; 4]; max_spacing]; max_spacing + 1] {
 simd fn Surface.fill_window(edit self, window: Window, passages: [Passage], first: Int) {
   require passages.size <= lanes
 
+  hint.no_inline()
   @first = first
-  @accuracy = Accuracy {}
+  (@accuracy.deviation, @accuracy.blur) = (Water {}, Water {})
   @slots.fill(empty_slot)
   middle = F64(first + window.samples.size / 2)
   for lane, passage in passages {
@@ -176,11 +199,12 @@ simd fn Surface.fill_window(edit self, window: Window, passages: [Passage], firs
 inline fn Surface.spread(edit self, lane: Size, waves: WaveRow, heading: Heading, middle: F64) {
   require lane < lanes
 
-  (interval, size) = (F64(@spacing) * @dt, F64(2 * (@slots.size - margin)))
+  size = F64(2 * (@slots.size - margin))
+  var beyond = zeros
   var bins = [i32(0); lanes], weights = [zeros; taps], parts = [zeros; 4], totals = [zeros; 4]
   for k in 0..lanes {
     (frequency, slope, weakening) = heading.meet(waves, k)
-    turns = frequency * (interval / tau)
+    turns = as_rounded(frequency * (@dt / 4.0)) * (4.0 * F64(@spacing) / tau)
     is_kept = turns.abs() < most_turns
     kept_turns = if is_kept { turns.abs() } else { 0.0 }
     (gain, blur) = spline_effect(F32(kept_turns))
@@ -201,9 +225,10 @@ inline fn Surface.spread(edit self, lane: Size, waves: WaveRow, heading: Heading
 
     below = (kept_turns * size).floor()
     bins[k] = i32(F32(below).to_int_clamped(0, 1 << 20))
-    beyond = F32(kept_turns * size - below)
-    for tap in 0..taps { weights[tap][k] = kernel(F32(tap + 1 - margin) - beyond) }
+    beyond[k] = F32(kept_turns * size - below)
   }
+
+  for tap in 0..taps { weights[tap] = kernel(tap, beyond) }
 
   for k in 0..lanes {
     part = [parts[0][k], parts[1][k], parts[2][k], parts[3][k]]
@@ -222,6 +247,25 @@ inline fn Surface.spread(edit self, lane: Size, waves: WaveRow, heading: Heading
   @accuracy.deviation.weakening[lane] += total(totals[1])
   @accuracy.blur.slope[lane] += total(totals[2])
   @accuracy.blur.weakening[lane] += total(totals[3])
+}
+
+const sine_series = [
+  -1.0 / 39_916_800.0,
+  1.0 / 362_880.0,
+  -1.0 / 5040.0,
+  1.0 / 120.0,
+  -1.0 / 6.0,
+  1.0,
+]
+
+// An oscillator in lanes.stet holds the sine of its angle in a quarter of a step, rounded to 32
+// bits. This returns the angle that it then really turns by, so that the two don't drift apart.
+inline fn as_rounded(angle: F64) -> F64 {
+  square = angle * angle
+  var series = sine_series[0]
+  for i in 1..6 { series = series.mul_add(square, sine_series[i]) }
+  exact = angle * series
+  (F64(F32(exact)) - exact).mul_add(square.mul_add(0.5, 1.0), angle)
 }
 
 inline fn total(row: Row) -> F32 {
@@ -244,7 +288,7 @@ inline fn spline_effect(turns: F32) -> (F32, F32) {
 inline fn fourth_power(x: F32) -> F32 { (x * x) * (x * x) }
 
 // The Bessel function I0(shape * sqrt(y)), in powers of y, with the highest first.
-const kernel_terms = 15
+const kernel_terms = 19
 const kernel_series = bessel_series()
 
 fn bessel_series() -> [F32; kernel_terms] {
@@ -257,10 +301,18 @@ fn bessel_series() -> [F32; kernel_terms] {
   series
 }
 
-inline fn kernel(bins_away: F32) -> F32 {
-  y = (bins_away * bins_away).mul_add(F32(-1.0 / F64(margin * margin)), 1.0)
-  var sum = kernel_series[0]
-  for i in 1..kernel_terms { sum = sum.mul_add(y, kernel_series[i]) }
+inline fn kernel(tap: Int, beyond: Row) -> Row {
+  var y = zeros
+  for k in 0..lanes {
+    away = F32(tap + 1 - margin) - beyond[k]
+    y[k] = (away * away).mul_add(F32(-1.0 / F64(margin * margin)), 1.0)
+  }
+
+  var sum = zeros
+  for term in kernel_series {
+    for k in 0..lanes { sum[k] = sum[k].mul_add(y[k], term) }
+  }
+
   sum
 }
 
@@ -285,27 +337,24 @@ fn Surface.reflect_margin(edit self) {
 simd fn split_by_parity(edit slots: [Slot], circle: [Phasor]) {
   require slots.size >= 2, circle.size == 2 * slots.size
 
+  hint.no_inline()
   for i in 0..=slots.size / 2 {
     j = (slots.size - i) % slots.size
-    (low, high) = (rows_of(slots[i]), rows_of(slots[j]))
-    combine(edit slots[i], low, high, circle[i])
-    combine(edit slots[j], high, low, circle[j])
+    (low_forward, low_backward) = (amplitudes(slots[i], 0), amplitudes(slots[i], 1))
+    (high_forward, high_backward) = (amplitudes(slots[j], 0), amplitudes(slots[j], 1))
+    combine(edit slots[i], low_forward, high_backward, circle[i])
+    combine(edit slots[j], high_forward, low_backward, circle[j])
   }
 }
 
-inline fn rows_of(bin: Slot) -> [Row; 4] {
-  var rows = [zeros; 4]
-  for j in 0..4 {
-    for k in 0..lanes { rows[j][k] = bin[4 * k + j] }
-  }
-
-  rows
+inline fn amplitudes(bin: Slot, part: Part) -> Complex {
+  var re = zeros, im = zeros
+  for k in 0..lanes { re[k] = bin[4 * k + 2 * part] }
+  for k in 0..lanes { im[k] = bin[4 * k + 2 * part + 1] }
+  Complex { re, im }
 }
 
-inline fn combine(edit slot: Slot, own: [Row; 4], mirror: [Row; 4], phasor: Phasor) {
-  for k in 0..lanes {
-    (slot[k], slot[lanes + k]) = (own[0][k] + mirror[2][k], own[1][k] + mirror[3][k])
-    (slot[2 * lanes + k], slot[3 * lanes + k]) =
-      phasor.turn(own[0][k] - mirror[2][k], own[1][k] - mirror[3][k])
-  }
+inline fn combine(edit slot: Slot, forward: Complex, backward: Complex, phasor: Phasor) {
+  fourier.store(edit slot, 0, forward.plus(backward))
+  fourier.store(edit slot, 1, forward.minus(backward).turned(phasor))
 }

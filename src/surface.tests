@@ -2,7 +2,7 @@ import random
 import ./encounter { wave_rows }
 import ./samples { any_ship, box_ship, sea_for }
 import ./sea { Train, Wave }
-import ./ship { Ship }
+import ./ship { Push, Ship }
 
 // Reads `blocks` blocks from a window that's made for `steps`, and checks some steps of each.
 fn expect_true_water(
@@ -20,28 +20,34 @@ fn expect_true_water(
     Passage { waves: rows, heading: Heading.new(ship, knots, course) },
   ]
 
-  pushes = train.waves.map(wave => ship.meet(wave, knots, course))
-  var surface = Surface.new(window, spacing, dt)
-  var water = List.filled(surface.block_steps(), Water {})
-  for block in -1..blocks {
+  // The frequencies are those that the lanes' oscillators have, once they're rounded.
+  pushes = train.waves.map(wave => {
+    push = ship.meet(wave, knots, course)
+    Push { ..push, frequency: 4.0 / dt * F64(F32((push.frequency * dt / 4.0).sin())).asin() }
+  })
+
+  var surface =
+    Surface.new(window, spacing, Run { start_tilt: 0.0, seconds: dt * F64(steps), steps })
+  var water = List.filled(2 * surface.block_steps() + 1, Water {})
+  for block in 0..blocks {
     surface.read_block(window, passages, block, edit water)
-    Accuracy { deviation, blur } = surface.accuracy
-    for step in [0, 1, water.size / 2 + 1, water.size - 1] {
-      time = dt * F64(block * water.size + step)
+    Accuracy { deviation, share, blur, .. } = surface.accuracy
+    for half in [0, 1, water.size / 2 + 1, water.size - 1] {
+      time = dt * (F64(block * surface.block_steps()) + F64(half) / 2.0)
       slope = pushes.sum(push => push.slope * (push.frequency * time + push.phase).sin())
       weakening = pushes.sum(push => push.weakening * (push.frequency * time + push.phase).cos())
 
       // The error is worst at a window's ends. Rounding also leaks a little into the other signal.
       (slope_size, weakening_size) = (F64(deviation.slope[1]), F64(deviation.weakening[1]))
-      expect F64(water[step].slope[1]).is_near(
+      expect F64(water[half].slope[1]).is_near(
         slope,
-        F64(blur.slope[1]) + 10.0 * wave_error * (slope_size + 0.01 * weakening_size),
+        F64(blur.slope[1]) + 10.0 * F64(share) * (slope_size + 0.1 * weakening_size),
       )
-      expect F64(water[step].weakening[1]).is_near(
+      expect F64(water[half].weakening[1]).is_near(
         weakening,
-        F64(blur.weakening[1]) + 10.0 * wave_error * (weakening_size + 0.01 * slope_size),
+        F64(blur.weakening[1]) + 10.0 * F64(share) * (weakening_size + 0.1 * slope_size),
       )
-      expect water[step].slope[2] == 0.0 and water[step].weakening[lanes - 1] == 0.0
+      expect water[half].slope[2] == 0.0 and water[half].weakening[lanes - 1] == 0.0
     }
   }
 
@@ -60,15 +66,16 @@ test "the water is the sum of the waves, from one window to the next" (seed: u32
     360.0 * rng.float(),
     2 + rng.below(7),
     1,
-    12,
+    24,
   )
 }
 
 test "each size of window is accurate to its end" {
   set_time_limit(120s)
-  (steps, blocks) = each((600, 45), (9000, 172))
+  (steps, blocks) = each((600, 90), (9000, 344))
   train = sea_for(box_ship(), 6.0).train(1, 0)
-  Accuracy { deviation, blur } = expect_true_water(box_ship(), train, 12.0, 50.0, 2, steps, blocks)
+  Accuracy { deviation, blur, .. } =
+    expect_true_water(box_ship(), train, 12.0, 50.0, 2, steps, blocks)
   expect 0.0 < blur.slope[1] < 0.001 * deviation.slope[1]
   expect 0.0 < blur.weakening[1] < 0.001 * deviation.weakening[1]
 }

@@ -55,6 +55,36 @@ pub fn Tally.of(outcomes: [Outcome], limits: Limits) -> Tally {
   }
 }
 
+// Counts trials whose grades are known, and whose peaks are known not to be the worst.
+pub fn Tally.of_grades(grades: [Grade], cargo_count: Size) -> Tally {
+  claim result.trials == grades.size
+  claim result.failures == grades.count(grade => grade == :failing)
+  claim result.over_limits == grades.count(grade => grade == :rough)
+
+  failures = grades.count(grade => grade == :failing)
+  Tally {
+    trials: grades.size,
+    failures,
+    over_limits: grades.count(grade => grade == :rough),
+    peaks: if failures > 0 { none } else { worst_peaks([], cargo_count) },
+  }
+}
+
+pub fn Tally.add(edit self, other: Tally) {
+  claim @trials == old @trials + other.trials
+  claim @failures == old @failures + other.failures
+  claim @over_limits == old @over_limits + other.over_limits
+
+  @trials += other.trials
+  @failures += other.failures
+  @over_limits += other.over_limits
+  if other.peaks is some(peaks) {
+    if edit @peaks is some(worst) { worst.raise_to(peaks) }
+  } else {
+    @peaks = none
+  }
+}
+
 pub fn Tally.grade(self) -> Grade {
   if @failures > 0 { :failing } else if @over_limits > 0 { :rough } else { :calm }
 }
@@ -75,8 +105,7 @@ fn worst_peaks(outcomes: [Outcome], cargo_count: Size) -> Peaks? {
   var worst = Peaks { tilt: 0.0, forces: List.filled(cargo_count, 0.0) }
   for outcome in outcomes {
     :finished(peaks) = outcome else return none
-    worst.tilt = max(worst.tilt, peaks.tilt)
-    for i, force in peaks.forces { worst.forces[i] = max(worst.forces[i], force) }
+    worst.raise_to(peaks)
   }
 
   worst

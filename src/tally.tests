@@ -31,3 +31,29 @@ test "a failure is counted once, and hides the peaks" {
   expect tally == Tally { trials: 4, failures: 2, over_limits: 1, peaks: none }
   expect tally.grade() == :failing
 }
+
+test "two tallies add up to the tally of all their trials" {
+  outcomes = [
+    finished(25.0, 1.0, 9.0),
+    finished(1.0, 2.0, 1.0),
+    each(finished(3.0, 1.0, 1.0), :failed),
+  ]
+  split = each(0..=3)
+  var tally = Tally.of(outcomes[..split], limits)
+  tally.add(Tally.of(outcomes[split..], limits))
+  expect tally == Tally.of(outcomes, limits)
+}
+
+test "trials that are known only by their grades are counted, and raise no peak" {
+  var tally = Tally.of([finished(25.0, 1.0, 9.0)], limits)
+  tally.add(Tally.of_grades([:calm, :rough, :calm], 2))
+  expect tally == Tally {
+    trials: 4,
+    failures: 0,
+    over_limits: 2,
+    peaks: Peaks { tilt: 25.0, forces: [1.0, 9.0] },
+  }
+
+  tally.add(Tally.of_grades([:failing], 2))
+  expect tally == Tally { trials: 5, failures: 1, over_limits: 2, peaks: none }
+}

@@ -1,0 +1,91 @@
+import random
+import ./encounter { Heading, wave_rows }
+import ./lanes { Trial }
+import ./samples { any_ship, sea_for }
+import ./sea { gravity }
+import ./ship { Ship }
+import ./surface { Passage, Spacing, Surface, Window }
+
+// Sketches one trial, and checks that the full roll's peaks so far are within its margins after
+// every block. Returns the widest margin on the tilt, as a share of the peak.
+fn expect_within_margins(
+  ship: Ship,
+  sea: sea.Sea,
+  knots: F64,
+  course: F64,
+  start_tilt: F64,
+  spacing: Spacing,
+) -> F64 {
+  (hull, train) = (Hull.new(ship), sea.train(1, 0))
+  run = ship.plan_run(sea, knots, start_tilt, 90.0)
+  (waves, window) = (wave_rows(ship, train), Window.new(run.steps, spacing))
+  passages = [Passage { waves, heading: Heading.new(ship, knots, course) }]
+  var surface = Surface.new(window, spacing, run)
+  size = surface.block_steps()
+  blocks = min(run.steps / size, 32)
+  outcomes = lanes.roll(ship, [train], List.filled_by(blocks, block => Trial {
+    train: 0,
+    knots,
+    course,
+    run,
+    last_step: (block + 1) * size - 1,
+  }))
+
+  var water = List.filled(2 * size + 1, Water {}), instants = List.filled(size, Instant {})
+  surface.read_block(window, passages, 0, edit water)
+  var sketch =
+    Sketch.new(hull, F32(start_tilt.to_radians()), F32(run.step_seconds()), surface.accuracy)
+  var lows = List.filled(1 + ship.cargo.size, 0.0), highs = copy lows
+  for block, outcome in outcomes {
+    :finished(peaks) = outcome else break
+    if block > 0 { surface.read_block(window, passages, block, edit water) }
+    (extremes, margins) = sketch.advance(hull, water, edit instants)
+    var found: List<(F64, F64, F64)> = [
+      (F64(extremes.tilt[0]), F64(margins.tilt[0]), peaks.tilt.to_radians()),
+    ]
+    for i, cargo in ship.cargo {
+      loads = instants.map(
+        now => (
+          gravity * F64(now.lean[0]).sin()
+            - cargo.height * F64(now.acceleration[0])
+            + cargo.offset * F64(now.rate[0]).powi(2)
+        ).abs()
+      )
+      swing = F64(margins.rate[0] * (2.0 * extremes.rate[0] + margins.rate[0]))
+      margin = gravity * F64(margins.lean[0])
+        + cargo.height.abs() * F64(margins.acceleration[0])
+        + cargo.offset.abs() * swing
+      found.push((loads.max() else 0.0, margin, peaks.forces[i] / cargo.tonnes))
+    }
+
+    for i, (peak, margin, full) in found {
+      (lows[i], highs[i]) = (max(lows[i], peak - margin), max(highs[i], peak + margin))
+      expect lows[i] <= full <= highs[i]
+    }
+  }
+
+  highs[0] / lows[0] - 1.0
+}
+
+test "the full roll stays within a sketch's margins" (seed: u32) {
+  set_time_limit(120s)
+  var rng = random.new(seed)
+  ship = any_ship(edit rng)
+  sea = sea_for(ship, 10.0 * rng.float(), 7.0 + 9.0 * rng.float())
+  start_tilt = 0.01 + 0.5 * ship.curve.end() * rng.float().powi(3)
+  _ = expect_within_margins(
+    ship,
+    sea,
+    25.0 * rng.float(),
+    360.0 * rng.float(),
+    start_tilt,
+    2 + rng.below(7),
+  )
+}
+
+test "an ordinary ship's margins are narrow" {
+  set_time_limit(120s)
+  ship = samples.box_ship()
+  expect expect_within_margins(ship, sea_for(ship, 6.0), 10.0, each(0.0, 60.0, 150.0), 1.0, 4)
+    < 0.005
+}
