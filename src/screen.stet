@@ -11,7 +11,7 @@ import ./sea { Sea, gravity, wave_number }
 import ./ship { Run, metres_a_second_in_a_knot }
 import ./sketch { Extremes, Instant, Sketch }
 import ./study { Study }
-import ./surface { Passage, Spacing, Surface, Window, block_spacings, max_spacing }
+import ./surface { Passage, Spacing, Surface, Window, max_block_steps, max_spacing }
 import ./tally { Grade }
 
 // Nothing that the chart needs happens after a doubtful trial's `last_step`.
@@ -23,7 +23,6 @@ pub data Course { degrees: F64, worst: Peaks? }
 // The error estimate only holds while it's small. Past this share of her tilt, a sketch is lost.
 const most_error: F32 = 0.1
 
-const max_block_steps = block_spacings * max_spacing
 const never_reached = F32.infinity()
 
 // Returns each course's verdict on each train.
@@ -190,14 +189,12 @@ inline fn Watch.retire_lanes(
   edit sketch: Sketch,
 ) {
   for k in 0..lanes { @peak_tilt[k] = larger(@peak_tilt[k], extremes.tilt[k]) }
-  if not any_lane(
-    k => not (@is_close(extremes, margins, k) & is_upright(hull, extremes, margins, k))
-  ) {
+  if not any_lane(k => not (@is_close(margins, k) & is_upright(hull, extremes, margins, k))) {
     return
   }
 
   for k in 0..lanes {
-    is_close = @is_close(extremes, margins, k)
+    is_close = @is_close(margins, k)
     if is_close and is_upright(hull, extremes, margins, k) { continue }
     has_failed = is_close and extremes.tilt[k] - margins.tilt[k] > hull.end
     if @states[k] is :rolling {
@@ -209,9 +206,9 @@ inline fn Watch.retire_lanes(
   }
 }
 
-// This is false if either number is NaN or infinite.
-inline fn Watch.is_close(self, extremes: Extremes, margins: Extremes, k: Size) -> Bool {
-  (margins.tilt[k] <= most_error * @peak_tilt[k]) & (extremes.tilt[k] < never_reached)
+// This is false if her numbers have overflowed, since the margin then has too.
+inline fn Watch.is_close(self, margins: Extremes, k: Size) -> Bool {
+  margins.tilt[k] - most_error * @peak_tilt[k] <= 0.0
 }
 
 // The lanes' sine is only a sine for half a turn.

@@ -72,7 +72,7 @@ test "the water is the sum of the waves, from one window to the next" (seed: u32
 
 test "each size of window is accurate to its end" {
   set_time_limit(120s)
-  (steps, blocks) = each((600, 90), (9000, 344))
+  (steps, blocks) = each((600, 23), (9000, 86))
   train = sea_for(box_ship(), 6.0).train(1, 0)
   Accuracy { deviation, blur, .. } =
     expect_true_water(box_ship(), train, 12.0, 50.0, 2, steps, blocks)
