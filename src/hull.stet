@@ -12,6 +12,7 @@ pub data Hull {
   end: F32,
   pieces: PieceTable,
   later_pieces: List<Piece>,  // any that don't fit in the table
+  grid: Grid?,
   places: List<Place>,
 }
 
@@ -48,6 +49,7 @@ pub fn Hull.new(ship: Ship) -> Hull {
     end: F32(ship.curve.end().to_radians()),
     pieces: PieceTable.new(pieces.first_items(table_size)),
     later_pieces: copy pieces[min(table_size, pieces.size)..],
+    grid: Grid.of(pieces),
     places: ship.cargo.map(cargo => Place { height: F32(cargo.height), offset: F32(cargo.offset) }),
   }
 }
@@ -133,13 +135,59 @@ pub inline fn Hull.righting(self, tilt: Row) -> Row {
 pub data Line { intercept: Row, slope: Row }
 
 pub inline fn Hull.line_at(self, tilt: Row) -> Line {
-  (to_starboard, slope) = @pieces_at(tilt)
+  (intercept, slope) = @pieces_at(tilt)
+  Line.on_side_of(tilt, intercept, slope)
+}
+
+inline fn Line.on_side_of(tilt: Row, to_starboard: Row, slope: Row) -> Line {
   var intercept = zeros
   for k in 0..lanes {
     intercept[k] = if tilt[k] < 0.0 { -to_starboard[k] } else { to_starboard[k] }
   }
 
   Line { intercept, slope }
+}
+
+// Most curves are entered at multiples of some angle. Then each cell of that width has one piece,
+// and a lookup is quicker. Within a rounding of a corner it may give the neighbouring piece.
+pub data Grid { cells_a_radian: F32, intercepts: [F32; table_size], slopes: [F32; table_size] }
+
+fn Grid.of(pieces: [Piece]) -> Grid? {
+  require pieces.size > 0
+
+  last_start = pieces[pieces.size - 1].start
+  scales = List.filled_by(table_size - 1, i => if pieces.size == 1 {
+    1.0
+  } else {
+    F32(i + 1) / last_start
+  })
+
+  scale = try scales.first_where(scale => pieces.all(piece => is_whole(piece.start * scale)))
+  var grid = Grid {
+    cells_a_radian: scale,
+    intercepts: [0.0; table_size],
+    slopes: [0.0; table_size],
+  }
+
+  for cell in 0..table_size {
+    piece = pieces.last_where(piece => piece.start * scale < F32(cell) + 0.5) else pieces[0]
+    (grid.intercepts[cell], grid.slopes[cell]) = (piece.intercept, piece.slope)
+  }
+
+  grid
+}
+
+fn is_whole(number: F32) -> Bool { number.is_near(number.round(), 1e-6 * number) }
+
+pub inline fn Grid.line_at(self, tilt: Row) -> Line {
+  (intercepts, slopes) = (@intercepts, @slopes)
+  var intercept = zeros, slope = zeros
+  for k in 0..lanes {
+    cell = (tilt[k].abs() * @cells_a_radian).to_int_clamped(0, table_size - 1)
+    (intercept[k], slope[k]) = (intercepts[cell], slopes[cell])
+  }
+
+  Line.on_side_of(tilt, intercept, slope)
 }
 
 pub inline fn Line.at(self, tilt: Row) -> Row { moved(@intercept, @slope, tilt) }

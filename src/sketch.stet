@@ -5,7 +5,7 @@
 // along too. It grows where the roll is sensitive, and fades where it's damped.
 import hint
 import math { tau }
-import ./hull { Hull, Water }
+import ./hull { Hull, Line, Water }
 import ./rows { Row, add, lanes, larger, loaded, moved, zeros }
 import ./surface { Accuracy }
 
@@ -92,10 +92,26 @@ pub simd fn Sketch.advance(
   require water.size > 2 * instants.size
 
   hint.no_inline()
+  if hull.grid is some(grid) {
+    @advance_by(hull, tilt => grid.line_at(tilt), water, edit instants)
+  } else {
+    @advance_by(hull, tilt => hull.line_at(tilt), water, edit instants)
+  }
+}
+
+inline fn Sketch.advance_by(
+  edit self,
+  hull: Hull,
+  line_at: fn(Row) -> Line,
+  water: [Water],
+  edit instants: [Instant],
+) -> (Extremes, Extremes) {
+  require water.size > 2 * instants.size
+
   (dt, half_dt, sixth_dt) = ([@dt; lanes], [@dt / 2.0; lanes], [@dt / 6.0; lanes])
   var tilt = loaded(@tilt), rate = loaded(@rate), last = loaded(@acceleration)
   var most_tilt = zeros, pull = zeros, checked = Checked {}
-  first_line = hull.line_at(tilt)
+  first_line = line_at(tilt)
   var intercept = loaded(first_line.intercept), slope = loaded(first_line.slope)
   for k in 0..lanes {
     checked.variance[k] = @errors.size(hull, k)
@@ -117,8 +133,8 @@ pub simd fn Sketch.advance(
 
     // The stages come in pairs whose tilts are almost the same, so one lookup serves each pair.
     (halfway, whole_way) = (moved(tilt, rate, half_dt), moved(tilt, rate, dt))
-    middle_line = hull.line_at(moved(halfway, last, [@dt * @dt / 8.0; lanes]))
-    end_line = hull.line_at(moved(whole_way, last, [@dt * @dt / 2.0; lanes]))
+    middle_line = line_at(moved(halfway, last, [@dt * @dt / 8.0; lanes]))
+    end_line = line_at(moved(whole_way, last, [@dt * @dt / 2.0; lanes]))
     a2 = hull.acceleration(middle, middle_line.at(halfway), moved(rate, a1, half_dt))
     tilt3 = moved(halfway, a1, [@dt * @dt / 4.0; lanes])
     a3 = hull.acceleration(middle, middle_line.at(tilt3), moved(rate, a2, half_dt))
