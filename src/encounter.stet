@@ -19,6 +19,8 @@ pub data WaveRow {
   north: WideRow = wide_zeros,  // the parts of the wave number
   east: WideRow = wide_zeros,
   phase: Row = zeros,  // in turns
+  phase_cos: Row = zeros,
+  phase_sin: Row = zeros,
   amplitude: Row = zeros,
   depth_fading: Row = zeros,
 }
@@ -34,6 +36,7 @@ fn WaveRow.new(ship: Ship, waves: [Wave]) -> WaveRow {
     row.frequency[k] = wave.frequency
     (row.north[k], row.east[k]) = (number * wave.from.cos(), number * wave.from.sin())
     row.phase[k] = F32(wave.phase / tau)
+    (row.phase_cos[k], row.phase_sin[k]) = (F32(wave.phase.cos()), F32(wave.phase.sin()))
     row.amplitude[k] = F32(wave.amplitude)
     row.depth_fading[k] = F32(number * ship.draught / 2.0)
   }

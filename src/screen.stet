@@ -100,7 +100,7 @@ pub fn screen(
 fn spacing_for(sea: Sea, knots: F64, run: Run) -> Spacing {
   peak = sea.systems.map(system => tau / system.period).max() else 0.0
   met = peak + wave_number(peak) * knots * metres_a_second_in_a_knot
-  (0.55 / (met * run.step_seconds())).to_int_clamped(2, max_spacing)
+  (1.1 / (met * run.step_seconds())).to_int_clamped(2, max_spacing)
 }
 
 // Lists peaks as the gauges measure them: the tilt in radians, and then each cargo's load.

@@ -53,9 +53,10 @@ data Covariance { tilt: Row = zeros, both: Row = zeros, rate: Row = zeros }
 data Checked { variance: Row = zeros, pull: Row = zeros, righting: Row = zeros }
 
 pub simd fn Sketch.new(hull: Hull, start_tilt: F32, dt: F32, accuracy: Accuracy) -> Sketch {
-  Accuracy { deviation, share, blur, blur_time } = accuracy
+  Accuracy { deviation, share, blur, impulse, blur_time } = accuracy
   var sketch = Sketch { dt, accuracy, tilt: [start_tilt; lanes] }
-  righting = hull.righting(sketch.tilt)
+  start = hull.line_at(sketch.tilt)
+  righting = start.at(sketch.tilt)
 
   // An error in the water pushes her the same way for about one roll. The blur is too quick to do
   // that, apart from the little of it that's mixed down by the curve's bends and the damping.
@@ -69,9 +70,12 @@ pub simd fn Sketch.new(hull: Hull, start_tilt: F32, dt: F32, accuracy: Accuracy)
     sketch.steady_noise[k] = lasting * squared(hull.stiffness * slope)
     sketch.righting_noise[k] = lasting * squared(weakening)
 
-    // The blur starts suddenly, which leaves her with a push.
+    // The blur makes her quiver. If she began at rest, and not in step with that, she'd be left
+    // with a roll. Starting her at the quiver's rate removes all but a share of it.
+    sketch.rate[k] = hull.stiffness * impulse.slope[k] + righting[k] * impulse.weakening[k]
     push = hull.stiffness * blur.slope[k] + righting[k].abs() * blur.weakening[k]
-    sketch.errors.rate[k] = squared(3.0 / safety * push * blur_time)
+    left = 0.05 + blur_time * (start.slope[k].abs().sqrt() + hull.linear_damping)
+    sketch.errors.rate[k] = squared(3.0 / safety * left * push * blur_time)
     sketch.acceleration[k] = -righting[k]
   }
 
@@ -219,7 +223,7 @@ inline fn Covariance.size(self, hull: Hull, k: Size) -> F32 {
 }
 
 inline fn Sketch.margins(self, hull: Hull, extremes: Extremes, checked: Checked) -> Extremes {
-  Accuracy { deviation, share, blur, blur_time } = @accuracy
+  Accuracy { deviation, share, blur, blur_time, .. } = @accuracy
   var margins = Extremes {}
   for k in 0..lanes {
     slope = blur.slope[k] + 4.0 * safety * share * deviation.slope[k]
@@ -228,7 +232,7 @@ inline fn Sketch.margins(self, hull: Hull, extremes: Extremes, checked: Checked)
     stiffness = hull.stiffness + checked.pull[k] * F32(1.5 / F64(steps_a_check))
     strayed = safety * checked.variance[k].sqrt() + slack * extremes.tilt[k]
     (tilt, rate) =
-      (strayed + push * blur_time * blur_time, strayed * stiffness.sqrt() + push * blur_time)
+      (strayed + 2.0 * push * blur_time * blur_time, strayed * stiffness.sqrt() + push * blur_time)
     margins.tilt[k] = tilt
     margins.lean[k] = tilt + slope
     margins.rate[k] = rate

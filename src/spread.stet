@@ -33,8 +33,9 @@ pub data Spread {
   amplitudes: [F32; 4 * lanes] = [0.0; 4 * lanes],
 }
 
-// For each place in a row, sums over the waves that have been there.
-pub data Totals { squares: Water = Water {}, blur: Water = Water {} }
+// For each place in a row, sums over the waves that have been there. `impulse` is the integral of
+// the blur at the run's start, with time measured so that one spacing is 2 pi.
+pub data Totals { squares: Water = Water {}, blur: Water = Water {}, impulse: Water = Water {} }
 
 // The signal is the complex number `weakening + i slope`.
 pub simd fn Spread.set(
@@ -52,7 +53,7 @@ pub simd fn Spread.set(
     turns = as_rounded(frequency * (dt / 4.0)) * (4.0 * spacing / tau)
     is_kept = turns.abs() < most_turns
     kept_turns = if is_kept { turns.abs() } else { 0.0 }
-    (gain, images) = spline_effect(F32(kept_turns))
+    (gain, images, image_time) = spline_effect(F32(kept_turns))
     (half, blur) = (if is_kept { gain / 2.0 } else { 0.0 }, if is_kept { images } else { 1.0 })
     totals.squares.slope[k] += slope * slope
     totals.squares.weakening[k] += weakening * weakening
@@ -61,6 +62,9 @@ pub simd fn Spread.set(
 
     // A wave that she overtakes is the same as one of the opposite frequency, phase and slope.
     sign: F32 = if turns < 0.0 { -1.0 } else { 1.0 }
+    time = if is_kept { sign * image_time } else { -1.0 / F32(turns) }
+    totals.impulse.slope[k] -= slope * time * waves.phase_cos[k]
+    totals.impulse.weakening[k] += weakening * time * waves.phase_sin[k]
     phase = fraction(turns.mul_add(middle, F64(waves.phase[k])))
     (cos[k], sin[k]) = (sine_of_turns(phase + 0.25), sine_of_turns(sign * phase))
     (forward[k], backward[k]) =
@@ -128,12 +132,16 @@ inline fn as_rounded(angle: F64) -> F64 {
   (F64(F32(exact)) - exact).mul_add(square.mul_add(0.5, 1.0), angle)
 }
 
-// For a wave of so many turns between samples, returns the gain that makes up for the spline, and
-// the size of the false shorter waves that the spline adds, as a share of the wave's.
-inline fn spline_effect(turns: F32) -> (F32, F32) {
+// The spline dulls a wave of so many turns between samples, and adds false images of it at that
+// frequency plus each whole number. This returns the gain that makes up for the dulling, the sum of
+// the images' sizes as a share of the wave's, and the sum of each size over its frequency.
+inline fn spline_effect(turns: F32) -> (F32, F32, F32) {
   angle = F32(pi) * turns + 1e-10
-  (dulling, image) = (angle / sine(angle), turns / (1.0 - turns))
-  (fourth_power(dulling), 2.2 * fourth_power(image) / (1.0 + 2.0 * turns))
+  (below, above) = (1.0 / (turns - 1.0), 1.0 / (turns + 1.0))
+  (lower, upper) = (fourth_power(turns * below), fourth_power(turns * above))
+
+  // The further images add up to under a tenth of the nearest two.
+  (fourth_power(angle / sine(angle)), 1.1 * (lower + upper), lower * below + upper * above)
 }
 
 inline fn fourth_power(x: F32) -> F32 { (x * x) * (x * x) }

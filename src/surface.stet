@@ -58,6 +58,7 @@ pub data Accuracy {
   deviation: Water = Water {},  // the standard deviation of the water itself
   share: F32,                   // the error in each wave, as a share of it
   blur: Water = Water {},       // the most that the spline and the waves left out can add
+  impulse: Water = Water {},    // the blur's integral at the start, if that's to average 0
   blur_time: F32,               // all of the blur turns by a radian in less than this
 }
 
@@ -180,6 +181,7 @@ simd fn Surface.fill_window(edit self, window: Window, passages: [Passage], firs
     middle: F64(first + window.samples.size / 2),
   }
 
+  time_unit = F32(F64(@spacing) * @dt / tau)
   var spread_row = Spread {}
   for lane, passage in passages {
     var totals = Totals {}
@@ -192,6 +194,8 @@ simd fn Surface.fill_window(edit self, window: Window, passages: [Passage], firs
     @accuracy.deviation.weakening[lane] = (total(totals.squares.weakening) / 2.0).sqrt()
     @accuracy.blur.slope[lane] = total(totals.blur.slope)
     @accuracy.blur.weakening[lane] = total(totals.blur.weakening)
+    @accuracy.impulse.slope[lane] = time_unit * total(totals.impulse.slope)
+    @accuracy.impulse.weakening[lane] = time_unit * total(totals.impulse.weakening)
   }
 
   @reflect_margin()
