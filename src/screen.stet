@@ -2,16 +2,16 @@
 //
 // The chart only needs each trial's grade, and each course's worst peaks. So a trial is left out if
 // its sketch, with all its margins, settles its grade and shows that it holds none of those peaks.
-import math { pi, tau }
+import math { pi }
 import ./encounter { Heading, WaveRow }
 import ./hull { Hull, Place, Water }
 import ./outcome { Peaks }
 import ./rows { Row, any_lane, lanes, larger, sine, zeros }
-import ./sea { Sea, gravity, wave_number }
-import ./ship { Run, metres_a_second_in_a_knot }
+import ./sea { gravity }
+import ./ship { Run }
 import ./sketch { Extremes, Instant, Sketch }
 import ./study { Study }
-import ./surface { Passage, Spacing, Surface, Window, max_block_steps, max_spacing }
+import ./surface { Passage, Surface, Window, choose_spacing, max_block_steps }
 import ./tally { Grade }
 
 // Nothing that the chart needs happens after a doubtful trial's `last_step`.
@@ -33,10 +33,12 @@ pub fn screen(
   run: Run,
   courses: [Course],
 ) -> List<List<Verdict>> {
+  require trains.size > 0
+
   hull = Hull.new(study.ship)
-  spacing = spacing_for(study.sea, knots, run)
-  window = Window.new(run.steps, spacing)
   headings = courses.map(course => Heading.new(study.ship, knots, course.degrees))
+  spacing = choose_spacing(headings.map(heading => Passage { waves: trains[0], heading }), run)
+  window = Window.new(run.steps, spacing)
   limits = gauged(study, Peaks { tilt: study.limits.tilt, forces: study.limits.forces })
   var surface = Surface.new(window, spacing, run)
   var floors = courses.map(course => if course.worst is some(worst) {
@@ -94,13 +96,6 @@ pub fn screen(
       Verdict.doubtful(finding.last_step)
     }
   }))
-}
-
-// Samples are about a radian apart in the quickest wave at the peak of a spectrum.
-fn spacing_for(sea: Sea, knots: F64, run: Run) -> Spacing {
-  peak = sea.systems.map(system => tau / system.period).max() else 0.0
-  met = peak + wave_number(peak) * knots * metres_a_second_in_a_knot
-  (1.1 / (met * run.step_seconds())).to_int_clamped(2, max_spacing)
 }
 
 // Lists peaks as the gauges measure them: the tilt in radians, and then each cargo's load.

@@ -11,7 +11,7 @@ import ./rows { Row, lanes, zeros }
 import ./ship { Run }
 import ./spread { Sampling, Spread, Totals, margin, most_turns, wave_error }
 
-pub const max_spacing = 8
+const max_spacing = 8
 
 // The water is given out in blocks that fit the fastest cache. This is how many spacings each has,
 // by the spacing, which always comes to a multiple of 4 steps.
@@ -33,10 +33,18 @@ pub data Window {
 // Where a sample is in the transform's output, and the factor that undoes the kernel's taper.
 pub data Sample { slot: u16, is_odd: Bool, scale: F32 }
 
-// Returns the smallest window that lasts for a run, or the largest that suits the cache.
+// Returns the smallest transform that lasts for a run, or the largest that suits the cache.
+fn window_size(steps: Int, spacing: Spacing) -> Size {
+  [128, 512].first_where(size => window_count(steps, spacing, size) == 1) else 2048
+}
+
+fn window_count(steps: Int, spacing: Spacing, size: Size) -> Int {
+  blocks = (2 * (size / 3) - 3) / block_spacings[spacing]
+  (steps + 1).ceil_div(blocks * block_spacings[spacing] * spacing)
+}
+
 pub fn Window.new(steps: Int, spacing: Spacing) -> Window {
-  needed = steps / spacing + block_spacings[spacing] + 3
-  size = [128, 512].first_where(size => needed <= 2 * (size / 3)) else 2048
+  size = window_size(steps, spacing)
   samples = List.filled_by(2 * (size / 3), i => {
     time = i - size / 3
     n = time.floor_mod(size)
@@ -52,6 +60,40 @@ pub fn Window.new(steps: Int, spacing: Spacing) -> Window {
 
 // The train that a lane meets, and how.
 pub data Passage { waves: [WaveRow], heading: Heading }
+
+// A wider spacing needs fewer transforms, but its blur leaves more trials in doubt. This balances
+// the two, and only affects speed.
+const most_blur: F32 = 0.07
+
+// in radians, which sets how much the weakening counts beside the slope
+const usual_tilt: F32 = 0.03
+
+// Returns a spacing that suits these passages, and others like them.
+pub fn choose_spacing(passages: [Passage], run: Run) -> Spacing {
+  var spacing: Spacing = max_spacing
+  while spacing > 2 {
+    size = window_size(run.steps, spacing)
+    is_free = window_count(run.steps, spacing - 1, size) == window_count(run.steps, spacing, size)
+    if not is_free and blur_share(passages, spacing, run) <= most_blur { break }
+    spacing -= 1
+  }
+
+  spacing
+}
+
+fn blur_share(passages: [Passage], spacing: Spacing, run: Run) -> F32 {
+  sampling = Sampling { size: 1.0, spacing: F64(spacing), dt: run.step_seconds(), middle: 0.0 }
+  var spread_row = Spread {}, totals = Totals {}
+  for passage in passages {
+    for waves in passage.waves {
+      spread_row.set(waves, passage.heading, sampling, edit totals)
+    }
+  }
+
+  Totals { squares, blur, .. } = totals
+  variance = (total(squares.slope) + usual_tilt * usual_tilt * total(squares.weakening)) / 2.0
+  (total(blur.slope) + usual_tilt * total(blur.weakening)) / (variance * F32(passages.size)).sqrt()
+}
 
 // How far the water may be from that in lanes.stet.
 pub data Accuracy {

@@ -85,3 +85,12 @@ test "so is a wave that she keeps pace with, or overtakes" {
   knots = 2.0 * sea.gravity * 3600.0 / 1852.0 + each(-3.0, 0.0, 0.05, 6.0, 20.0)
   _ = expect_true_water(box_ship(), train, knots, 120.0, 4, 1, 3)
 }
+
+test "the spacing is the widest that saves a transform, unless short waves would blur" {
+  small_ship = Ship { ..box_ship(), length: 20.0, beam: 5.0, draught: 1.0 }
+  (ship, seconds, expected) =
+    each((box_ship(), 300.0, 4), (box_ship(), 1800.0, 6), (small_ship, 1800.0, 3))
+  waves = wave_rows(ship, sea_for(ship, 3.0).train(1, 0))
+  run = Run { start_tilt: 1.0, seconds, steps: (4.0 * seconds).to_int_clamped(1, 10_000) }
+  expect choose_spacing([Passage { waves, heading: Heading.new(ship, 5.0, 60.0) }], run) == expected
+}
