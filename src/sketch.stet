@@ -39,7 +39,6 @@ pub type Sketch {
   accuracy: Accuracy,
   tilt: Row,
   rate: Row = zeros,
-  acceleration: Row = zeros,  // at the end of the last step, which is only used for guesses
   errors: Covariance = Covariance {},
 
   // What each check adds to the rate's variance, in any case and for the righting acceleration.
@@ -76,7 +75,6 @@ pub simd fn Sketch.new(hull: Hull, start_tilt: F32, dt: F32, accuracy: Accuracy)
     push = hull.stiffness * blur.slope[k] + righting[k].abs() * blur.weakening[k]
     left = 0.05 + blur_time * (start.slope[k].abs().sqrt() + hull.linear_damping)
     sketch.errors.rate[k] = squared(3.0 / safety * left * push * blur_time)
-    sketch.acceleration[k] = -righting[k]
   }
 
   sketch
@@ -113,10 +111,13 @@ inline fn Sketch.advance_by(
   require water.size > 2 * instants.size
 
   (dt, half_dt, sixth_dt) = ([@dt; lanes], [@dt / 2.0; lanes], [@dt / 6.0; lanes])
-  var tilt = loaded(@tilt), rate = loaded(@rate), last = loaded(@acceleration)
+  var tilt = loaded(@tilt), rate = loaded(@rate)
   var most_tilt = zeros, pull = zeros, checked = Checked {}
   first_line = line_at(tilt)
   var intercept = loaded(first_line.intercept), slope = loaded(first_line.slope)
+  first = hull.acceleration(water[0], first_line.at(tilt), rate)
+  var next_middle = moved(moved(tilt, rate, half_dt), first, [@dt * @dt / 8.0; lanes])
+  var next_end = moved(moved(tilt, rate, dt), first, [@dt * @dt / 2.0; lanes])
   for k in 0..lanes {
     checked.variance[k] = @errors.size(hull, k)
     checked.pull[k] = F32(steps_a_check) * slope[k].abs()
@@ -137,13 +138,19 @@ inline fn Sketch.advance_by(
 
     // The stages come in pairs whose tilts are almost the same, so one lookup serves each pair.
     (halfway, whole_way) = (moved(tilt, rate, half_dt), moved(tilt, rate, dt))
-    middle_line = line_at(moved(halfway, last, [@dt * @dt / 8.0; lanes]))
-    end_line = line_at(moved(whole_way, last, [@dt * @dt / 2.0; lanes]))
+    (middle_line, end_line) = (line_at(next_middle), line_at(next_end))
     a2 = hull.acceleration(middle, middle_line.at(halfway), moved(rate, a1, half_dt))
     tilt3 = moved(halfway, a1, [@dt * @dt / 4.0; lanes])
     a3 = hull.acceleration(middle, middle_line.at(tilt3), moved(rate, a2, half_dt))
     tilt4 = moved(whole_way, a2, [@dt * @dt / 2.0; lanes])
     a4 = hull.acceleration(end, end_line.at(tilt4), moved(rate, a3, dt))
+
+    // Guessing the next step's tilts from this one's means that its lookups needn't wait.
+    for k in 0..lanes {
+      next_middle[k] = a2[k].mul_add(1.125 * @dt * @dt, rate[k].mul_add(dt[k], halfway[k]))
+      next_end[k] = a2[k].mul_add(2.0 * @dt * @dt, rate[k].mul_add(dt[k], whole_way[k]))
+    }
+
     for k in 0..lanes {
       inner = a2[k] + a3[k]
       tilt[k] = (a1[k] + inner).mul_add(@dt * @dt / 6.0, whole_way[k])
@@ -151,7 +158,7 @@ inline fn Sketch.advance_by(
     }
 
     for k in 0..lanes {
-      (intercept[k], slope[k], last[k]) = (end_line.intercept[k], end_line.slope[k], a4[k])
+      (intercept[k], slope[k]) = (end_line.intercept[k], end_line.slope[k])
     }
 
     if step % steps_a_check == steps_a_check - 1 {
@@ -166,9 +173,7 @@ inline fn Sketch.advance_by(
     }
   }
 
-  for k in 0..lanes {
-    (@tilt[k], @rate[k], @acceleration[k]) = (tilt[k], rate[k], last[k])
-  }
+  for k in 0..lanes { (@tilt[k], @rate[k]) = (tilt[k], rate[k]) }
 
   var lean = zeros, acceleration = zeros, most_rate = zeros
   for instant in instants {
@@ -246,6 +251,6 @@ inline fn Sketch.margins(self, hull: Hull, extremes: Extremes, checked: Checked)
 pub fn Sketch.rest(edit self, k: Size) {
   require k < lanes
 
-  (@tilt[k], @rate[k], @acceleration[k]) = (0.0, 0.0, 0.0)
+  (@tilt[k], @rate[k]) = (0.0, 0.0)
   (@errors.tilt[k], @errors.both[k], @errors.rate[k]) = (0.0, 0.0, 0.0)
 }
