@@ -10,8 +10,9 @@ import ./ship { Run }
 import ./study { Study }
 import ./tally { Grade, Tally, stays_under }
 
-// No more trains than this are in memory at once.
+// No more than these are in memory at once.
 const trains_at_once = 256
+const outcomes_at_once = 2048
 
 // A core sketches about this many trials at a time.
 const sector_trials = 800
@@ -74,12 +75,17 @@ spec fn is_faithful(ring: Ring, study: Study) -> Bool {
 data Sector { ring: Size, first: Size, count: Size }
 
 // A trial that has to be rolled in full.
-data Doubt { ring: Size, course: Size, train: Size, last_step: Size }
+data Doubt { ring: u32, course: u16, train: u16, last_step: u32 }
+
+// For each of a sector's courses, the grades that are sure. Every other trial is among the doubts.
+data Sketched { grades: List<List<Grade>>, doubts: List<Doubt> }
 
 // Counts the trials that their sketches settle, and returns the rest.
 fn sketch_all(study: Study, trains: [Train], edit rings: List<Ring>) -> List<Doubt> {
   waves = parallel.map(trains, train => wave_rows(study.ship, train))
   width = sector_trials.ceil_div(trains.size)
+
+  // The fastest speeds have the most steps, so they go first, and the cores finish together.
   var sectors = List<Sector>(), doubts = List<Doubt>()
   for ring in reverse 0..rings.size {
     for first in 0..study.course_count() by width {
@@ -89,55 +95,58 @@ fn sketch_all(study: Study, trains: [Train], edit rings: List<Ring>) -> List<Dou
 
   found = parallel.map(sectors, sector => sketch_sector(study, waves, rings[sector.ring], sector))
   for i, sector in sectors {
-    for j, verdicts in found[i] {
-      var grades = List<Grade>()
-      for train, verdict in verdicts {
-        match verdict {
-          :sure(grade) => grades.push(grade)
-          :doubtful(last_step) =>
-            doubts.push(Doubt { ring: sector.ring, course: sector.first + j, train, last_step })
-        }
-      }
-
-      rings[sector.ring].tallies[sector.first + j].add(
-        Tally.of_grades(grades, study.limits.forces.size)
-      )
+    edit tallies = rings[sector.ring].tallies[sector.first..]
+    for j, grades in found[i].grades {
+      tallies[j].add(Tally.of_grades(grades, study.limits.forces.size))
     }
+
+    doubts.extend(found[i].doubts)
   }
 
   doubts
 }
 
-fn sketch_sector(
-  study: Study,
-  waves: [List<WaveRow>],
-  ring: Ring,
-  sector: Sector,
-) -> List<List<Verdict>> {
+fn sketch_sector(study: Study, waves: [List<WaveRow>], ring: Ring, sector: Sector) -> Sketched {
   courses = List.filled_by(sector.count, i => Course {
     degrees: F64(study.course(sector.first + i)),
     worst: ring.tallies[sector.first + i].peaks,
   })
 
-  screen.screen(study, waves, ring.knots, ring.run, courses)
+  var sketched = Sketched { grades: List.filled(sector.count, []), doubts: [] }
+  for i, verdicts in screen.screen(study, waves, ring.knots, ring.run, courses) {
+    for train, verdict in verdicts {
+      match verdict {
+        :sure(grade) => sketched.grades[i].push(grade)
+        :doubtful(last_step) => sketched.doubts.push(Doubt {
+          ring: u32(sector.ring),
+          course: u16(sector.first + i),
+          train: u16(train),
+          last_step: u32(last_step),
+        })
+      }
+    }
+  }
+
+  sketched
 }
 
 // Rolls the doubtful trials, with those of a like length side by side, and counts them.
 fn settle(study: Study, trains: [Train], take doubts: List<Doubt>, edit rings: List<Ring>) {
-  doubts.sort_by_int(doubt => -doubt.last_step)
-  found = parallel.map(doubts.chunks(rows.lanes).list(), batch => {
-    lanes.roll(study.ship, trains, batch.map(doubt => Trial {
-      train: doubt.train,
-      knots: rings[doubt.ring].knots,
-      course: F64(study.course(doubt.course)),
-      run: rings[doubt.ring].run,
-      last_step: doubt.last_step,
-    }))
-  })
+  doubts.sort_by_int(doubt => -Int(doubt.last_step))
+  for round in doubts.chunks(outcomes_at_once) {
+    found = parallel.map(round.chunks(rows.lanes).list(), batch => {
+      lanes.roll(study.ship, trains, batch.map(doubt => Trial {
+        train: doubt.train,
+        knots: rings[doubt.ring].knots,
+        course: F64(study.course(doubt.course)),
+        run: rings[doubt.ring].run,
+        last_step: doubt.last_step,
+      }))
+    })
 
-  for i, doubt in doubts {
-    rings[doubt.ring].tallies[doubt.course].add(
-      Tally.of([found[i / rows.lanes][i % rows.lanes]], study.limits)
-    )
+    for i, doubt in round {
+      outcome = found[i / rows.lanes][i % rows.lanes]
+      rings[doubt.ring].tallies[doubt.course].add(Tally.of([outcome], study.limits))
+    }
   }
 }
