@@ -3,6 +3,10 @@
 // It takes the same Runge-Kutta steps, so the two differ almost only in their water. A small error
 // in the tilt and the rate obeys the ship's equation, linearized, so their covariance is carried
 // along too. It grows where the roll is sensitive, and fades where it's damped.
+//
+// The margins are estimates, and not bounds. Their factors were set by comparing the two rolls on
+// varied ships, so that the worst error in 500,000 violent trials was under half of its margin.
+// Smaller ones are quicker, but can change a chart.
 import hint
 import math { tau }
 import ./hull { Hull, Line, Water }
@@ -18,6 +22,9 @@ const safety: F32 = 8.0
 // The variance of a check's kick, as a share of its square. Without it the covariance can collapse
 // onto a line, and then miss growth in a slightly different direction.
 const kick_doubt: F32 = 0.01
+
+// The slope shares a transform with the weakening, and takes on this share of its error.
+const leak: F32 = 0.1
 
 // This share of the tilt is added to its margin, to cover rounding.
 const slack: F32 = 2e-4
@@ -44,6 +51,9 @@ pub type Sketch {
   // What each check adds to the rate's variance, in any case and for the righting acceleration.
   steady_noise: Row = zeros,
   righting_noise: Row = zeros,
+
+  last_slope: Row,            // of the curve, at the last check
+  corner_noise: Row = zeros,  // the error in the rate from each unit of a corner times the rate
 }
 
 data Covariance { tilt: Row = zeros, both: Row = zeros, rate: Row = zeros }
@@ -53,21 +63,23 @@ data Checked { variance: Row = zeros, pull: Row = zeros, righting: Row = zeros }
 
 pub simd fn Sketch.new(hull: Hull, start_tilt: F32, dt: F32, accuracy: Accuracy) -> Sketch {
   Accuracy { deviation, share, blur, impulse, blur_time } = accuracy
-  var sketch = Sketch { dt, accuracy, tilt: [start_tilt; lanes] }
-  start = hull.line_at(sketch.tilt)
-  righting = start.at(sketch.tilt)
+  tilt = [start_tilt; lanes]
+  start = hull.line_at(tilt)
+  righting = start.at(tilt)
+  var sketch = Sketch { dt, accuracy, tilt, last_slope: start.slope }
 
   // An error in the water pushes her the same way for about one roll. The blur is too quick to do
   // that, apart from the little of it that's mixed down by the curve's bends and the damping.
   lasting = F32(tau) / hull.stiffness.sqrt() * F32(steps_a_check) * dt
   mixed = 0.02 * hull.stiffness * blur_time * blur_time
   for k in 0..lanes {
-    slope = share * 0.3 * (deviation.slope[k] + 0.01 * deviation.weakening[k])
+    slope = share * 0.3 * (deviation.slope[k] + leak * deviation.weakening[k])
       + mixed * blur.slope[k]
       + 1e-10
     weakening = share * (0.5 * deviation.weakening[k] + 0.05) + mixed * blur.weakening[k]
     sketch.steady_noise[k] = lasting * squared(hull.stiffness * slope)
     sketch.righting_noise[k] = lasting * squared(weakening)
+    sketch.corner_noise[k] = 0.5 * blur.weakening[k] * blur_time * blur_time
 
     // The blur makes her quiver. If she began at rest, and not in step with that, she'd be left
     // with a roll. Starting her at the quiver's rate removes all but a share of it.
@@ -163,8 +175,7 @@ inline fn Sketch.advance_by(
 
     if step % steps_a_check == steps_a_check - 1 {
       for k in 0..lanes {
-        bend = end_line.slope[k] - middle_line.slope[k]
-        @check(hull, k, pull[k], righting[k], rate[k], bend * a1[k])
+        @check(hull, k, pull[k], slope[k], righting[k], rate[k], a1[k])
         checked.variance[k] = larger(checked.variance[k], @errors.size(hull, k))
         checked.pull[k] = larger(checked.pull[k], pull[k].abs())
         checked.righting[k] = larger(checked.righting[k], righting[k].abs())
@@ -189,16 +200,16 @@ inline fn Sketch.advance_by(
 }
 
 // Moves a lane's covariance on. `pull` is the sum over the steps of the acceleration that each
-// radian of error would have added. `bend` is her acceleration times the change in the curve's
-// slope, which sets the harm if a stage is on the other side of a corner from its lookup.
+// radian of error would have added.
 inline fn Sketch.check(
   edit self,
   hull: Hull,
   k: Size,
   pull: F32,
+  slope: F32,
   righting: F32,
   rate: F32,
-  bend: F32,
+  acceleration: F32,
 ) {
   require k < lanes
 
@@ -208,8 +219,13 @@ inline fn Sketch.check(
   damping = hull.damping_slope(rate) * time
   kept = damping.mul_add(damping.mul_add(0.5, -1.0), 1.0)
   from_water = squared(righting).mul_add(@righting_noise[k], @steady_noise[k])
-  from_lookup = squared(bend * (@dt * @dt * @dt / 24.0))
-  noise = (kick_doubt * squared(kick)).mul_add(@errors.tilt[k], from_water + from_lookup)
+
+  // At a corner of the curve, a stage may be on the other side from its lookup. A corner is also
+  // sudden enough to catch the blur on one side of its swing.
+  corners = slope - replace(edit @last_slope[k], slope)
+  from_corners = squared(corners)
+    * (squared(acceleration * (@dt * @dt * @dt / 24.0)) + squared(rate * @corner_noise[k]))
+  noise = (kick_doubt * squared(kick)).mul_add(@errors.tilt[k], from_water + from_corners)
 
   // The rate's error is kicked and damped, and then the tilt's drifts by it.
   (tilt, damped) = (@errors.tilt[k], kept * @errors.both[k])
@@ -229,16 +245,19 @@ inline fn Covariance.size(self, hull: Hull, k: Size) -> F32 {
 
 inline fn Sketch.margins(self, hull: Hull, extremes: Extremes, checked: Checked) -> Extremes {
   Accuracy { deviation, share, blur, blur_time, .. } = @accuracy
+  most_share = 4.0 * safety * share  // where the water is at four standard deviations
   var margins = Extremes {}
   for k in 0..lanes {
-    slope = blur.slope[k] + 4.0 * safety * share * deviation.slope[k]
-    weakening = blur.weakening[k] + 4.0 * safety * share * deviation.weakening[k]
+    // The error in the waves themselves may be slow enough for her to follow.
+    wrong_slope = most_share * (deviation.slope[k] + leak * deviation.weakening[k])
+    slope = blur.slope[k] + wrong_slope
+    weakening = blur.weakening[k] + most_share * deviation.weakening[k]
     push = hull.stiffness * slope + 1.5 * checked.righting[k] * weakening
     stiffness = hull.stiffness + checked.pull[k] * F32(1.5 / F64(steps_a_check))
     strayed = safety * checked.variance[k].sqrt() + slack * extremes.tilt[k]
     (tilt, rate) =
       (strayed + 2.0 * push * blur_time * blur_time, strayed * stiffness.sqrt() + push * blur_time)
-    margins.tilt[k] = tilt
+    margins.tilt[k] = tilt + wrong_slope
     margins.lean[k] = tilt + slope
     margins.rate[k] = rate
     margins.acceleration[k] = push + stiffness * tilt + hull.damping_slope(extremes.rate[k]) * rate

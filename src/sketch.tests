@@ -5,6 +5,7 @@ import ./samples { any_ship, sea_for }
 import ./sea { gravity }
 import ./ship { Ship }
 import ./surface { Passage, Spacing, Surface, Window }
+import ./study
 
 // Sketches one trial, and checks that the full roll's peaks so far are within its margins after
 // every block. Returns the widest margin on the tilt, as a share of the peak.
@@ -88,4 +89,34 @@ test "an ordinary ship's margins are narrow" {
   ship = samples.box_ship()
   expect expect_within_margins(ship, sea_for(ship, 6.0), 10.0, each(0.0, 60.0, 150.0), 1.0, 4)
     < 0.005
+}
+
+const large_ship: [u8] = embed "../studies/large-ship.txt"
+
+// This trial's sketch passes the end of the curve, though the full roll never does. Its margins
+// once missed that, because they left out the blur at the curve's corners.
+test "a violent roll's margins grow before its sketch goes wrong" {
+  set_time_limit(120s)
+  entered = study.parse(
+    large_ship.utf8_lossy()
+      .replace("height=6 period=13", "height=7 period=14")
+      .replace("height=3 period=17", "height=3.5 period=18")
+  )
+  (ship, hull) = (entered.ship, Hull.new(entered.ship))
+  run = ship.plan_run(entered.sea, 11.0, 1.0, 1800.0)
+  (waves, window) = (wave_rows(ship, entered.sea.train(5, 19)), Window.new(run.steps, 8))
+  passages = [Passage { waves, heading: Heading.new(ship, 11.0, 345.0) }]
+  var surface = Surface.new(window, 8, run), peak = F32(0)
+  var water = [Water {}; 65], instants = [Instant {}; 32]
+  surface.read_block(window, passages, 0, edit water)
+  var sketch = Sketch.new(hull, F32(1).to_radians(), F32(run.step_seconds()), surface.accuracy)
+  for block in 1..=run.steps / 32 {
+    (extremes, margins) = sketch.advance(hull, water, edit instants)
+    peak = max(peak, extremes.tilt[0])
+    expect peak < hull.end
+    if margins.tilt[0] > 0.1 * peak { return }
+    surface.read_block(window, passages, block, edit water)
+  }
+
+  panic("the margins stayed narrow")
 }

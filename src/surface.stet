@@ -63,7 +63,7 @@ pub data Passage { waves: [WaveRow], heading: Heading }
 
 // A wider spacing needs fewer transforms, but its blur leaves more trials in doubt. This balances
 // the two, and only affects speed.
-const most_blur: F32 = 0.07
+const most_blur: F32 = 0.05
 
 // in radians, which sets how much the weakening counts beside the slope
 const usual_tilt: F32 = 0.03
