@@ -24,10 +24,14 @@ pub fn Ring.grades(self) -> List<Grade> { @tallies.map(tally => tally.grade()) }
 
 // Returns a ring for each of the study's speeds.
 pub fn survey(study: Study) -> List<Ring> {
-  tested claim if succeeds {
+  claim if succeeds {
     result.size == study.speeds.size and every i, ring in result {
-      identical(ring.knots, study.speeds[i]) and is_faithful(ring, study)
+      identical(ring.knots, study.speeds[i]) and ring.tallies.size == study.course_count()
     }
+  }
+
+  tested claim if succeeds {
+    every ring in result { is_faithful(ring, study) }
   }
 
   // All the runs are planned first, so one that's too long is refused before any work.
