@@ -149,7 +149,9 @@ fn Watch.finding(self, k: Size, run: Run) -> Finding {
   }
 }
 
-simd fn Watch.follow(
+// This isn't a `simd fn`, so that each stage is compiled by itself, for the widest vectors it can
+// use.
+fn Watch.follow(
   edit self,
   hull: Hull,
   window: Window,
@@ -170,13 +172,13 @@ simd fn Watch.follow(
     count = min(size, run.steps + 1 - first)
     (extremes, margins) = sketch.advance(hull, water, edit instants[..count])
     @retire_lanes(hull, extremes, margins, edit sketch)
-    if not any_lane(k => @out[k] == 0.0) { return }
+    if not @states.has(:rolling) { return }
     @read_gauges(hull, extremes, margins, edit instants[..count], i32(first + count - 1))
   }
 }
 
 // Stops watching the trials that have failed, may have failed, or have strayed too far.
-inline fn Watch.retire_lanes(
+simd fn Watch.retire_lanes(
   edit self,
   hull: Hull,
   extremes: Extremes,
@@ -211,7 +213,7 @@ inline fn is_upright(hull: Hull, extremes: Extremes, margins: Extremes, k: Size)
   (extremes.tilt[k] + margins.tilt[k] < hull.end) & (extremes.lean[k] < F32(pi))
 }
 
-inline fn Watch.read_gauges(
+simd fn Watch.read_gauges(
   edit self,
   hull: Hull,
   extremes: Extremes,

@@ -7,7 +7,6 @@
 // The margins are estimates, and not bounds. Their factors were set by comparing the two rolls on
 // varied ships, so that the worst error in 500,000 violent trials was under half of its margin.
 // Smaller ones are quicker, but can change a chart.
-import hint
 import math { tau }
 import ./hull { Hull, Line, Water }
 import ./rows { Row, add, lanes, larger, loaded, moved, zeros }
@@ -105,7 +104,6 @@ pub simd fn Sketch.advance(
 ) -> (Extremes, Extremes) {
   require water.size > 2 * instants.size
 
-  hint.no_inline()
   if hull.grid is some(grid) {
     @advance_by(hull, tilt => grid.line_at(tilt), water, edit instants)
   } else {

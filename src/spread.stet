@@ -1,7 +1,5 @@
 // Spreads waves over the bins of a Fourier transform. A wave's frequency falls between two bins, so
 // it's shared among the nearest few by a Kaiser-Bessel kernel, which only tapers it in time.
-import arrays
-import hint
 import math { pi, tau }
 import ./encounter { Heading, WaveRow, fraction, sine_of_turns }
 import ./fourier { Slot }
@@ -45,7 +43,6 @@ pub simd fn Spread.set(
   sampling: Sampling,
   edit totals: Totals,
 ) {
-  hint.no_inline()
   Sampling { size, spacing, dt, middle } = sampling
   var forward = zeros, backward = zeros, cos = zeros, sin = zeros, offset = zeros
   for k in 0..lanes {
@@ -91,7 +88,6 @@ pub simd fn Spread.set(
 pub simd fn Spread.add_to(self, edit bins: [Slot], lane: Size) {
   require lane < lanes
 
-  hint.no_inline()
   for k in 0..lanes {
     edit reached = bins[Int(@first_bins[k])..][..taps]
     var amplitude = [F32(0); 4]
@@ -193,7 +189,7 @@ fn fit_kernel() -> [[F32; kernel_terms]; taps] {
       for power, term in basis { sum[power] += term }
     }
 
-    fit = arrays.map(sum, term => F32(term))
+    for power, term in sum { fit[power] = F32(term) }
   }
 
   fits

@@ -2,7 +2,6 @@
 //
 // It's sampled only every few steps, and a cubic spline gives the times between. One Fourier
 // transform makes a whole window of samples, from the bins that spread.stet fills.
-import hint
 import math { tau }
 import ./encounter { Heading, WaveRow }
 import ./fourier { Complex, Part, Phasor, Slot, empty_slot }
@@ -127,7 +126,7 @@ pub fn Surface.block_steps(self) -> Size { block_spacings[@spacing] * @spacing }
 
 // Writes the water at each half step of a block, including both its ends. A run has to ask for its
 // blocks in order, from 0.
-pub simd fn Surface.read_block(
+pub fn Surface.read_block(
   edit self,
   window: Window,
   passages: [Passage],
@@ -136,8 +135,6 @@ pub simd fn Surface.read_block(
 ) {
   require water.size > 2 * @block_steps()
 
-  hint.no_inline()
-
   // The spline reads one sample before each spacing, and one after it.
   count = block_spacings[@spacing]
   first = block * count - 1
@@ -145,10 +142,13 @@ pub simd fn Surface.read_block(
     @fill_window(window, passages, first)
   }
 
+  @interpolate(window.samples[first - @first..][..count + 3], edit water)
+}
+
+simd fn Surface.interpolate(self, samples: [Sample], edit water: [Water]) {
   weights = spline_weights[@spacing][..2 * @spacing]
-  samples = window.samples[first - @first..][..count + 3]
   var a = @sample(samples[0]), b = @sample(samples[1]), c = @sample(samples[2])
-  for i in 0..count {
+  for i in 0..samples.size - 3 {
     d = @sample(samples[i + 3])
     for half, weight in weights {
       edit out = water[2 * i * @spacing + half]
@@ -207,14 +207,11 @@ fn all_spline_weights() -> [[[F32; 4]; 2 * max_spacing]; max_spacing + 1] {
 }
 
 // Makes the samples from number `first` on.
-simd fn Surface.fill_window(edit self, window: Window, passages: [Passage], first: Int) {
+fn Surface.fill_window(edit self, window: Window, passages: [Passage], first: Int) {
   require passages.size <= lanes
 
-  hint.no_inline()
   @first = first
-  for edit slot in @slots {
-    for edit number in slot { number = 0.0 }
-  }
+  clear(edit @slots)
 
   sampling = Sampling {
     size: F64(window.circle.size),
@@ -243,6 +240,14 @@ simd fn Surface.fill_window(edit self, window: Window, passages: [Passage], firs
   @reflect_margin()
   split_by_parity(edit @slots[margin..], window.circle)
   fourier.transform(edit @slots[margin..], window.circle)
+}
+
+simd fn clear(edit slots: [Slot]) {
+  for edit slot in slots {
+    for part in 0..2 {
+      fourier.store(edit slot, part, Complex { re: zeros, im: zeros })
+    }
+  }
 }
 
 inline fn total(row: Row) -> F32 {
@@ -275,7 +280,6 @@ fn Surface.reflect_margin(edit self) {
 simd fn split_by_parity(edit slots: [Slot], circle: [Phasor]) {
   require slots.size >= 2, circle.size == 2 * slots.size
 
-  hint.no_inline()
   for i in 0..=slots.size / 2 {
     j = (slots.size - i) % slots.size
     (low_forward, low_backward) = (amplitudes(slots[i], 0), amplitudes(slots[i], 1))
