@@ -5,6 +5,7 @@
 - **What is "a calmer region"?** We take the calmest grade that any course has at the same speed: calm if there is one, and otherwise over the limits but with no failures.
 - **What are "the limits"?** We take one for tilt, and one for the sideways force on each piece of cargo. A peak that equals its limit isn't under it.
 - **What tolerance?** We take 1% of the plain integrator's peak, over two minutes of rolling.
+- **Must a long, sensitive trial end just as one particular integrator says?** The spec only asks that of short runs. We aim for it anyway, so that tuning changes no chart, but we trust a quick sketch of a trial wherever its estimated error can't matter. Certainty would mean rolling every trial in full, which takes about six times as long.
 
 ## Rules that must always hold
 1. A speed and course is marked calm only if every one of its trials stays under the limits.
