@@ -82,7 +82,8 @@ fn quick_study() -> Study {
 test "when every trial fails, there are as many failures as trials, whatever lanes are spare" {
   trials = each(1, 15, 16, 17, 31, 32, 33)
   for tally in survey(Study { ..quick_study(), trials, start_tilt: 31.0 })[0].tallies {
-    expect tally == Tally { trials, failures: trials, over_limits: 0, peaks: none }
+    expect (tally.trials, tally.failures, tally.over_limits) == (trials, trials, 0)
+    expect tally.peaks is none
   }
 }
 

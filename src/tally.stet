@@ -1,5 +1,5 @@
 // What all the trials of one speed and course add up to.
-import ./outcome { Outcome, Peaks }
+import ./outcome { Outcome, Peaks, is_worse_of, is_worst_of }
 
 // A tilt in degrees, and a sideways force for each cargo in kilonewtons.
 pub data Limits { tilt: F64, forces: List<F64> }
@@ -13,12 +13,14 @@ pub fn Grade.is_calmer_than(self, other: Grade) -> Bool {
   Int(self) < Int(other)
 }
 
-pub data Tally {
-  trials: Int,
-  failures: Int,
-  over_limits: Int,  // trials that finished, but reached a limit
-  peaks: Peaks?,     // the worst of all the trials, which isn't known if any failed
+pub type Tally {
+  pub readonly trials: Int,
+  pub readonly failures: Int,
+  pub readonly over_limits: Int,  // trials that finished, but reached a limit
+  pub readonly peaks: Peaks?,     // the worst of all the trials, which isn't known if any failed
 }
+  claim @failures >= 0 and @over_limits >= 0 and @failures + @over_limits <= @trials
+  claim (@peaks is none) == (@failures > 0)
 
 pub spec fn stays_under(outcome: Outcome, limits: Limits) -> Bool {
   outcome is :finished(peaks)
@@ -32,6 +34,10 @@ pub fn Tally.of(outcomes: [Outcome], limits: Limits) -> Tally {
   claim result.failures == outcomes.count(outcome => outcome is :failed)
   claim (result.grade() == :calm) == every outcome in outcomes { stays_under(outcome, limits) }
   claim (result.grade() == :failing) == any outcome in outcomes { outcome is :failed }
+
+  claim if result.peaks is some(worst) {
+    worst.forces.size == limits.forces.size and is_worst_of(worst, outcomes)
+  }
 
   // No trial is counted under two headings, or under none.
   claim result.failures
@@ -74,6 +80,9 @@ pub fn Tally.add(edit self, other: Tally) {
   claim @trials == old @trials + other.trials
   claim @failures == old @failures + other.failures
   claim @over_limits == old @over_limits + other.over_limits
+  claim if @peaks is some(worst) {
+    old @peaks is some(before) and other.peaks is some(added) and is_worse_of(worst, before, added)
+  }
 
   @trials += other.trials
   @failures += other.failures
@@ -102,8 +111,15 @@ fn is_under(peaks: Peaks, limits: Limits) -> Bool {
 }
 
 fn worst_peaks(outcomes: [Outcome], cargo_count: Size) -> Peaks? {
+  claim (result is none) == any outcome in outcomes { outcome is :failed }
+  claim if result is some(worst) {
+    worst.forces.size == cargo_count and is_worst_of(worst, outcomes)
+  }
+
   var worst = Peaks { tilt: 0.0, forces: List.filled(cargo_count, 0.0) }
-  for outcome in outcomes {
+  for i, outcome in outcomes {
+    invariant worst.forces.size == cargo_count and is_worst_of(worst, outcomes[..i])
+
     :finished(peaks) = outcome else return none
     worst.raise_to(peaks)
   }
