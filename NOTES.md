@@ -3,6 +3,7 @@
 ## Open questions about the spec
 - **Where does the righting curve end?** We take its last entered tilt, or the tilt where its lever falls to zero if that comes first. A ship has nothing to right her past either.
 - **What is "a calmer region"?** We take the calmest grade that any course has at the same speed: calm if there is one, and otherwise over the limits but with no failures.
+- **Should a turn that starts among failures be warned of the others that it crosses?** We warn only of a grade worse than the one she's on, so a turn from a failing course never has a `!`, and its `turn_crosses_failures` is false. That holds even if it leaves one patch of failures and crosses another.
 - **What are "the limits"?** We take one for tilt, and one for the sideways force on each piece of cargo. A peak that equals its limit isn't under it.
 - **What tolerance?** We take 1% of the plain integrator's peak, over two minutes of rolling.
 - **Must a long, sensitive trial end just as one particular integrator says?** The spec only asks that of short runs. We aim for it anyway, so that tuning changes no chart, but we trust a quick sketch of a trial wherever its estimated error can't matter. Certainty would mean rolling every trial in full, which takes about six times as long.

@@ -3,6 +3,7 @@ import unicode
 import ./chart { Ring }
 import ./outcome { Peaks }
 import ./study { Study }
+import ./tally { Grade, Tally }
 import ./turn
 
 pub fn summary(study: Study, rings: [Ring]) -> Text {
@@ -41,11 +42,18 @@ pub fn peaks(study: Study, rings: [Ring]) -> Text {
 }
 
 fn peak_column(ring: Ring, limit: F64, pick: fn(Peaks) -> F64) -> List<Text> {
-  ring.tallies.map(tally => {
-    worst = tally.peaks else return "X{tally.failures} "
-    peak = pick(worst)
-    "{peak.to_fixed(1)}{if peak < limit { " " } else { "#" }}"
-  })
+  ring.tallies.map(tally => peak_entry(tally, limit, pick))
+}
+
+fn peak_entry(tally: Tally, limit: F64, pick: fn(Peaks) -> F64) -> Text {
+  claim if tally.failures > 0 { result == "X{tally.failures} " }
+  claim if tally.failures == 0 {
+    tally.peaks is some(worst) and result.ends_with("#") == not (pick(worst) < limit)
+  }
+
+  worst = tally.peaks else return "X{tally.failures} "
+  peak = pick(worst)
+  "{peak.to_fixed(1)}{if peak < limit { " " } else { "#" }}"
 }
 
 pub fn turns(study: Study, rings: [Ring]) -> Text {
@@ -62,20 +70,31 @@ pub fn turns(study: Study, rings: [Ring]) -> Text {
 
 fn turn_column(ring: Ring, course_step: Int) -> List<Text> {
   grades = ring.grades()
-  List.filled_by(grades.size, from => {
-    best = turn.best_turn(grades, from)
-      else return if grades[from] == :calm { ". " } else { "none " }
-    side = if best.intervals > 0 { "S" } else { "P" }
-    mark = if best.crosses_worse(grades, from) {
-      "!"
-    } else if grades[best.to] != :calm {
-      "~"
-    } else {
-      " "
-    }
+  List.filled_by(grades.size, from => turn_entry(grades, from, course_step))
+}
 
-    "{side}{best.intervals.abs() * course_step}{mark}"
-  })
+fn turn_entry(grades: [Grade], from: Size, course_step: Int) -> Text {
+  require from < grades.size
+
+  claim (result == ". ") == (grades[from] == :calm)
+
+  // Neither mark ever hides the other.
+  claim if turn.best_turn(grades, from) is some(best) {
+    result.ends_with("!") == best.enters_failures(grades, from)
+      and result.ends_with("~") == (grades[best.to] != :calm)
+  }
+
+  best = turn.best_turn(grades, from) else return if grades[from] == :calm { ". " } else { "none " }
+  side = if best.intervals > 0 { "S" } else { "P" }
+  mark = if best.crosses_worse(grades, from) {
+    "!"
+  } else if grades[best.to] != :calm {
+    "~"
+  } else {
+    " "
+  }
+
+  "{side}{best.intervals.abs() * course_step}{mark}"
 }
 
 // Each entry of a column ends with a mark or a space, so that the digits line up.

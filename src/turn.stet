@@ -23,6 +23,18 @@ pub spec fn is_best_turn(grades: [Grade], from: Int, turn: Turn) -> Bool {
     }
 }
 
+// Whether a turn passes over a course, which isn't the one that it starts or ends on.
+pub spec fn Turn.passes(self, from: Int, course: Int, count: Int) -> Bool {
+  (first, last) = (min(from, from + @intervals), max(from, from + @intervals))
+  first < course < last or first < course + count < last or first < course - count < last
+}
+
+// She's clear of failures now, but would swing through some.
+pub spec fn Turn.enters_failures(self, grades: [Grade], from: Int) -> Bool {
+  grades.get(from) != :failing
+    and any course, grade in grades { grade == :failing and @passes(from, course, grades.size) }
+}
+
 // A tie goes to starboard, unless that swings her through worse courses and port doesn't.
 pub fn best_turn(grades: [Grade], from: Size) -> Turn? {
   require from < grades.size
@@ -34,6 +46,11 @@ pub fn best_turn(grades: [Grade], from: Size) -> Turn? {
   claim if result is some(turn) { grades[turn.to] != :failing }
   claim if grades[from] != :calm and grades.has(:calm) {
     result is some(turn) and grades[turn.to] == :calm
+  }
+
+  // The only worse course that it can cross is one where trials failed.
+  claim if result is some(turn) {
+    turn.crosses_worse(grades, from) == turn.enters_failures(grades, from)
   }
 
   var best = Turn { to: from, intervals: 0 }
@@ -69,7 +86,19 @@ fn short_way(from: Size, to: Size, count: Size) -> Int {
 
 // Whether the ship has to swing through a worse course than the one that she's on.
 pub fn Turn.crosses_worse(self, grades: [Grade], from: Size) -> Bool {
+  require from < grades.size, -grades.size <= @intervals <= grades.size
+
+  claim result == any course, grade in grades {
+    grades[from].is_calmer_than(grade) and @passes(from, course, grades.size)
+  }
+
   for passed in 1..@intervals.abs() {
+    invariant every course, grade in grades {
+      if Turn { to: 0, intervals: passed * @intervals.sign() }.passes(from, course, grades.size) {
+        not grades[from].is_calmer_than(grade)
+      }
+    }
+
     course = (from + passed * @intervals.sign()).floor_mod(grades.size)
     if grades[from].is_calmer_than(grades[course]) { return true }
   }

@@ -69,4 +69,6 @@ test crosses {
   "##.XXXXX", 0 => false
   "XX.XXXXX", 0 => false
   "#.XXXXXX", 0 => false
+  "X#X.XXXX", 0 => false
+  "X.######", 7 => true
 }
