@@ -1,8 +1,12 @@
 // Runs a study's trials at every speed and course. All are sketched, and those that the chart
 // depends on are then rolled in full.
+part proofs/chart
+
 import parallel
 import ./encounter { WaveRow, wave_rows }
 import ./lanes { Trial }
+import ./ledger { Entry, sums_up, times_counted }
+import ./outcome { Outcome, worst_of_both }
 import ./rows
 import ./screen { Course, Verdict }
 import ./sea { Train }
@@ -17,8 +21,13 @@ const outcomes_at_once = 2048
 // A core sketches about this many trials at a time.
 const sector_trials = 800
 
-// One speed's results. Tally number `i` is for the course `i * course_step`.
-pub data Ring { knots: F64, run: Run, tallies: List<Tally> }
+// One speed's results. Tally number `i` is for the course `i * course_step`, and so is ledger `i`.
+pub data Ring {
+  knots: F64,
+  run: Run,
+  tallies: List<Tally>,
+  ledgers: ProofOnly<List<List<Entry>>> = proof_only([]),
+}
 
 pub fn Ring.grades(self) -> List<Grade> { @tallies.map(tally => tally.grade()) }
 
@@ -30,29 +39,184 @@ pub fn survey(study: Study) -> List<Ring> {
     }
   }
 
+  // Each tally sums up its own course's trials, and has each of them exactly once.
+  claim if succeeds { are_sound(result, study) }
+  claim if succeeds { have_counted(result, study, study.trials) }
+  claim if succeeds {
+    every ring in result {
+      every tally in ring.tallies { tally.trials == study.trials }
+    }
+  }
+
+  // This one rests on the sketches' margins, which are estimates.
   tested claim if succeeds {
     every ring in result { is_faithful(ring, study) }
   }
 
   // All the runs are planned first, so one that's too long is refused before any work.
-  var rings = study.speeds.map(knots => Ring {
-    knots,
-    run: study.ship.plan_run(study.sea, knots, study.start_tilt, 60.0 * study.minutes),
-    tallies: List.filled(study.course_count(), Tally.of([], study.limits)),
-  })
+  var rings = plan_rings(study), first: Size = 0
 
   // Every speed and course meets the same trains, so that luck doesn't favour one over its
   // neighbour.
-  for first in 0..study.trials by trains_at_once {
+  while first < study.trials {
+    invariant first <= study.trials
+      and are_sound(rings, study)
+      and have_counted(rings, study, first)
+
     trains = parallel.filled_by(
       min(trains_at_once, study.trials - first),
       i => study.sea.train(study.seed, first + i),
     )
-    doubts = sketch_all(study, trains, edit rings)
-    settle(study, trains, doubts, edit rings)
+    doubts = sketch_all(study, first, trains, edit rings)
+    settle(study, first, trains, doubts, edit rings)
+    first += trains.size
+  }
+
+  proof all_are_complete(rings, study)
+  rings
+}
+
+fn plan_rings(study: Study) -> List<Ring> {
+  claim if succeeds { are_sound(result, study) and have_counted(result, study, 0) }
+
+  var rings = List<Ring>()
+  for i, knots in study.speeds {
+    invariant rings.size == i and every j, ring in rings {
+      identical(ring.knots, study.speeds[j]) and ring.is_sound(study)
+    }
+
+    invariant every ring in rings {
+      every entries in ring.ledgers { entries.size == 0 }
+    }
+
+    run = study.ship.plan_run(study.sea, knots, study.start_tilt, 60.0 * study.minutes)
+    rings.push(Ring.new(study, knots, run))
   }
 
   rings
+}
+
+fn Ring.new(study: Study, knots: F64, run: Run) -> Ring {
+  claim identical(result.knots, knots) and result.is_sound(study)
+  claim every entries in result.ledgers { entries.size == 0 }
+
+  empty = Tally.of([], study.limits)
+  prove sums_up(empty, [], study.limits)
+  Ring {
+    knots,
+    run,
+    tallies: List.filled(study.course_count(), empty),
+    ledgers: proof_only(range_list(0, study.course_count()).map(_ => List<Entry>())),
+  }
+}
+
+// There's a sound ring for each speed.
+spec fn are_sound(rings: [Ring], study: Study) -> Bool {
+  rings.size == study.speeds.size and every i, ring in rings {
+    identical(ring.knots, study.speeds[i]) and ring.is_sound(study)
+  }
+}
+
+// Each course's tally sums up its ledger, and nothing there is made up or belongs elsewhere.
+spec fn Ring.is_sound(self, study: Study) -> Bool {
+  @tallies.size == study.course_count()
+    and @ledgers.size == @tallies.size
+    and every course in 0..@tallies.size {
+      sums_up(@tallies[course], @ledgers[course], study.limits)
+        and every entry in @ledgers[course] {
+          0 <= entry.number < study.trials and is_genuine(entry, study, @knots, @run, course)
+        }
+    }
+}
+
+// The entry is what `screen` or `lanes.roll` says of its own train, at this speed and course.
+spec fn is_genuine(entry: Entry, study: Study, knots: F64, run: Run, course: Int) -> Bool {
+  opaque
+
+  0 <= course < 360 and any train: Train {
+    is_train(train, study, entry.number) and match entry.ending {
+      :sketched(grade) =>
+        is_verdict(:sure(grade), study, train, knots, run, F64(study.course(course)))
+      :rolled(outcome) => any last_step: Size {
+        is_verdict(:doubtful(last_step), study, train, knots, run, F64(study.course(course)))
+          and lanes.is_outcome_of(
+            outcome,
+            study.ship,
+            train,
+            knots,
+            F64(study.course(course)),
+            run,
+            last_step,
+          )
+      }
+    }
+  }
+}
+
+spec fn is_train(train: Train, study: Study, number: Int) -> Bool {
+  opaque
+
+  0 <= number < study.trials
+    and study.sea.train(study.seed, number) returns _
+    and identical(study.sea.train(study.seed, number), train)
+}
+
+// `screen` gives this verdict on the train and the course, among some others.
+spec fn is_verdict(
+  verdict: Verdict,
+  study: Study,
+  train: Train,
+  knots: F64,
+  run: Run,
+  degrees: F64,
+) -> Bool {
+  opaque
+
+  wave_rows(study.ship, train) returns _ and any call: Screened {
+    call.gives(verdict, study, wave_rows(study.ship, train), knots, run, degrees)
+  }
+}
+
+spec data Screened { trains: List<List<WaveRow>>, courses: List<Course>, train: Int, course: Int }
+
+spec fn Screened.gives(
+  self,
+  verdict: Verdict,
+  study: Study,
+  waves: List<WaveRow>,
+  knots: F64,
+  run: Run,
+  degrees: F64,
+) -> Bool {
+  0 <= @train < @trains.size <= 1 << 48
+    and 0 <= @course < @courses.size <= 1 << 48
+    and (every train in @trains { train.size <= 1 << 48 })
+    and identical(@trains[@train], waves)
+    and identical(@courses[@course].degrees, degrees)
+    and screen.screen(study, @trains, knots, run, @courses) returns _
+    and screen.screen(study, @trains, knots, run, @courses)[@course][@train] == verdict
+}
+
+// One trial of the whole chart.
+spec data Slot { ring: Int, course: Int, number: Int }
+
+spec fn Slot.is_on(self, study: Study) -> Bool {
+  0 <= @ring < study.speeds.size and 0 <= @course < study.course_count()
+}
+
+spec fn counted(rings: [Ring], slot: Slot) -> Int {
+  if 0 <= slot.ring < rings.size and 0 <= slot.course < rings[slot.ring].ledgers.size {
+    times_counted(rings[slot.ring].ledgers[slot.course], slot.number)
+  } else {
+    0
+  }
+}
+
+// Every speed and course has counted each of the first trains once, and no other.
+spec fn have_counted(rings: [Ring], study: Study, trains: Int) -> Bool {
+  every slot: Slot {
+    if slot.is_on(study) { counted(rings, slot) == Int(0 <= slot.number < trains) }
+  }
 }
 
 // Every course has a tally, and each says just what rolling all its trials in full would.
@@ -81,76 +245,424 @@ data Sector { ring: Size, first: Size, count: Size }
 // A trial that has to be rolled in full.
 data Doubt { ring: u32, course: u16, train: u16, last_step: u32 }
 
-// For each of a sector's courses, the grades that are sure. Every other trial is among the doubts.
-data Sketched { grades: List<List<Grade>>, doubts: List<Doubt> }
+// For each of a sector's courses, each train's grade, or none if it's among the doubts.
+data Sketched { grades: List<List<Grade?>>, doubts: List<Doubt> }
 
 // Counts the trials that their sketches settle, and returns the rest.
-fn sketch_all(study: Study, trains: [Train], edit rings: List<Ring>) -> List<Doubt> {
-  waves = parallel.map(trains, train => wave_rows(study.ship, train))
-  width = sector_trials.ceil_div(trains.size)
+fn sketch_all(study: Study, first: Size, trains: [Train], edit rings: List<Ring>) -> List<Doubt> {
+  proved require are_sound(rings, study), are_trains(trains, study, first)
 
-  // The fastest speeds have the most steps, so they go first, and the cores finish together.
-  var sectors = List<Sector>(), doubts = List<Doubt>()
-  for ring in reverse 0..rings.size {
-    for first in 0..study.course_count() by width {
-      sectors.push(Sector { ring, first, count: min(width, study.course_count() - first) })
-    }
+  claim are_sound(rings, study)
+  claim every doubt in result { doubt.is_genuine(study, trains, plans(rings)) }
+  claim every slot: Slot {
+    counted(rings, slot) + doubted(result, first, slot)
+      == counted(old rings, slot)
+        + Int(slot.is_on(study) and first <= slot.number < first + trains.size)
   }
 
-  found = parallel.map(sectors, sector => sketch_sector(study, waves, rings[sector.ring], sector))
+  spec planned = plans(rings)
+  waves = parallel.map(trains, train => wave_rows(study.ship, train))
+  sectors = list_sectors(study, sector_trials.ceil_div(trains.size))
+  found = parallel.map(sectors, sector => sketch_sector(study, waves, rings, sector, first, trains))
+  prove every i, sector in sectors { found[i].is_of(sector, study, first, trains, planned) }
+  var doubts = List<Doubt>()
   for i, sector in sectors {
-    edit tallies = rings[sector.ring].tallies[sector.first..]
-    for j, grades in found[i].grades {
-      tallies[j].add(Tally.of_grades(grades, study.limits.forces.size))
+    invariant are_sound(rings, study) and identical(plans(rings), planned)
+    invariant every doubt in doubts { doubt.is_genuine(study, trains, planned) }
+    invariant every slot: Slot {
+      counted(rings, slot) + doubted(doubts, first, slot) - counted(old rings, slot)
+        == if first <= slot.number < first + trains.size { covering(sectors[..i], slot) } else { 0 }
     }
 
-    doubts.extend(found[i].doubts)
+    count_sector(study, first, trains, sector, found[i], edit rings, edit doubts)
   }
 
   doubts
 }
 
-fn sketch_sector(study: Study, waves: [List<WaveRow>], ring: Ring, sector: Sector) -> Sketched {
+// The fastest speeds have the most steps, so they go first, and the cores finish together.
+fn list_sectors(study: Study, width: Size) -> List<Sector> {
+  require width > 0
+
+  claim every slot: Slot { covering(result, slot) == Int(slot.is_on(study)) }
+
+  var sectors = List<Sector>()
+  for ring in reverse 0..study.speeds.size {
+    invariant every slot: Slot {
+      covering(sectors, slot) == Int(slot.is_on(study) and slot.ring >= ring)
+    }
+
+    var first: Size = 0
+    while first < study.course_count() {
+      invariant every slot: Slot {
+        covering(sectors, slot) == Int(
+          slot.is_on(study) and (slot.ring > ring or (slot.ring == ring and slot.course < first))
+        )
+      }
+
+      count = min(width, study.course_count() - first)
+      sectors.push(Sector { ring, first, count })
+      first += count
+    }
+  }
+
+  sectors
+}
+
+fn sketch_sector(
+  study: Study,
+  waves: [List<WaveRow>],
+  rings: [Ring],
+  sector: Sector,
+  first: Size,
+  trains: [Train],
+) -> Sketched {
+  require sector.first + sector.count <= study.course_count()
+  proved require waves.size == trains.size,
+    every i, train in trains {
+      wave_rows(study.ship, train) returns _ and identical(wave_rows(study.ship, train), waves[i])
+    }
+
+  claim result.is_of(sector, study, first, trains, plans(rings))
+
+  ring = rings[sector.ring]
   courses = List.filled_by(sector.count, i => Course {
     degrees: F64(study.course(sector.first + i)),
     worst: ring.tallies[sector.first + i].peaks,
   })
 
-  var sketched = Sketched { grades: List.filled(sector.count, []), doubts: [] }
+  var sketched = Sketched { grades: [], doubts: [] }
   for i, verdicts in screen.screen(study, waves, ring.knots, ring.run, courses) {
-    for train, verdict in verdicts {
-      match verdict {
-        :sure(grade) => sketched.grades[i].push(grade)
-        :doubtful(last_step) => sketched.doubts.push(Doubt {
-          ring: u32(sector.ring),
-          course: u16(sector.first + i),
-          train: u16(train),
-          last_step: u32(last_step),
-        })
-      }
+    invariant sketched.grades.size == i
+    invariant every j, grades in sketched.grades {
+      are_verdicts(grades, study, trains, plans(rings)[sector.ring], sector.first + j)
     }
+
+    invariant every doubt in sketched.doubts { doubt.is_genuine(study, trains, plans(rings)) }
+    invariant every slot: Slot {
+      Int(is_sure(sketched.grades, sector, first, slot)) + doubted(sketched.doubts, first, slot)
+        == Int(
+          sector.has(slot)
+            and slot.course < sector.first + i
+            and first <= slot.number < first + trains.size
+        )
+    }
+
+    prove every train, verdict in verdicts {
+      is_verdict(
+        verdict,
+        study,
+        trains[train],
+        ring.knots,
+        ring.run,
+        F64(study.course(sector.first + i)),
+      )
+    } by {
+      prove Screened { trains: waves, courses, train, course: i }.gives(
+        verdict,
+        study,
+        waves[train],
+        ring.knots,
+        ring.run,
+        F64(study.course(sector.first + i)),
+      )
+    }
+
+    grades =
+      sort_verdicts(verdicts, u32(sector.ring), u16(sector.first + i), first, edit sketched.doubts)
+    sketched.grades.push(grades)
   }
 
   sketched
 }
 
-// Rolls the doubtful trials, with those of a like length side by side, and counts them.
-fn settle(study: Study, trains: [Train], take doubts: List<Doubt>, edit rings: List<Ring>) {
-  doubts.sort_by_int(doubt => -Int(doubt.last_step))
-  for round in doubts.chunks(outcomes_at_once) {
-    found = parallel.map(round.chunks(rows.lanes).list(), batch => {
-      lanes.roll(study.ship, trains, batch.map(doubt => Trial {
-        train: doubt.train,
-        knots: rings[doubt.ring].knots,
-        course: F64(study.course(doubt.course)),
-        run: rings[doubt.ring].run,
-        last_step: doubt.last_step,
-      }))
-    })
+// Returns one course's grades, and adds a doubt for each that isn't sure.
+fn sort_verdicts(
+  verdicts: [Verdict],
+  ring: u32,
+  course: u16,
+  first: Size,
+  edit doubts: List<Doubt>,
+) -> List<Grade?> {
+  claim result.size == verdicts.size
+  claim every train, found in result {
+    if found is some(grade) { verdicts[train] == :sure(grade) }
+  }
 
-    for i, doubt in round {
-      outcome = found[i / rows.lanes][i % rows.lanes]
-      rings[doubt.ring].tallies[doubt.course].add(Tally.of([outcome], study.limits))
+  claim every doubt in doubts {
+    (old doubts).has(doubt) or doubt.is_from(verdicts, ring, course)
+  }
+
+  claim every slot: Slot {
+    doubted(doubts, first, slot)
+      == doubted(old doubts, first, slot) + Int(
+        slot.ring == ring
+          and slot.course == course
+          and 0 <= slot.number - first < result.size
+          and result[slot.number - first] is none
+      )
+  }
+
+  var grades = List<Grade?>()
+  for train, verdict in verdicts {
+    invariant grades.size == train
+    invariant every i, found in grades {
+      if found is some(grade) { verdicts[i] == :sure(grade) }
+    }
+
+    invariant every doubt in doubts {
+      (old doubts).has(doubt) or doubt.is_from(verdicts, ring, course)
+    }
+
+    invariant every slot: Slot {
+      doubted(doubts, first, slot)
+        == doubted(old doubts, first, slot) + Int(
+          slot.ring == ring
+            and slot.course == course
+            and 0 <= slot.number - first < train
+            and grades[slot.number - first] is none
+        )
+    }
+
+    match verdict {
+      :sure(grade) => grades.push(grade)
+      :doubtful(last_step) => {
+        grades.push(none)
+        doubts.push(Doubt { ring, course, train: u16(train), last_step: u32(last_step) })
+      }
     }
   }
+
+  grades
+}
+
+fn count_sector(
+  study: Study,
+  first: Size,
+  trains: [Train],
+  sector: Sector,
+  sketched: Sketched,
+  edit rings: List<Ring>,
+  edit doubts: List<Doubt>,
+) {
+  proved require are_sound(rings, study), are_trains(trains, study, first)
+  proved require sketched.is_of(sector, study, first, trains, plans(rings))
+  proved require every doubt in doubts { doubt.is_genuine(study, trains, plans(rings)) }
+
+  claim are_sound(rings, study) and identical(plans(rings), plans(old rings))
+  claim every doubt in doubts { doubt.is_genuine(study, trains, plans(old rings)) }
+  claim every slot: Slot {
+    counted(rings, slot) + doubted(doubts, first, slot)
+      == counted(old rings, slot)
+        + doubted(old doubts, first, slot)
+        + Int(sector.has(slot) and first <= slot.number < first + trains.size)
+  }
+
+  for i, grades in sketched.grades {
+    invariant are_sound(rings, study) and identical(plans(rings), plans(old rings))
+    invariant every slot: Slot {
+      counted(rings, slot)
+        == counted(old rings, slot)
+          + Int(is_sure(sketched.grades, sector, first, slot) and slot.course < sector.first + i)
+    }
+
+    course = sector.first + i
+    prove are_verdicts(grades, study, trains, plans(old rings)[sector.ring], course)
+    for train, found in grades {
+      invariant are_sound(rings, study) and identical(plans(rings), plans(old rings))
+      invariant every slot: Slot {
+        counted(rings, slot)
+          == counted(old rings, slot) + Int(
+            is_sure(sketched.grades, sector, first, slot)
+              and (slot.course < course or (slot.course == course and slot.number < first + train))
+          )
+      }
+
+      grade = found else continue
+      prove is_train(trains[train], study, first + train)
+      count_sure(study, sector.ring, course, first + train, grade, edit rings)
+    }
+  }
+
+  doubts.extend(sketched.doubts)
+}
+
+fn count_sure(
+  study: Study,
+  ring: Size,
+  course: Size,
+  number: Size,
+  grade: Grade,
+  edit rings: List<Ring>,
+) {
+  proved require are_sound(rings, study),
+    ring < rings.size,
+    course < study.course_count(),
+    number < study.trials
+  proved require is_genuine(
+    Entry { number, ending: :sketched(grade) },
+    study,
+    rings[ring].knots,
+    rings[ring].run,
+    course,
+  )
+
+  claim are_sound(rings, study) and have_added(rings, old rings, Slot { ring, course, number })
+
+  spec before = rings[ring]
+  rings[ring].tallies[course].add_grade(grade)
+  proof ledger.sums_up_sketched(
+    before.tallies[course],
+    rings[ring].tallies[course],
+    before.ledgers[course],
+    number,
+    grade,
+    study.limits,
+  )
+  rings[ring].ledgers = proof_only(
+    before.ledgers.with_item_at(
+      course,
+      before.ledgers[course] + [Entry { number, ending: :sketched(grade) }],
+    )
+  )
+}
+
+fn count_rolled(
+  study: Study,
+  ring: Size,
+  course: Size,
+  number: Size,
+  outcome: Outcome,
+  edit rings: List<Ring>,
+) {
+  proved require are_sound(rings, study),
+    ring < rings.size,
+    course < study.course_count(),
+    number < study.trials
+  proved require is_genuine(
+    Entry { number, ending: :rolled(outcome) },
+    study,
+    rings[ring].knots,
+    rings[ring].run,
+    course,
+  )
+
+  claim are_sound(rings, study) and have_added(rings, old rings, Slot { ring, course, number })
+
+  spec before = rings[ring]
+  added = Tally.of([outcome], study.limits)
+  rings[ring].tallies[course].add(added)
+  spec after = rings[ring].tallies[course]
+  proof {
+    if after.peaks is some(worse)
+        and before.tallies[course].peaks is some(a)
+        and added.peaks is some(b) {
+      worst_of_both(worse, a, b, ledger.outcomes(before.ledgers[course]), [outcome])
+    }
+  }
+
+  proof ledger.sums_up_rolled(
+    before.tallies[course],
+    after,
+    before.ledgers[course],
+    number,
+    outcome,
+    study.limits,
+  )
+  rings[ring].ledgers = proof_only(
+    before.ledgers.with_item_at(
+      course,
+      before.ledgers[course] + [Entry { number, ending: :rolled(outcome) }],
+    )
+  )
+}
+
+// Rolls the doubtful trials, with those of a like length side by side, and counts them.
+fn settle(
+  study: Study,
+  first: Size,
+  trains: [Train],
+  take doubts: List<Doubt>,
+  edit rings: List<Ring>,
+) {
+  proved require are_sound(rings, study), are_trains(trains, study, first)
+  proved require every doubt in doubts { doubt.is_genuine(study, trains, plans(rings)) }
+
+  claim are_sound(rings, study)
+  claim every slot: Slot {
+    counted(rings, slot) == counted(old rings, slot) + doubted(old doubts, first, slot)
+  }
+
+  spec planned = plans(rings)
+  doubts.sort_by_int(doubt => -Int(doubt.last_step))
+  prove every doubt in doubts { doubt.is_genuine(study, trains, planned) }
+  prove every slot: Slot {
+    doubted(doubts, first, slot) == doubted(old doubts, first, slot)
+  }
+
+  var done: Size = 0
+  while done < doubts.size {
+    invariant done <= doubts.size and are_sound(rings, study) and identical(plans(rings), planned)
+    invariant every slot: Slot {
+      counted(rings, slot) == counted(old rings, slot) + doubted(doubts[..done], first, slot)
+    }
+
+    end = min(done + outcomes_at_once, doubts.size)
+    outcomes = roll_doubts(study, trains, doubts[done..end], rings)
+    for i in done..end {
+      invariant are_sound(rings, study) and identical(plans(rings), planned)
+      invariant every slot: Slot {
+        counted(rings, slot) == counted(old rings, slot) + doubted(doubts[..i], first, slot)
+      }
+
+      doubt = doubts[i]
+      prove doubt.is_genuine(study, trains, planned)
+        and doubt.ends_in(outcomes[i - done], study, trains, planned)
+      prove is_train(trains[doubt.train], study, first + doubt.train)
+      count_rolled(
+        study,
+        doubt.ring,
+        doubt.course,
+        first + doubt.train,
+        outcomes[i - done],
+        edit rings,
+      )
+    }
+
+    done = end
+  }
+}
+
+fn roll_doubts(study: Study, trains: [Train], doubts: [Doubt], rings: [Ring]) -> List<Outcome> {
+  claim result.size == doubts.size
+    and every i, doubt in doubts { doubt.ends_in(result[i], study, trains, plans(rings)) }
+
+  found = parallel.filled_by(doubts.size.ceil_div(rows.lanes), i => {
+    roll_batch(study, trains, doubts[i * rows.lanes..min((i + 1) * rows.lanes, doubts.size)], rings)
+  })
+
+  var outcomes = List<Outcome>()
+  for i, batch in take found {
+    invariant outcomes.size == min(i * rows.lanes, doubts.size)
+    invariant every j, outcome in outcomes {
+      doubts[j].ends_in(outcome, study, trains, plans(rings))
+    }
+
+    outcomes.append(batch)
+  }
+
+  outcomes
+}
+
+fn roll_batch(study: Study, trains: [Train], batch: [Doubt], rings: [Ring]) -> List<Outcome> {
+  claim result.size == batch.size
+    and every i, doubt in batch { doubt.ends_in(result[i], study, trains, plans(rings)) }
+
+  lanes.roll(study.ship, trains, batch.map(doubt => Trial {
+    train: doubt.train,
+    knots: rings[doubt.ring].knots,
+    course: F64(study.course(doubt.course)),
+    run: rings[doubt.ring].run,
+    last_step: doubt.last_step,
+  }))
 }

@@ -17,16 +17,79 @@ pub data Trial { train: Size, knots: F64, course: F64, run: Run, last_step: Size
 // Returns each trial's outcome, in order. No trial depends on the others, but a batch takes as long
 // as its longest.
 pub fn roll(ship: Ship, trains: [Train], trials: [Trial]) -> List<Outcome> {
+  require every trial in trials { trial.train < trains.size }
+
   claim result.size == trials.size
+  claim every i, trial in trials { trial.ends_in(result[i], ship, trains) }
 
   hull = Hull.new(ship)
   var outcomes = List<Outcome>()
   while outcomes.size < trials.size {
+    invariant outcomes.size <= trials.size
+      and every i, outcome in outcomes { trials[i].ends_in(outcome, ship, trains) }
+
     batch = trials[outcomes.size..min(outcomes.size + lanes, trials.size)]
-    outcomes.append(roll_batch(ship, hull, trains, batch))
+    found = roll_batch(ship, hull, trains, batch)
+    prove every lane, trial in batch { trial.ends_in(found[lane], ship, trains) } by {
+      prove Seat { trains, batch, lane }.gives(
+        found[lane],
+        ship,
+        trains[trial.train],
+        trial.knots,
+        trial.course,
+        trial.run,
+        trial.last_step,
+      )
+    }
+
+    outcomes.append(found)
   }
 
   outcomes
+}
+
+spec fn Trial.ends_in(self, outcome: Outcome, ship: Ship, trains: [Train]) -> Bool {
+  @train < trains.size
+    and is_outcome_of(outcome, ship, trains[@train], @knots, @course, @run, @last_step)
+}
+
+// This is how the trial ends in some batch.
+pub spec fn is_outcome_of(
+  outcome: Outcome,
+  ship: Ship,
+  train: Train,
+  knots: F64,
+  course: F64,
+  run: Run,
+  last_step: Int,
+) -> Bool {
+  opaque
+
+  any seat: Seat {
+    seat.gives(outcome, ship, train, knots, course, run, last_step)
+  }
+}
+
+spec data Seat { trains: List<Train>, batch: List<Trial>, lane: Int }
+
+spec fn Seat.gives(
+  self,
+  outcome: Outcome,
+  ship: Ship,
+  train: Train,
+  knots: F64,
+  course: F64,
+  run: Run,
+  last_step: Int,
+) -> Bool {
+  trial = @batch.get(@lane) else return false
+  identical((trial.knots, trial.course, trial.run), (knots, course, run))
+    and trial.last_step == last_step
+    and trial.train < @trains.size <= 1 << 48
+    and @batch.size <= lanes
+    and identical(@trains[trial.train], train)
+    and roll_batch(ship, Hull.new(ship), @trains, @batch) returns _
+    and identical(roll_batch(ship, Hull.new(ship), @trains, @batch).get(@lane), outcome)
 }
 
 fn roll_batch(ship: Ship, hull: Hull, trains: [Train], batch: [Trial]) -> List<Outcome> {

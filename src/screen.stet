@@ -35,6 +35,8 @@ pub fn screen(
 ) -> List<List<Verdict>> {
   require trains.size > 0
 
+  claim result.size == courses.size and every verdicts in result { verdicts.size == trains.size }
+
   hull = Hull.new(study.ship)
   headings = courses.map(course => Heading.new(study.ship, knots, course.degrees))
   spacing = choose_spacing(headings.map(heading => Passage { waves: trains[0], heading }), run)

@@ -61,18 +61,22 @@ pub fn Tally.of(outcomes: [Outcome], limits: Limits) -> Tally {
   }
 }
 
-// Counts trials whose grades are known, and whose peaks are known not to be the worst.
-pub fn Tally.of_grades(grades: [Grade], cargo_count: Size) -> Tally {
-  claim result.trials == grades.size
-  claim result.failures == grades.count(grade => grade == :failing)
-  claim result.over_limits == grades.count(grade => grade == :rough)
+pub spec fn Tally.has_one_more(self, grade: Grade, before: Tally) -> Bool {
+  @trials == before.trials + 1
+    and @failures == before.failures + Int(grade == :failing)
+    and @over_limits == before.over_limits + Int(grade == :rough)
+}
 
-  failures = grades.count(grade => grade == :failing)
-  Tally {
-    trials: grades.size,
-    failures,
-    over_limits: grades.count(grade => grade == :rough),
-    peaks: if failures > 0 { none } else { worst_peaks([], cargo_count) },
+// Counts a trial whose grade is known, and whose peaks are known not to be the worst.
+pub fn Tally.add_grade(edit self, grade: Grade) {
+  claim @has_one_more(grade, old self)
+  claim grade == :failing or identical(@peaks, old @peaks)
+
+  @trials += 1
+  match grade {
+    :calm => {}
+    :rough => @over_limits += 1
+    :failing => (@failures, @peaks) = (@failures + 1, none)
   }
 }
 

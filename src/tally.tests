@@ -46,7 +46,7 @@ test "two tallies add up to the tally of all their trials" {
 
 test "trials that are known only by their grades are counted, and raise no peak" {
   var tally = Tally.of([finished(25.0, 1.0, 9.0)], limits)
-  tally.add(Tally.of_grades([:calm, :rough, :calm], 2))
+  for grade in [Grade.calm, :rough, :calm] { tally.add_grade(grade) }
   expect tally == Tally {
     trials: 4,
     failures: 0,
@@ -54,6 +54,6 @@ test "trials that are known only by their grades are counted, and raise no peak"
     peaks: Peaks { tilt: 25.0, forces: [1.0, 9.0] },
   }
 
-  tally.add(Tally.of_grades([:failing], 2))
+  tally.add_grade(:failing)
   expect tally == Tally { trials: 5, failures: 1, over_limits: 2, peaks: none }
 }

@@ -1,0 +1,143 @@
+// The terms in which a survey's stages tell each other what they've counted.
+part of chart
+
+// These are the study's trains, from number `first` on.
+spec fn are_trains(trains: [Train], study: Study, first: Int) -> Bool {
+  first + trains.size <= study.trials
+    and every i, train in trains { is_train(train, study, first + i) }
+}
+
+proof fn all_are_complete(rings: [Ring], study: Study) {
+  require are_sound(rings, study), have_counted(rings, study, study.trials)
+
+  claim every ring in rings {
+    every tally in ring.tallies { tally.trials == study.trials }
+  }
+
+  prove every i in 0..rings.size {
+    every course in 0..rings[i].tallies.size { rings[i].tallies[course].trials == study.trials }
+  } by {
+    prove every number in 0..study.trials {
+      times_counted(rings[i].ledgers[course], number) == 1
+    } by {
+      prove counted(rings, Slot { ring: i, course, number }) == 1
+    }
+
+    ledger.size_of_complete(rings[i].ledgers[course], study.trials)
+  }
+}
+
+spec fn Sector.has(self, slot: Slot) -> Bool {
+  slot.ring == @ring and @first <= slot.course < @first + @count
+}
+
+spec fn covering(sectors: [Sector], slot: Slot) -> Int { sectors.count(sector => sector.has(slot)) }
+
+// How many of the doubts are about this trial. `first` is the number of their train 0.
+spec fn doubted(doubts: [Doubt], first: Int, slot: Slot) -> Int {
+  doubts.count(
+    doubt => doubt.ring == slot.ring
+      and doubt.course == slot.course
+      and first + doubt.train == slot.number
+  )
+}
+
+// What the rings say of themselves, apart from their results.
+spec data Plan { knots: F64, run: Run }
+
+spec fn plans(rings: [Ring]) -> List<Plan> {
+  rings.map(ring => Plan { knots: ring.knots, run: ring.run })
+}
+
+spec fn Doubt.is_genuine(self, study: Study, trains: [Train], planned: [Plan]) -> Bool {
+  @ring < planned.size
+    and @train < trains.size
+    and @course < study.course_count()
+    and is_verdict(
+      :doubtful(@last_step),
+      study,
+      trains[@train],
+      planned[@ring].knots,
+      planned[@ring].run,
+      F64(study.course(@course)),
+    )
+}
+
+spec fn Doubt.is_from(self, verdicts: [Verdict], ring: Int, course: Int) -> Bool {
+  @ring == ring
+    and @course == course
+    and @train < verdicts.size
+    and verdicts[@train] == :doubtful(@last_step)
+}
+
+spec fn Doubt.ends_in(
+  self,
+  outcome: Outcome,
+  study: Study,
+  trains: [Train],
+  planned: [Plan],
+) -> Bool {
+  @ring < planned.size
+    and @train < trains.size
+    and lanes.is_outcome_of(
+      outcome,
+      study.ship,
+      trains[@train],
+      planned[@ring].knots,
+      F64(study.course(@course)),
+      planned[@ring].run,
+      @last_step,
+    )
+}
+
+spec fn is_sure(grades: [List<Grade?>], sector: Sector, first: Int, slot: Slot) -> Bool {
+  slot.ring == sector.ring
+    and 0 <= slot.course - sector.first < grades.size
+    and 0 <= slot.number - first < grades[slot.course - sector.first].size
+    and grades[slot.course - sector.first][slot.number - first] is not none
+}
+
+// Each of the sector's trials is sure or in doubt, and never both, just as `screen` says.
+spec fn Sketched.is_of(
+  self,
+  sector: Sector,
+  study: Study,
+  first: Int,
+  trains: [Train],
+  planned: [Plan],
+) -> Bool {
+  opaque
+
+  sector.ring < planned.size
+    and sector.first + sector.count <= study.course_count()
+    and @grades.size == sector.count
+    and (every i, grades in @grades {
+      are_verdicts(grades, study, trains, planned[sector.ring], sector.first + i)
+    })
+    and (every doubt in @doubts { doubt.is_genuine(study, trains, planned) })
+    and every slot: Slot {
+      Int(is_sure(@grades, sector, first, slot)) + doubted(@doubts, first, slot)
+        == Int(sector.has(slot) and first <= slot.number < first + trains.size)
+    }
+}
+
+spec fn are_verdicts(
+  grades: [Grade?],
+  study: Study,
+  trains: [Train],
+  plan: Plan,
+  course: Int,
+) -> Bool {
+  0 <= course < study.course_count() and grades.size == trains.size and every i, found in grades {
+    if found is some(grade) {
+      is_verdict(:sure(grade), study, trains[i], plan.knots, plan.run, F64(study.course(course)))
+    }
+  }
+}
+
+// The rings have counted one more trial, and are otherwise as they were.
+spec fn have_added(rings: [Ring], before: [Ring], added: Slot) -> Bool {
+  identical(plans(rings), plans(before)) and every slot: Slot {
+    counted(rings, slot) == counted(before, slot) + Int(slot == added)
+  }
+}
