@@ -4,6 +4,7 @@ part proofs/chart
 
 import parallel
 import ./encounter { WaveRow, wave_rows }
+import ./evidence { Evidence }
 import ./lanes { Trial }
 import ./ledger { Entry, sums_up, times_counted }
 import ./outcome { Outcome, worst_of_both }
@@ -135,10 +136,25 @@ spec fn is_genuine(entry: Entry, study: Study, knots: F64, run: Run, course: Int
 
   0 <= course < 360 and any train: Train {
     is_train(train, study, entry.number) and match entry.ending {
-      :sketched(grade) =>
-        is_verdict(:sure(grade), study, train, knots, run, F64(study.course(course)))
+      :sketched(grade) => is_verdict(
+        entry.evidence,
+        :sure(grade),
+        study,
+        train,
+        knots,
+        run,
+        F64(study.course(course)),
+      )
       :rolled(outcome) => any last_step: Size {
-        is_verdict(:doubtful(last_step), study, train, knots, run, F64(study.course(course)))
+        is_verdict(
+          entry.evidence,
+          :doubtful(last_step),
+          study,
+          train,
+          knots,
+          run,
+          F64(study.course(course)),
+        )
           and lanes.is_outcome_of(
             outcome,
             study.ship,
@@ -161,8 +177,9 @@ spec fn is_train(train: Train, study: Study, number: Int) -> Bool {
     and identical(study.sea.train(study.seed, number), train)
 }
 
-// `screen` gives this verdict on the train and the course, among some others.
+// The sketch of this train, at this speed and course, bears the verdict out.
 spec fn is_verdict(
+  evidence: Evidence,
   verdict: Verdict,
   study: Study,
   train: Train,
@@ -172,29 +189,16 @@ spec fn is_verdict(
 ) -> Bool {
   opaque
 
-  wave_rows(study.ship, train) returns _ and any call: Screened {
-    call.gives(verdict, study, wave_rows(study.ship, train), knots, run, degrees)
-  }
-}
-
-spec data Screened { trains: List<List<WaveRow>>, courses: List<Course>, train: Int, course: Int }
-
-spec fn Screened.gives(
-  self,
-  verdict: Verdict,
-  study: Study,
-  waves: List<WaveRow>,
-  knots: F64,
-  run: Run,
-  degrees: F64,
-) -> Bool {
-  0 <= @train < @trains.size <= 1 << 48
-    and 0 <= @course < @courses.size <= 1 << 48
-    and (every train in @trains { train.size <= 1 << 48 })
-    and identical(@trains[@train], waves)
-    and identical(@courses[@course].degrees, degrees)
-    and screen.screen(study, @trains, knots, run, @courses) returns _
-    and screen.screen(study, @trains, knots, run, @courses)[@course][@train] == verdict
+  wave_rows(study.ship, train) returns _
+    and screen.bears_out(
+      evidence,
+      verdict,
+      study,
+      wave_rows(study.ship, train),
+      knots,
+      run,
+      degrees,
+    )
 }
 
 // One trial of the whole chart.
@@ -243,10 +247,14 @@ spec fn is_faithful(ring: Ring, study: Study) -> Bool {
 data Sector { ring: Size, first: Size, count: Size }
 
 // A trial that has to be rolled in full.
-data Doubt { ring: u32, course: u16, train: u16, last_step: u32 }
+data Doubt { ring: u32, course: u16, train: u16, last_step: u32, evidence: ProofOnly<Evidence> }
 
 // For each of a sector's courses, each train's grade, or none if it's among the doubts.
-data Sketched { grades: List<List<Grade?>>, doubts: List<Doubt> }
+data Sketched {
+  grades: List<List<Grade?>>,
+  doubts: List<Doubt>,
+  evidence: ProofOnly<List<List<Evidence>>>,
+}
 
 // Counts the trials that their sketches settle, and returns the rest.
 fn sketch_all(study: Study, first: Size, trains: [Train], edit rings: List<Ring>) -> List<Doubt> {
@@ -331,11 +339,19 @@ fn sketch_sector(
     worst: ring.tallies[sector.first + i].peaks,
   })
 
-  var sketched = Sketched { grades: [], doubts: [] }
-  for i, verdicts in screen.screen(study, waves, ring.knots, ring.run, courses) {
-    invariant sketched.grades.size == i
+  screening = screen.screen(study, waves, ring.knots, ring.run, courses)
+  var sketched = Sketched { grades: [], doubts: [], evidence: proof_only([]) }
+  for i, verdicts in screening.verdicts {
+    invariant sketched.grades.size == i and sketched.evidence.size == i
     invariant every j, grades in sketched.grades {
-      are_verdicts(grades, study, trains, plans(rings)[sector.ring], sector.first + j)
+      are_verdicts(
+        grades,
+        sketched.evidence[j],
+        study,
+        trains,
+        plans(rings)[sector.ring],
+        sector.first + j,
+      )
     }
 
     invariant every doubt in sketched.doubts { doubt.is_genuine(study, trains, plans(rings)) }
@@ -348,8 +364,11 @@ fn sketch_sector(
         )
     }
 
+    spec evidence =
+      range_list(0, trains.size).map(train => screening.evidence[train * courses.size + i])
     prove every train, verdict in verdicts {
       is_verdict(
+        evidence[train],
         verdict,
         study,
         trains[train],
@@ -357,19 +376,17 @@ fn sketch_sector(
         ring.run,
         F64(study.course(sector.first + i)),
       )
-    } by {
-      prove Screened { trains: waves, courses, train, course: i }.gives(
-        verdict,
-        study,
-        waves[train],
-        ring.knots,
-        ring.run,
-        F64(study.course(sector.first + i)),
-      )
     }
 
-    grades =
-      sort_verdicts(verdicts, u32(sector.ring), u16(sector.first + i), first, edit sketched.doubts)
+    grades = sort_verdicts(
+      verdicts,
+      proof_only(evidence),
+      u32(sector.ring),
+      u16(sector.first + i),
+      first,
+      edit sketched.doubts,
+    )
+    sketched.evidence = proof_only(sketched.evidence + [evidence])
     sketched.grades.push(grades)
   }
 
@@ -379,18 +396,21 @@ fn sketch_sector(
 // Returns one course's grades, and adds a doubt for each that isn't sure.
 fn sort_verdicts(
   verdicts: [Verdict],
+  evidence: ProofOnly<List<Evidence>>,
   ring: u32,
   course: u16,
   first: Size,
   edit doubts: List<Doubt>,
 ) -> List<Grade?> {
+  proved require evidence.size == verdicts.size
+
   claim result.size == verdicts.size
   claim every train, found in result {
     if found is some(grade) { verdicts[train] == :sure(grade) }
   }
 
   claim every doubt in doubts {
-    (old doubts).has(doubt) or doubt.is_from(verdicts, ring, course)
+    (old doubts).count_of(doubt) > 0 or doubt.is_from(verdicts, evidence, ring, course)
   }
 
   claim every slot: Slot {
@@ -411,7 +431,7 @@ fn sort_verdicts(
     }
 
     invariant every doubt in doubts {
-      (old doubts).has(doubt) or doubt.is_from(verdicts, ring, course)
+      (old doubts).count_of(doubt) > 0 or doubt.is_from(verdicts, evidence, ring, course)
     }
 
     invariant every slot: Slot {
@@ -428,7 +448,13 @@ fn sort_verdicts(
       :sure(grade) => grades.push(grade)
       :doubtful(last_step) => {
         grades.push(none)
-        doubts.push(Doubt { ring, course, train: u16(train), last_step: u32(last_step) })
+        doubts.push(Doubt {
+          ring,
+          course,
+          train: u16(train),
+          last_step: u32(last_step),
+          evidence: proof_only(evidence[train]),
+        })
       }
     }
   }
@@ -467,7 +493,14 @@ fn count_sector(
     }
 
     course = sector.first + i
-    prove are_verdicts(grades, study, trains, plans(old rings)[sector.ring], course)
+    prove are_verdicts(
+      grades,
+      sketched.evidence[i],
+      study,
+      trains,
+      plans(old rings)[sector.ring],
+      course,
+    )
     for train, found in grades {
       invariant are_sound(rings, study) and identical(plans(rings), plans(old rings))
       invariant every slot: Slot {
@@ -480,7 +513,20 @@ fn count_sector(
 
       grade = found else continue
       prove is_train(trains[train], study, first + train)
-      count_sure(study, sector.ring, course, first + train, grade, edit rings)
+      count_sure(
+        study,
+        sector.ring,
+        course,
+        grade,
+        proof_only(
+          Entry {
+            number: first + train,
+            ending: :sketched(grade),
+            evidence: sketched.evidence[i][train],
+          }
+        ),
+        edit rings,
+      )
     }
   }
 
@@ -491,23 +537,19 @@ fn count_sure(
   study: Study,
   ring: Size,
   course: Size,
-  number: Size,
   grade: Grade,
+  entry: ProofOnly<Entry>,
   edit rings: List<Ring>,
 ) {
   proved require are_sound(rings, study),
     ring < rings.size,
     course < study.course_count(),
-    number < study.trials
-  proved require is_genuine(
-    Entry { number, ending: :sketched(grade) },
-    study,
-    rings[ring].knots,
-    rings[ring].run,
-    course,
-  )
+    0 <= entry.number < study.trials
+  proved require identical(entry.ending, :sketched(grade)),
+    is_genuine(entry, study, rings[ring].knots, rings[ring].run, course)
 
-  claim are_sound(rings, study) and have_added(rings, old rings, Slot { ring, course, number })
+  claim are_sound(rings, study)
+    and have_added(rings, old rings, Slot { ring, course, number: entry.number })
 
   spec before = rings[ring]
   rings[ring].tallies[course].add_grade(grade)
@@ -515,39 +557,30 @@ fn count_sure(
     before.tallies[course],
     rings[ring].tallies[course],
     before.ledgers[course],
-    number,
-    grade,
+    entry,
     study.limits,
   )
-  rings[ring].ledgers = proof_only(
-    before.ledgers.with_item_at(
-      course,
-      before.ledgers[course] + [Entry { number, ending: :sketched(grade) }],
-    )
-  )
+  rings[ring].ledgers =
+    proof_only(before.ledgers.with_item_at(course, before.ledgers[course] + [entry]))
 }
 
 fn count_rolled(
   study: Study,
   ring: Size,
   course: Size,
-  number: Size,
   outcome: Outcome,
+  entry: ProofOnly<Entry>,
   edit rings: List<Ring>,
 ) {
   proved require are_sound(rings, study),
     ring < rings.size,
     course < study.course_count(),
-    number < study.trials
-  proved require is_genuine(
-    Entry { number, ending: :rolled(outcome) },
-    study,
-    rings[ring].knots,
-    rings[ring].run,
-    course,
-  )
+    0 <= entry.number < study.trials
+  proved require identical(entry.ending, :rolled(outcome)),
+    is_genuine(entry, study, rings[ring].knots, rings[ring].run, course)
 
-  claim are_sound(rings, study) and have_added(rings, old rings, Slot { ring, course, number })
+  claim are_sound(rings, study)
+    and have_added(rings, old rings, Slot { ring, course, number: entry.number })
 
   spec before = rings[ring]
   added = Tally.of([outcome], study.limits)
@@ -565,16 +598,12 @@ fn count_rolled(
     before.tallies[course],
     after,
     before.ledgers[course],
-    number,
+    entry,
     outcome,
     study.limits,
   )
-  rings[ring].ledgers = proof_only(
-    before.ledgers.with_item_at(
-      course,
-      before.ledgers[course] + [Entry { number, ending: :rolled(outcome) }],
-    )
-  )
+  rings[ring].ledgers =
+    proof_only(before.ledgers.with_item_at(course, before.ledgers[course] + [entry]))
 }
 
 // Rolls the doubtful trials, with those of a like length side by side, and counts them.
@@ -623,8 +652,14 @@ fn settle(
         study,
         doubt.ring,
         doubt.course,
-        first + doubt.train,
         outcomes[i - done],
+        proof_only(
+          Entry {
+            number: first + doubt.train,
+            ending: :rolled(outcomes[i - done]),
+            evidence: doubt.evidence,
+          }
+        ),
         edit rings,
       )
     }

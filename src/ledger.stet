@@ -1,11 +1,12 @@
 // What a tally has counted, trial by trial. A ledger exists only in proofs.
+import ./evidence { Evidence }
 import ./outcome { Outcome, is_worst_of }
 import ./tally { Grade, Limits, Tally, stays_under }
 
 pub spec type Ending = sketched(Grade) | rolled(Outcome)
 
 // `number` is that of the trial's wave train.
-pub spec data Entry { number: Int, ending: Ending }
+pub spec data Entry { number: Int, ending: Ending, evidence: Evidence }
 
 pub spec fn Entry.grade(self, limits: Limits) -> Grade {
   match @ending {
@@ -41,36 +42,33 @@ pub proof fn sums_up_sketched(
   before: Tally,
   after: Tally,
   ledger: [Entry],
-  number: Int,
-  grade: Grade,
+  entry: Entry,
   limits: Limits,
 ) {
-  require sums_up(before, ledger, limits), after.has_one_more(grade, before)
+  require sums_up(before, ledger, limits),
+    entry.ending is :sketched(grade) and after.has_one_more(grade, before)
   require after.peaks is none or identical(after.peaks, before.peaks)
 
-  claim sums_up(after, ledger + [Entry { number, ending: :sketched(grade) }], limits)
+  claim sums_up(after, ledger + [entry], limits)
 
-  prove identical(outcomes(ledger + [Entry { number, ending: :sketched(grade) }]), outcomes(ledger))
+  prove identical(outcomes(ledger + [entry]), outcomes(ledger))
 }
 
 pub proof fn sums_up_rolled(
   before: Tally,
   after: Tally,
   ledger: [Entry],
-  number: Int,
+  entry: Entry,
   outcome: Outcome,
   limits: Limits,
 ) {
   require sums_up(before, ledger, limits)
-  require after.has_one_more(Entry { number, ending: :rolled(outcome) }.grade(limits), before)
+  require identical(entry.ending, :rolled(outcome)), after.has_one_more(entry.grade(limits), before)
   require if after.peaks is some(worst) { is_worst_of(worst, outcomes(ledger) + [outcome]) }
 
-  claim sums_up(after, ledger + [Entry { number, ending: :rolled(outcome) }], limits)
+  claim sums_up(after, ledger + [entry], limits)
 
-  prove identical(
-    outcomes(ledger + [Entry { number, ending: :rolled(outcome) }]),
-    outcomes(ledger) + [outcome],
-  )
+  prove identical(outcomes(ledger + [entry]), outcomes(ledger) + [outcome])
 }
 
 // A ledger that has each number below `count` once, and no other, has that many entries.

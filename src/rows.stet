@@ -33,8 +33,12 @@ pub inline fn subtract(a: Row, b: Row) -> Row {
 }
 
 pub inline fn any_lane(is_true: fn(Size) -> Bool) -> Bool {
+  claim result == any k in 0..lanes { is_true(k) }
+
   var found: u32 = 0
   for k in 0..lanes {
+    invariant (found != 0) == any done in 0..k { is_true(done) }
+
     found |= if is_true(k) { u32(1) << k } else { 0 }
   }
 

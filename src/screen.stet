@@ -2,8 +2,11 @@
 //
 // The chart only needs each trial's grade, and each course's worst peaks. So a trial is left out if
 // its sketch, with all its margins, settles its grade and shows that it holds none of those peaks.
+part proofs/screen
+
 import math { pi }
 import ./encounter { Heading, WaveRow }
+import ./evidence { Band, Block, Evidence, Track, peak_load, span }
 import ./hull { Hull, Place, Water }
 import ./outcome { Peaks }
 import ./rows { Row, any_lane, lanes, larger, sine, zeros }
@@ -25,83 +28,305 @@ const most_error: F32 = 0.1
 
 const never_reached = F32.infinity()
 
-// Returns each course's verdict on each train.
+// Each course's verdict on each train. Trial `n` is train `n / courses` on course `n % courses`.
+pub data Screening {
+  verdicts: List<List<Verdict>>,
+  evidence: ProofOnly<List<Evidence>>,  // for each trial
+  floors: ProofOnly<List<List<F32>>>,   // for each course and gauge
+}
+
+// Granting its margins, the sketch of these waves on this course bears the verdict out.
+pub spec fn bears_out(
+  evidence: Evidence,
+  verdict: Verdict,
+  study: Study,
+  waves: [WaveRow],
+  knots: F64,
+  run: Run,
+  degrees: F64,
+) -> Bool {
+  opaque
+
+  identical(evidence.waves, waves)
+    and identical(evidence.heading, Heading.new(study.ship, knots, degrees))
+    and match verdict {
+      :sure(grade) => evidence.track.shows(grade, gauge_limits(study), run.steps)
+      :doubtful(last_step) =>
+        evidence.track.is_settled_by(last_step, gauge_limits(study), run.steps)
+    }
+}
+
+spec fn gauge_limits(study: Study) -> List<F32> {
+  on_gauges(study, study.limits.tilt, study.limits.forces)
+}
+
+spec fn on_gauges(study: Study, tilt: F64, forces: [F64]) -> List<F32> {
+  [F32(tilt.to_radians())] + range_list(0, forces.size)
+    .map(i => F32(forces[i] / (study.ship.cargo.get(i)?.tonnes else 1.0)))
+}
+
+// What the course's earlier trials reached. Nothing is worth finding once one has failed.
+spec fn Course.reached(self, study: Study, gauge: Int) -> F32 {
+  worst = @worst else return never_reached
+  on_gauges(study, worst.tilt, worst.forces).get(gauge) else never_reached
+}
+
+// Whether a step that won't be rolled in full may reach the level, in a trial that may finish.
+spec fn Verdict.skips(self, track: Track, gauge: Int, level: F32, run: Run) -> Bool {
+  match self {
+    :sure(grade) => grade != :failing and track.may_reach_after(-1, gauge, level)
+    :doubtful(last_step) =>
+      last_step != run.steps and track.may_reach_after(last_step, gauge, level)
+  }
+}
+
+// One of the course's trials surely gets this high, or an earlier one did.
+spec fn is_attained(
+  level: F32,
+  study: Study,
+  courses: [Course],
+  course: Int,
+  gauge: Int,
+  evidence: [Evidence],
+) -> Bool {
+  0 <= course < courses.size
+    and (identical(level, courses[course].reached(study, gauge)) or any n, seen in evidence {
+      n % courses.size == course and seen.track.attains(gauge, level)
+    })
+}
+
+spec fn are_attained(
+  floors: [List<F32>],
+  study: Study,
+  courses: [Course],
+  evidence: [Evidence],
+) -> Bool {
+  floors.size == courses.size and every course, levels in floors {
+    levels.size == study.limits.forces.size + 1 and every gauge, level in levels {
+      is_attained(level, study, courses, course, gauge, evidence)
+    }
+  }
+}
+
 pub fn screen(
   study: Study,
   trains: [List<WaveRow>],
   knots: F64,
   run: Run,
   courses: [Course],
-) -> List<List<Verdict>> {
-  require trains.size > 0
+) -> Screening {
+  require trains.size > 0, courses.size > 0
 
-  claim result.size == courses.size and every verdicts in result { verdicts.size == trains.size }
+  claim result.verdicts.size == courses.size and result.evidence.size == trains.size * courses.size
+  claim every verdicts in result.verdicts { verdicts.size == trains.size }
+  claim every i, course in courses {
+    every j, waves in trains {
+      bears_out(
+        result.evidence[j * courses.size + i],
+        result.verdicts[i][j],
+        study,
+        waves,
+        knots,
+        run,
+        course.degrees,
+      )
+    }
+  }
+
+  // No worst peak is missed: all that's skipped is under a floor that the course surely attains.
+  claim are_attained(result.floors, study, courses, result.evidence)
+  claim every i, floors in result.floors {
+    every j, verdict in result.verdicts[i] {
+      every gauge, floor in floors {
+        not verdict.skips(result.evidence[j * courses.size + i].track, gauge, floor, run)
+      }
+    }
+  }
 
   hull = Hull.new(study.ship)
   headings = courses.map(course => Heading.new(study.ship, knots, course.degrees))
   spacing = choose_spacing(headings.map(heading => Passage { waves: trains[0], heading }), run)
   window = Window.new(run.steps, spacing)
   limits = gauged(study, Peaks { tilt: study.limits.tilt, forces: study.limits.forces })
-  var surface = Surface.new(window, spacing, run)
-  var floors = courses.map(course => if course.worst is some(worst) {
-    gauged(study, worst)
-  } else {
-    limits.map(_ => never_reached)
-  })
-
-  var findings = List<Finding>(), contenders = List<Contender>()
-
-  // Trial `n` is train `n / courses.size` on course `n % courses.size`.
+  var surface = Surface.new(window, spacing, run), sieve = Sieve.new(study, courses)
   count = trains.size * courses.size
-  for first in 0..count by lanes {
-    used = min(lanes, count - first)
-    passages = List.filled_by(used, k => Passage {
+  while sieve.findings.size < count {
+    invariant sieve.findings.size <= count and sieve.is_true(study, courses, run)
+    invariant are_labelled(sieve.evidence, trains, headings)
+
+    first = sieve.findings.size
+    passages = List.filled_by(min(lanes, count - first), k => Passage {
       waves: trains[(first + k) / courses.size],
       heading: headings[(first + k) % courses.size],
     })
 
-    var watch = Watch.new(limits, used)
-    for k in 0..used {
-      for i, floor in floors[(first + k) % courses.size] { watch.gauges[i].floor[k] = floor }
-    }
-
+    var watch = Watch.new(limits, sieve.floors, first, passages.size)
     watch.follow(hull, window, edit surface, passages, run)
-    for k in 0..used {
-      findings.push(watch.finding(k, run))
-      for i, edit floor in floors[(first + k) % courses.size] {
-        gauge = watch.gauges[i]
-        floor = if watch.states[k] is :failed { never_reached } else { max(floor, gauge.floor[k]) }
-        if gauge.highest[k] >= floor {
-          contenders.push(Contender {
-            trial: first + k,
-            gauge: i,
-            highest: gauge.highest[k],
-            last_step: Int(gauge.last_step[k]),
-          })
-        }
+    for k, passage in passages {
+      invariant sieve.findings.size == first + k and sieve.is_true(study, courses, run)
+      invariant are_labelled(sieve.evidence, trains, headings)
+      invariant every j in k..passages.size {
+        watch.began_under(j, sieve.floors[(first + j) % courses.size])
       }
+
+      spec before = sieve
+      sieve.note(watch, k, run)
+      sieve.evidence = proof_only(
+        sieve.evidence
+          + [Evidence { track: watch.track(k), waves: passage.waves, heading: passage.heading }]
+      )
+      proof noting_keeps_truth(before, sieve, watch, k, study, courses, run)
     }
   }
 
-  for contender in contenders {
-    if contender.highest >= floors[contender.trial % courses.size][contender.gauge] {
-      edit finding = findings[contender.trial]
+  spec noted = sieve
+  sieve.doubt_contenders()
+  verdicts = sieve.verdicts(trains.size)
+  prove every i in 0..courses.size {
+    every j in 0..trains.size {
+      noted.bears_out(j * courses.size + i, verdicts[i][j], i, study, run)
+        and bears_out(
+          noted.evidence[j * courses.size + i],
+          verdicts[i][j],
+          study,
+          trains[j],
+          knots,
+          run,
+          courses[i].degrees,
+        )
+    }
+  } by {
+    trial_number(i, j, courses.size, trains.size)
+    doubting_is_enough(
+      noted,
+      sieve.findings[j * courses.size + i],
+      j * courses.size + i,
+      study,
+      courses,
+      run,
+    )
+  }
+
+  Screening { verdicts, evidence: sieve.evidence, floors: proof_only(sieve.floors) }
+}
+
+// What the sketches so far have found.
+data Sieve {
+  floors: List<List<F32>>,  // for each course and gauge
+  findings: List<Finding> = [],
+  contenders: List<Contender> = [],
+  evidence: ProofOnly<List<Evidence>> = proof_only([]),
+}
+
+fn Sieve.new(study: Study, courses: [Course]) -> Sieve {
+  claim result.findings.size == 0 and result.contenders.size == 0 and result.evidence.size == 0
+  claim are_attained(result.floors, study, courses, [])
+
+  Sieve { floors: courses.map(course => course.first_floors(study)) }
+}
+
+fn Course.first_floors(self, study: Study) -> List<F32> {
+  require if @worst is some(worst) { worst.forces.size == study.limits.forces.size }
+
+  claim result.size == study.limits.forces.size + 1
+    and every gauge, floor in result { identical(floor, @reached(study, gauge)) }
+
+  worst = @worst else return List.filled(study.limits.forces.size + 1, never_reached)
+  gauged(study, worst)
+}
+
+// Takes in the next trial, from lane `k`.
+fn Sieve.note(edit self, watch: Watch, k: Size, run: Run) {
+  require k < lanes, @floors.size > 0
+  proved require watch.is_done(run), every floors in @floors { floors.size == watch.gauges.size }
+
+  claim @has_noted(old self, watch, k, run)
+
+  trial = @findings.size
+  course = trial % @floors.size
+  @findings.push(watch.finding(k, run))
+  raise_floors(watch, k, trial, edit @floors[course], edit @contenders)
+}
+
+fn raise_floors(
+  watch: Watch,
+  k: Size,
+  trial: Size,
+  edit floors: List<F32>,
+  edit contenders: List<Contender>,
+) {
+  require k < lanes, floors.size == watch.gauges.size
+
+  claim floors.size == old floors.size and watch.has_added(contenders, old contenders, k, trial)
+  claim every i, floor in floors {
+    watch.has_raised(floor, (old floors)[i], contenders, i, k, trial)
+  }
+
+  for i, gauge in watch.gauges {
+    invariant floors.size == old floors.size
+      and watch.has_added(contenders, old contenders, k, trial)
+    invariant every j in 0..i {
+      watch.has_raised(floors[j], (old floors)[j], contenders, j, k, trial)
+    }
+
+    invariant every j in i..floors.size { identical(floors[j], (old floors)[j]) }
+
+    floors[i] =
+      larger(if watch.states[k] is :failed { never_reached } else { gauge.floor[k] }, floors[i])
+    if gauge.highest[k] >= floors[i] {
+      contenders.push(Contender {
+        trial,
+        gauge: i,
+        highest: gauge.highest[k],
+        last_step: Int(gauge.last_step[k]),
+      })
+    }
+  }
+}
+
+// Puts in doubt each trial that may still hold a worst peak, now that the floors are final.
+fn Sieve.doubt_contenders(edit self) {
+  require @floors.size > 0
+
+  claim @findings.size == old @findings.size
+  claim every n, finding in @findings {
+    finding.allows_for(@contenders, (old @findings)[n], n, @floors[n % @floors.size])
+  }
+
+  for i, contender in @contenders {
+    invariant every n, finding in @findings {
+      finding.allows_for(@contenders[..i], (old @findings)[n], n, @floors[n % @floors.size])
+    }
+
+    if contender.highest >= @floors[contender.trial % @floors.size][contender.gauge] {
+      edit finding = @findings[contender.trial]
       finding = Finding { grade: none, last_step: max(finding.last_step, contender.last_step) }
     }
   }
+}
 
-  List.filled_by(courses.size, course => List.filled_by(trains.size, train => {
-    finding = findings[train * courses.size + course]
-    if finding.grade is some(grade) {
-      Verdict.sure(grade)
-    } else {
-      Verdict.doubtful(finding.last_step)
-    }
-  }))
+fn Sieve.verdicts(self, trains: Size) -> List<List<Verdict>> {
+  require @findings.size == trains * @floors.size
+
+  claim result.size == @floors.size and every verdicts in result { verdicts.size == trains }
+  claim every i in 0..@floors.size {
+    every j in 0..trains { result[i][j] == @findings[j * @floors.size + i].verdict() }
+  }
+
+  List.filled_by(
+    @floors.size,
+    course => List.filled_by(trains, train => @findings[train * @floors.size + course].verdict()),
+  )
+}
+
+fn Finding.verdict(self) -> Verdict {
+  if @grade is some(grade) { :sure(grade) } else { :doubtful(@last_step) }
 }
 
 // Lists peaks as the gauges measure them: the tilt in radians, and then each cargo's load.
 fn gauged(study: Study, peaks: Peaks) -> List<F32> {
+  claim identical(result, on_gauges(study, peaks.tilt, peaks.forces))
+
   var values: List<F32> = [F32(peaks.tilt.to_radians())]
   for i, force in peaks.forces { values.push(F32(force / study.ship.cargo[i].tonnes)) }
   values
@@ -116,8 +341,9 @@ data Contender { trial: Size, gauge: Size, highest: F32, last_step: Size }
 // Watches the tilt, or one cargo's load.
 data Gauge {
   limit: F32,
-  floor: Row = zeros,                    // the course's worst peak is surely this high
-  alarm: Row = zeros,                    // anything below this changes nothing
+  floor: Row = zeros,  // the course's worst peak is surely this high
+  first_floor: ProofOnly<Row>,
+  alarm: Row = [-never_reached; lanes],  // anything below this changes nothing
   highest: Row = [-1.0; lanes],          // the most that this trial may have reached
   last_step: [i32; lanes] = [0; lanes],  // when it may last have reached the floor
 }
@@ -131,16 +357,54 @@ data Watch {
   over: Row = zeros,                       // infinite once it's surely reached a limit
   near_limit: [i32; lanes] = [-1; lanes],  // the last step up to then that may have reached one
   peak_tilt: Row = zeros,
+  blocks: ProofOnly<List<Block>> = proof_only([]),
 }
 
-fn Watch.new(limits: [F32], used: Size) -> Watch {
+// Lane `k` is for trial `first + k`, and starts from its course's floors.
+fn Watch.new(limits: [F32], floors: [List<F32>], first: Size, used: Size) -> Watch {
+  require used <= lanes, floors.size > 0, every course in floors { course.size == limits.size }
+
+  claim result.is_true(0, limits.size)
+    and result.blocks.size == 0
+    and identical(result.limits(), limits)
+  claim every i, gauge in result.gauges {
+    every k in 0..used {
+      identical(gauge.first_floor[k], floors[(first + k) % floors.size][i])
+    }
+  }
+
   var states = [State.rolling; lanes], out = zeros
   states[used..].fill(:spare)
   out[used..].fill(never_reached)
-  Watch { gauges: limits.map(limit => Gauge { limit }), states, out }
+  var gauges = List<Gauge>()
+  for i, limit in limits {
+    invariant gauges.size == i and every j, gauge in gauges {
+      identical(gauge, Gauge.new(limits[j], gauge.floor)) and every k in 0..used {
+        identical(gauge.floor[k], floors[(first + k) % floors.size][j])
+      }
+    }
+
+    var floor = zeros
+    for k in 0..used { floor[k] = floors[(first + k) % floors.size][i] }
+    gauges.push(Gauge.new(limit, floor))
+  }
+
+  Watch { gauges, states, out }
+}
+
+fn Gauge.new(limit: F32, floor: Row) -> Gauge {
+  Gauge { limit, floor, first_floor: proof_only(floor) }
 }
 
 fn Watch.finding(self, k: Size, run: Run) -> Finding {
+  require k < lanes
+  proved require @is_done(run)
+
+  claim if result.grade is some(grade) { @track(k).shows(grade, @limits(), run.steps) }
+  claim @track(k).is_settled_by(result.last_step, @limits(), run.steps)
+
+  prove @is_true_of(k, run.steps, @gauges.size)
+  prove @has_true_state(k, run.steps)
   last_step = Int(max(@near_limit[k], 0))
   match @states[k] {
     :failed => Finding { grade: :failing, last_step: run.steps }
@@ -161,22 +425,62 @@ fn Watch.follow(
   passages: [Passage],
   run: Run,
 ) {
+  proved require @is_true(0, @gauges.size), @blocks.size == 0
+  require @gauges.size == hull.places.size + 1
+
+  claim @is_done(run) and @is_set_like(old self)
+
   var water = [Water {}; 2 * max_block_steps + 1], instants = [Instant {}; max_block_steps]
   size = surface.block_steps()
   surface.read_block(window, passages, 0, edit water)
   var sketch =
     Sketch.new(hull, F32(run.start_tilt.to_radians()), F32(run.step_seconds()), surface.accuracy)
-  for first in 0..run.steps + 1 by size {
+  var first: Size = 0
+  while first <= run.steps {
+    invariant first <= run.steps + 1 and span(@blocks, first)
+    invariant @is_true(max(first - 1, 0), @gauges.size) and @is_set_like(old self)
+
     if first > 0 {
       surface.read_block(window, passages, first / size, edit water)
     }
 
     count = min(size, run.steps + 1 - first)
     (extremes, margins) = sketch.advance(hull, water, edit instants[..count])
-    @retire_lanes(hull, extremes, margins, edit sketch)
-    if not @states.has(:rolling) { return }
-    @read_gauges(hull, extremes, margins, edit instants[..count], i32(first + count - 1))
+    spec before = self
+    @raise_peak_tilt(extremes)
+    spec block = Block {
+      first_step: first,
+      instants: instants[..count],
+      extremes,
+      margins,
+      hull,
+      is_trusted: range_list(0, lanes).map(k => @states[k] == :rolling and @is_close(margins, k)),
+    }
+
+    prove every k in 0..lanes { (@out[k] == 0.0) == (@states[k] == :rolling) } by {
+      prove before.is_true_of(k, max(first - 1, 0), @gauges.size)
+    }
+
+    @blocks = proof_only(@blocks + [block])
+    @retire_lanes(hull, extremes, margins, edit sketch, proof_only(block))
+    proof retiring_keeps_truth(before, self, block, max(first - 1, 0))
+    @read_gauges(
+      hull,
+      extremes,
+      margins,
+      edit instants[..count],
+      i32(first + count - 1),
+      proof_only(block),
+    )
+    first += count
+    if not @states.has(:rolling) { break }
   }
+
+  proof stays_true(self, max(first - 1, 0), run.steps)
+}
+
+simd fn Watch.raise_peak_tilt(edit self, extremes: Extremes) {
+  for k in 0..lanes { @peak_tilt[k] = larger(@peak_tilt[k], extremes.tilt[k]) }
 }
 
 // Stops watching the trials that have failed, may have failed, or have strayed too far.
@@ -186,13 +490,33 @@ simd fn Watch.retire_lanes(
   extremes: Extremes,
   margins: Extremes,
   edit sketch: Sketch,
+  block: ProofOnly<Block>,
 ) {
-  for k in 0..lanes { @peak_tilt[k] = larger(@peak_tilt[k], extremes.tilt[k]) }
+  proved require identical((block.hull, block.extremes, block.margins), (hull, extremes, margins))
+  proved require every k in 0..lanes {
+    block.is_trusted.get(k) == (@states[k] == :rolling and @is_close(margins, k))
+      and (@out[k] == 0.0) == (@states[k] == :rolling)
+  }
+
+  claim every k in 0..lanes { @has_retired(old self, block, k) }
+
+  prove every k in 0..lanes {
+    identical(block.band(0, k).high, extremes.tilt[k] + margins.tilt[k])
+      and identical(block.band(0, k).low, extremes.tilt[k] - margins.tilt[k])
+  }
+
   if not any_lane(k => not (@is_close(margins, k) & is_upright(hull, extremes, margins, k))) {
     return
   }
 
   for k in 0..lanes {
+    invariant every j in 0..k { @has_retired(old self, block, j) }
+    invariant every j in k..lanes {
+      @states[j] == (old @states)[j]
+        and identical(@out[j], (old @out)[j])
+        and identical(@peak_tilt[j], (old @peak_tilt)[j])
+    }
+
     is_close = @is_close(margins, k)
     if is_close and is_upright(hull, extremes, margins, k) { continue }
     has_failed = is_close and extremes.tilt[k] - margins.tilt[k] > hull.end
@@ -222,8 +546,15 @@ simd fn Watch.read_gauges(
   margins: Extremes,
   edit instants: [Instant],
   step: i32,
+  block: ProofOnly<Block>,
 ) {
-  var is_stale = @record(0, extremes.tilt, margins.tilt, step)
+  proved require identical((block.hull, block.extremes, block.margins), (hull, extremes, margins))
+  proved require identical(block.instants, instants), @gauges.size == hull.places.size + 1
+  proved require @is_at(block, step), @is_true(step, 0)
+
+  claim @is_true(step, @gauges.size) and @is_set_like(old self)
+
+  var is_stale = @record(0, extremes.tilt, margins.tilt, step, block)
 
   // A load is at most the sum of its three parts at their greatest, which seldom raises an alarm.
   var downhill = zeros, acceleration = zeros, swing = zeros, has_loads = false
@@ -234,11 +565,19 @@ simd fn Watch.read_gauges(
   }
 
   for i, place in hull.places {
+    invariant @is_true(step, i + 1) and @is_set_like(old self)
+    invariant if has_loads {
+      are_prepared(instants, block.instants)
+    } else {
+      identical(instants, block.instants)
+    }
+
     (height, offset) = (place.height.abs(), place.offset.abs())
     if not any_lane(
-      k => offset.mul_add(swing[k], height.mul_add(acceleration[k], downhill[k]))
-        >= @gauges[i + 1].alarm[k]
+      k => not (offset.mul_add(swing[k], height.mul_add(acceleration[k], downhill[k]))
+        < @gauges[i + 1].alarm[k])
     ) {
+      proof quiet_keeps_truth(self, block, i + 1, step)
       continue
     }
 
@@ -254,20 +593,45 @@ simd fn Watch.read_gauges(
         + offset * (swing[k] - extremes.rate[k] * extremes.rate[k])
     }
 
-    if @record(i + 1, greatest_load(place, instants), margin, step) { is_stale = true }
+    if @record(i + 1, greatest_load(place, instants, block), margin, step, block) {
+      is_stale = true
+    }
   }
 
-  if not is_stale { return }
-  for edit gauge in @gauges {
-    for k in 0..lanes {
-      limit = gauge.limit + @over[k]
-      gauge.alarm[k] = @out[k] + if gauge.floor[k] < limit { gauge.floor[k] } else { limit }
-    }
+  if is_stale { @reset_alarms(proof_only(step)) }
+}
+
+inline fn Watch.reset_alarms(edit self, step: ProofOnly<i32>) {
+  proved require @is_true(step, @gauges.size)
+
+  claim @is_true(step, @gauges.size) and @is_set_like(old self)
+
+  for i in 0..@gauges.size {
+    invariant every j in 0..i { @gauges[j].is_reset((old @gauges)[j], @out, @over) }
+    invariant every j in i..@gauges.size { identical(@gauges[j], (old @gauges)[j]) }
+
+    @gauges[i].reset_alarm(@out, @over)
+  }
+
+  proof resetting_keeps_truth(old self, self, step)
+}
+
+inline fn Gauge.reset_alarm(edit self, out: Row, over: Row) {
+  claim @is_reset(old self, out, over)
+
+  for k in 0..lanes {
+    invariant every j in 0..k { out[j] != 0.0 or @has_safe_alarm(j, over[j]) }
+
+    limit = if over[k] > 0.0 { never_reached } else { @limit }
+    lower = if @floor[k] < limit { @floor[k] } else { limit }
+    @alarm[k] = if out[k] == 0.0 { lower } else { never_reached }
   }
 }
 
 // Turns each lean into gravity's part of a load, and each rate into its square.
 inline fn prepare_loads(edit instants: [Instant]) {
+  claim are_prepared(instants, old instants)
+
   for edit instant in instants {
     for k in 0..lanes {
       instant.lean[k] = F32(gravity) * sine(instant.lean[k])
@@ -276,10 +640,22 @@ inline fn prepare_loads(edit instants: [Instant]) {
   }
 }
 
-inline fn greatest_load(place: Place, instants: [Instant]) -> Row {
+inline fn greatest_load(place: Place, instants: [Instant], block: ProofOnly<Block>) -> Row {
+  proved require are_prepared(instants, block.instants)
+
+  claim every k in 0..lanes { identical(result[k], peak_load(place, block.instants, k)) }
+
   var most = zeros
-  for instant in instants {
+  for i, instant in instants {
+    invariant every k in 0..lanes { identical(most[k], peak_load(place, block.instants[..i], k)) }
+
     for k in 0..lanes {
+      invariant every j in 0..k {
+        identical(most[j], peak_load(place, block.instants[..i + 1], j))
+      }
+
+      invariant every j in k..lanes { identical(most[j], peak_load(place, block.instants[..i], j)) }
+
       most[k] =
         larger(most[k], place.load(instant.lean[k], instant.acceleration[k], instant.rate[k]))
     }
@@ -288,20 +664,57 @@ inline fn greatest_load(place: Place, instants: [Instant]) -> Row {
   most
 }
 
-// Notes a block's peak on one gauge, and returns whether it raised the alarm.
-inline fn Watch.record(edit self, index: Size, peak: Row, margin: Row, step: i32) -> Bool {
-  edit gauge = @gauges[index]
-  if not any_lane(k => peak[k] + margin[k] >= gauge.alarm[k]) { return false }
-  for k in 0..lanes {
-    is_rolling = @out[k] == 0.0
-    high = if is_rolling { peak[k] + margin[k] } else { -1.0 }
-    low = if is_rolling { peak[k] - margin[k] } else { -1.0 }
-    gauge.last_step[k] = if high >= gauge.floor[k] { step } else { gauge.last_step[k] }
-    gauge.highest[k] = larger(gauge.highest[k], high)
-    gauge.floor[k] = larger(gauge.floor[k], low)
-    @near_limit[k] = if high >= gauge.limit + @over[k] { step } else { @near_limit[k] }
-    @over[k] = if low > gauge.limit { never_reached } else { @over[k] }
+// Notes a block's peak on one gauge, and returns whether it raised the alarm. The comparisons are
+// arranged so that a peak that isn't a number leaves its trial in doubt, and moves no floor.
+inline fn Watch.record(
+  edit self,
+  index: Size,
+  peak: Row,
+  margin: Row,
+  step: i32,
+  block: ProofOnly<Block>,
+) -> Bool {
+  require index < @gauges.size
+  proved require @is_at(block, step), @is_true(step, index)
+  proved require every k in 0..lanes {
+    identical(block.band(index, k).low, peak[k] - margin[k])
+      and identical(block.band(index, k).high, peak[k] + margin[k])
   }
 
+  claim @is_true(step, index + 1) and @is_set_like(old self)
+
+  if not any_lane(k => not (peak[k] + margin[k] < @gauges[index].alarm[k])) {
+    proof quiet_keeps_truth(self, block, index, step)
+    return false
+  }
+
+  @raise_gauge(index, peak, margin, step)
+  proof recording_keeps_truth(old self, self, block, index, step)
   true
+}
+
+inline fn Watch.raise_gauge(edit self, index: Size, peak: Row, margin: Row, step: i32) {
+  require index < @gauges.size
+
+  claim @differs_in_one_gauge(old self, index)
+  claim every k in 0..lanes {
+    @has_recorded(old self, index, k, peak[k] - margin[k], peak[k] + margin[k], step)
+  }
+
+  edit gauge = @gauges[index]
+  for k in 0..lanes {
+    (is_rolling, low, high) = (@out[k] == 0.0, peak[k] - margin[k], peak[k] + margin[k])
+    is_over = is_rolling & (low > gauge.limit)
+    is_near = is_over | (is_rolling & (not (high < gauge.limit)))
+    gauge.last_step[k] = if is_rolling & (high >= gauge.floor[k]) {
+      step
+    } else {
+      gauge.last_step[k]
+    }
+
+    gauge.highest[k] = if is_rolling & (high > gauge.highest[k]) { high } else { gauge.highest[k] }
+    gauge.floor[k] = if is_rolling & (low > gauge.floor[k]) { low } else { gauge.floor[k] }
+    @near_limit[k] = if is_near & (@over[k] == 0.0) { step } else { @near_limit[k] }
+    @over[k] = if is_over { never_reached } else { @over[k] }
+  }
 }

@@ -15,7 +15,7 @@ fn beam_sea_study() -> Study {
 fn verdicts(entered: Study, worst: Peaks?, start_tilt: F64 = 1.0) -> List<Verdict> {
   trains = List.filled_by(20, number => wave_rows(entered.ship, entered.sea.train(1, number)))
   run = entered.ship.plan_run(entered.sea, 5.0, start_tilt, 60.0) catch _ { panic("it's short") }
-  screen(entered, trains, 5.0, run, [Course { degrees: 90.0, worst }])[0]
+  screen(entered, trains, 5.0, run, [Course { degrees: 90.0, worst }]).verdicts[0]
 }
 
 const high_peaks = Peaks { tilt: 45.0, forces: [900.0, 900.0] }
@@ -46,4 +46,10 @@ test "a trial that comes very near a limit, or the curve's end, does" {
   entered.limits.tilt = 10.0
   start_tilt = each(9.9999, 10.0001, 19.9999, 20.0001)
   expect verdicts(entered, high_peaks, start_tilt).all(verdict => verdict is :doubtful(_))
+}
+
+test "a load that isn't a number leaves its trial in doubt" {
+  var entered = beam_sea_study()
+  entered.ship.cargo[0].height = F64.nan()
+  expect verdicts(entered, high_peaks).all(verdict => verdict is :doubtful(_))
 }

@@ -122,7 +122,11 @@ pub fn Surface.new(window: Window, spacing: Spacing, run: Run) -> Surface {
   Surface { accuracy, spacing, dt, slots, first: 0 }
 }
 
-pub fn Surface.block_steps(self) -> Size { block_spacings[@spacing] * @spacing }
+pub fn Surface.block_steps(self) -> Size {
+  claim 0 < result <= max_block_steps
+
+  block_spacings[@spacing] * @spacing
+}
 
 // Writes the water at each half step of a block, including both its ends. A run has to ask for its
 // blocks in order, from 0.

@@ -54,6 +54,7 @@ spec fn Doubt.is_genuine(self, study: Study, trains: [Train], planned: [Plan]) -
     and @train < trains.size
     and @course < study.course_count()
     and is_verdict(
+      @evidence,
       :doubtful(@last_step),
       study,
       trains[@train],
@@ -63,10 +64,17 @@ spec fn Doubt.is_genuine(self, study: Study, trains: [Train], planned: [Plan]) -
     )
 }
 
-spec fn Doubt.is_from(self, verdicts: [Verdict], ring: Int, course: Int) -> Bool {
+spec fn Doubt.is_from(
+  self,
+  verdicts: [Verdict],
+  evidence: [Evidence],
+  ring: Int,
+  course: Int,
+) -> Bool {
   @ring == ring
     and @course == course
     and @train < verdicts.size
+    and identical(evidence.get(@train), @evidence)
     and verdicts[@train] == :doubtful(@last_step)
 }
 
@@ -111,8 +119,9 @@ spec fn Sketched.is_of(
   sector.ring < planned.size
     and sector.first + sector.count <= study.course_count()
     and @grades.size == sector.count
+    and @evidence.size == sector.count
     and (every i, grades in @grades {
-      are_verdicts(grades, study, trains, planned[sector.ring], sector.first + i)
+      are_verdicts(grades, @evidence[i], study, trains, planned[sector.ring], sector.first + i)
     })
     and (every doubt in @doubts { doubt.is_genuine(study, trains, planned) })
     and every slot: Slot {
@@ -123,16 +132,28 @@ spec fn Sketched.is_of(
 
 spec fn are_verdicts(
   grades: [Grade?],
+  evidence: [Evidence],
   study: Study,
   trains: [Train],
   plan: Plan,
   course: Int,
 ) -> Bool {
-  0 <= course < study.course_count() and grades.size == trains.size and every i, found in grades {
-    if found is some(grade) {
-      is_verdict(:sure(grade), study, trains[i], plan.knots, plan.run, F64(study.course(course)))
+  0 <= course < study.course_count()
+    and grades.size == trains.size
+    and evidence.size == trains.size
+    and every i, found in grades {
+      if found is some(grade) {
+        is_verdict(
+          evidence[i],
+          :sure(grade),
+          study,
+          trains[i],
+          plan.knots,
+          plan.run,
+          F64(study.course(course)),
+        )
+      }
     }
-  }
 }
 
 // The rings have counted one more trial, and are otherwise as they were.
