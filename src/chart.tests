@@ -1,7 +1,7 @@
 import random
 import ./plain { roll_plainly }
 import ./reference { roll_for_reference }
-import ./samples { any_study, small_study }
+import ./samples { any_sea, any_study, small_study }
 
 test "the chart agrees with rolling every trial plainly, and judging it by hand" {
   set_max_claim_steps(1_000_000_000)
@@ -48,6 +48,17 @@ test "every tally is the same as from rolling every trial in full" (seed: u32) {
   set_time_limit(120s)
   var rng = random.new(seed)
   expect_reference_tallies(any_study(edit rng))
+}
+
+test "so it is in crossing seas" (seed: u32) {
+  set_time_limit(120s)
+  var rng = random.new(seed)
+  entered = any_study(edit rng)
+  expect_reference_tallies(Study {
+    ..entered,
+    sea: any_sea(entered.ship, 14.0, edit rng),
+    course_step: 360,
+  })
 }
 
 test "so it is with more trains than are held at once" {

@@ -2,7 +2,7 @@ import math { tau }
 import random
 import ./plain { roll_plainly }
 import ./reference { roll_for_reference }
-import ./samples { any_ship, box_ship, curve_of, sea_for }
+import ./samples { any_sea, any_ship, box_ship, curve_of, sea_for }
 import ./sea { Wave }
 
 const still_water = Train { waves: [] }
@@ -53,6 +53,29 @@ test "short runs match the plain integrator" (seed: u32) {
     roll_plainly(ship, train, knots, course, Run { ..run, steps: 4 * run.steps }),
     0.01,
   )
+}
+
+test "so do those of any ship in crossing seas, in a batch of unlike trials" (seed: u32) {
+  set_time_limit(120s)
+  var rng = random.new(seed)
+  ship = any_ship(edit rng)
+  sea = any_sea(ship, 10.0, edit rng)
+  trains = trains_of(sea, seed, 3)
+  var trials = List<Trial>()
+  for _ in 0..2 + rng.below(lanes - 1) {
+    (train, knots, course) = (rng.below(3), 25.0 * rng.float(), 360.0 * rng.float())
+    run = ship.plan_run(sea, knots, 0.5 * ship.curve.end() * rng.float().powi(3), 120.0)
+    trials.push(Trial { train, knots, course, run, last_step: run.steps })
+  }
+
+  // The plain integrator is slow, so it follows just two of them.
+  found = roll(ship, trains, trials)
+  for i in [rng.below(trials.size - 1), trials.size - 1] {
+    Trial { train, knots, course, run, .. } = trials[i]
+    expect_close(found[i], roll_plainly(ship, trains[train], knots, course, run), 0.0005)
+    finer = Run { ..run, steps: 4 * run.steps }
+    expect_close(found[i], roll_plainly(ship, trains[train], knots, course, finer), 0.01)
+  }
 }
 
 test "the lanes give the reference's answers to the last bit" (seed: u32) {

@@ -70,6 +70,23 @@ pub fn sea_for(ship: Ship, height: F64, period: F64 = 12.0) -> Sea {
   }
 }
 
+// It has up to three systems, from any directions, which together are at most `height` high.
+pub fn any_sea(ship: Ship, height: F64, edit rng: random.Rng) -> Sea {
+  count = 1 + rng.below(3)
+  var systems = List<WaveSystem>()
+  for _ in 0..count {
+    systems.push(WaveSystem {
+      height: height * (0.1 + 0.9 * rng.float()) / F64(count).sqrt(),
+      period: 8.0 + 10.0 * rng.float(),
+      from: 360.0 * rng.float(),
+      spread: 35.0 * rng.float(),
+      peakedness: 1.0 + 6.0 * rng.float(),
+    })
+  }
+
+  Sea { systems, resonance: ship.frequency() }
+}
+
 // It has a few short trials, which start far enough over that some reach a limit or fail.
 pub fn any_study(edit rng: random.Rng) -> Study {
   ship = any_ship(edit rng)
