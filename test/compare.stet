@@ -1,0 +1,74 @@
+// Compares sketches with full rolls, on drawn studies of half-hour trials. It fails if a chart
+// isn't the one that rolling every trial gives, or if a full roll's peak is outside its sketch's
+// margins. The gate tries a few studies, and slow/compare.sh a great many.
+import cli
+import parallel
+import ./drawn
+import ./margins
+import /src/chart { Ring }
+import /src/lanes { Trial }
+import /src/sea { Train }
+import /src/study { Study }
+import /src/tally { Grade, Tally }
+
+// Compares sketches with full rolls.
+data Options {
+  first: Size = 0,     // the seed of the first study
+  studies: Size = 12,  // how many to draw
+}
+
+Options is cli.Cli
+
+fn roll_course(entered: Study, trains: [Train], ring: Ring, course: F64) -> Tally {
+  trials = List.filled_by(trains.size, train => Trial {
+    train,
+    knots: ring.knots,
+    course,
+    run: ring.run,
+    last_step: ring.run.steps,
+  })
+
+  Tally.of(lanes.roll(entered.ship, trains, trials), entered.limits)
+}
+
+fn main() -> u8 {
+  options = cli.read<Options>("compare") catch e { return cli.report(e) }
+  var trials = 0, wrong = 0, worst_share = 0.0, grades = List<Grade>()
+  for seed in options.first..options.first + options.studies {
+    text = drawn.study_text(seed)
+    entered = study.parse(text)
+    trains = List.filled_by(entered.trials, number => entered.sea.train(entered.seed, number))
+    for ring in chart.survey(entered) {
+      found = parallel.filled_by(ring.tallies.size, i => {
+        course = F64(entered.course(i))
+        (
+          roll_course(entered, trains, ring, course),
+          margins.worst_share(entered.ship, trains, ring.knots, course, ring.run),
+        )
+      })
+
+      for i, (tally, share) in found {
+        (trials, worst_share) = (trials + tally.trials, max(worst_share, share))
+        grades.push(tally.grade())
+        if ring.tallies[i] == tally and share <= 1.0 { continue }
+        wrong += 1
+        problem = if ring.tallies[i] == tally {
+          "an error is {share} of its margin"
+        } else {
+          "the tally differs"
+        }
+
+        Console.print(
+          "# Study {seed}, {ring.knots} knots, course {entered.course(i)}: {problem}\n{text}"
+        )
+      }
+    }
+  }
+
+  counts = Grade.all.map(grade => "{grades.count(other => other == grade)} {grade.name}")
+  Console.print(
+    "{trials.with_commas()} trials. Speeds and courses: {counts.join(", ")}, of which {wrong} went wrong."
+  )
+  Console.print("The worst error was {worst_share.to_fixed(2)} of its margin.")
+  if wrong == 0 { 0 } else { 1 }
+}

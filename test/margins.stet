@@ -1,0 +1,111 @@
+// Measures how much of their margins the sketches' real errors use up.
+import math { pi }
+import /src/encounter { Heading, wave_rows }
+import /src/hull { Hull, Water }
+import /src/lanes { Trial }
+import /src/rows
+import /src/sea { Train, gravity }
+import /src/ship { Cargo, Run, Ship }
+import /src/sketch { Extremes, Instant, Sketch }
+import /src/surface { Passage, Surface, Window, choose_spacing }
+
+// A sketch's peak so far, and the range that its margins give the full roll's.
+data Estimate { low: F64 = -F64.infinity(), peak: F64 = 0.0, high: F64 = 0.0 }
+
+fn Estimate.raise(edit self, peak: F64, margin: F64) {
+  (@low, @peak, @high) = (max(@low, peak - margin), max(@peak, peak), max(@high, peak + margin))
+}
+
+fn Estimate.share_used(self, full: F64) -> F64 {
+  (full - @peak) / (if full > @peak { @high - @peak } else { @low - @peak })
+}
+
+// A trial's sketch, for as long as it was close and short of the curve's end.
+data Followed { steps: Size = 0, tilt: Estimate = Estimate {}, loads: List<Estimate> }
+
+// Returns the worst error in any peak of one batch of the trains, as a share of its margin.
+pub fn worst_share(ship: Ship, trains: [Train], knots: F64, course: F64, run: Run) -> F64 {
+  sketches = follow(ship, trains.first_items(rows.lanes), Heading.new(ship, knots, course), run)
+  trials = List.filled_by(sketches.size, train => Trial {
+    train,
+    knots,
+    course,
+    run,
+    last_step: max(sketches[train].steps - 1, 0),
+  })
+
+  var worst = 0.0
+  for k, outcome in lanes.roll(ship, trains, trials) {
+    if sketches[k].steps == 0 { continue }
+    :finished(peaks) = outcome else return F64.infinity()
+    worst = max(worst, sketches[k].tilt.share_used(peaks.tilt.to_radians()))
+    for i, cargo in ship.cargo {
+      worst = max(worst, sketches[k].loads[i].share_used(peaks.forces[i] / cargo.tonnes))
+    }
+  }
+
+  worst
+}
+
+fn follow(ship: Ship, trains: [Train], heading: Heading, run: Run) -> List<Followed> {
+  (hull, waves) = (Hull.new(ship), trains.map(train => wave_rows(ship, train)))
+  passages = List.filled_by(waves.size, k => Passage { waves: waves[k], heading })
+  spacing = choose_spacing(passages[..1], run)
+  window = Window.new(run.steps, spacing)
+  var surface = Surface.new(window, spacing, run)
+  size = surface.block_steps()
+  var water = List.filled(2 * size + 1, Water {}), instants = List.filled(size, Instant {})
+  surface.read_block(window, passages, 0, edit water)
+  var sketch =
+    Sketch.new(hull, F32(run.start_tilt.to_radians()), F32(run.step_seconds()), surface.accuracy)
+  var found =
+    List.filled(trains.size, Followed { loads: List.filled(ship.cargo.size, Estimate {}) })
+  for first in 0..run.steps + 1 by size {
+    if first > 0 {
+      surface.read_block(window, passages, first / size, edit water)
+    }
+
+    count = min(size, run.steps + 1 - first)
+    (extremes, margins) = sketch.advance(hull, water, edit instants[..count])
+    for k, edit trial in found {
+      (tilt, margin) = (F64(extremes.tilt[k]), F64(margins.tilt[k]))
+      is_trusted = margin <= 0.1 * max(trial.tilt.peak, tilt)
+        and tilt + margin < F64(hull.end)
+        and extremes.lean[k] < F32(pi)
+      if trial.steps < first or not is_trusted {
+        sketch.rest(k)
+        continue
+      }
+
+      trial.steps += count
+      trial.tilt.raise(tilt, margin)
+      for i, cargo in ship.cargo {
+        trial.loads[i].raise(
+          peak_load(cargo, instants[..count], k),
+          load_margin(cargo, extremes, margins, k),
+        )
+      }
+    }
+  }
+
+  found
+}
+
+fn peak_load(cargo: Cargo, instants: [Instant], k: Size) -> F64 {
+  var peak = 0.0
+  for now in instants {
+    load = gravity * F64(now.lean[k]).sin()
+      - cargo.height * F64(now.acceleration[k])
+      + cargo.offset * F64(now.rate[k]).powi(2)
+    peak = max(peak, load.abs())
+  }
+
+  peak
+}
+
+fn load_margin(cargo: Cargo, extremes: Extremes, margins: Extremes, k: Size) -> F64 {
+  swing = F64(margins.rate[k] * (2.0 * extremes.rate[k] + margins.rate[k]))
+  gravity * F64(margins.lean[k])
+    + cargo.height.abs() * F64(margins.acceleration[k])
+    + cargo.offset.abs() * swing
+}
