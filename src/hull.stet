@@ -34,6 +34,8 @@ pub data PieceTable {
 }
 
 pub fn Hull.new(ship: Ship) -> Hull {
+  claim identical(result.end, F32(ship.curve.end().to_radians()))
+
   stiffness = ship.frequency() * ship.frequency()
   scale = stiffness / ship.curve.metacentric_height()
   pieces = ship.curve.segments().map(segment => Piece {

@@ -97,6 +97,15 @@ fn roll_batch(ship: Ship, hull: Hull, trains: [Train], batch: [Trial]) -> List<O
 
   claim result.size == batch.size
 
+  // A trial fails just if it's past the end at one of its steps, whatever it does afterward.
+  claim every trial in batch { Record.note.calls.size > trial.last_step }
+  claim every lane, trial in batch {
+    (result[lane] is :failed)
+      == any Record.note(tilt: seen, _step: at) returned _ {
+        at <= trial.last_step and is_past_end(seen, hull.end, lane)
+      }
+  }
+
   // Spare lanes are upright in still water.
   var motion = Motion {}, waves = meet_waves(ship, trains, batch)
   for lane, trial in batch {
@@ -106,8 +115,26 @@ fn roll_batch(ship: Ship, hull: Hull, trains: [Train], batch: [Trial]) -> List<O
 
   var record = Record { loads: List.filled(ship.cargo.size, zeros) }
   var outcomes = List.filled(batch.size, Outcome.failed), noted = 0
-  for lane in List.filled_by(batch.size, lane => lane).sorted_by(lane => batch[lane].last_step) {
-    integrate(hull, edit waves, edit motion, batch[lane].last_step + 1 - noted, edit record)
+  order = List.filled_by(batch.size, lane => lane).sorted_by(lane => batch[lane].last_step)
+  prove every lane in 0..batch.size { order.has(lane) }
+  for i, lane in order {
+    invariant Record.note.calls.size == noted
+    invariant every Record.note(_step: at) returned _ { 0 <= at < noted }
+    invariant every k in 0..lanes {
+      record.has_failed(k)
+        == any Record.note(tilt: seen) returned _ { is_past_end(seen, hull.end, k) }
+    }
+
+    invariant every done in order[..i] {
+      0 <= done < batch.size
+        and batch[done].last_step < noted
+        and (outcomes[done] is :failed)
+          == any Record.note(tilt: seen, _step: at) returned _ {
+            at <= batch[done].last_step and is_past_end(seen, hull.end, done)
+          }
+    }
+
+    integrate(hull, edit waves, edit motion, noted, batch[lane].last_step + 1 - noted, edit record)
     noted = batch[lane].last_step + 1
     outcomes[lane] = record.outcome(lane, ship)
   }
@@ -246,6 +273,15 @@ data Record {
   loads: List<Row>,
 }
 
+// A tilt that isn't a number counts as past the end.
+spec fn is_past_end(tilt: Row, end: F32, lane: Int) -> Bool {
+  0 <= lane < lanes and not (tilt[lane].abs() <= end)
+}
+
+spec fn Record.has_failed(self, lane: Int) -> Bool {
+  0 <= lane < lanes and @is_past_end[lane] != 0.0
+}
+
 fn Record.outcome(self, lane: Int, ship: Ship) -> Outcome {
   if @is_past_end[lane] != 0.0 { return :failed }
   :finished(Peaks {
@@ -262,7 +298,12 @@ inline fn Record.note(
   tilt: Row,
   rate: Row,
   acceleration: Row,
+  _step: Int,
 ) {
+  claim every k in 0..lanes {
+    @has_failed(k) == ((old self).has_failed(k) or is_past_end(tilt, hull.end, k))
+  }
+
   var downhill = zeros, swing = zeros
   for k in 0..lanes {
     size = tilt[k].abs()
@@ -282,25 +323,55 @@ inline fn Record.note(
   }
 }
 
-// The classical Runge-Kutta method. Each step notes the state that it starts from.
+// The classical Runge-Kutta method. Each step notes the state that it starts from, and the first is
+// number `from` of the run.
 simd fn integrate(
   hull: Hull,
   edit waves: Waves,
   edit motion: Motion,
+  from: Int,
   steps: Int,
   edit record: Record,
 ) {
+  require steps >= 0
+
+  claim Record.note.calls.size == steps
+  claim before Record.note(_step: at) { at == from + Record.note.calls.size }
+  claim every Record.note(_step: at) returned _ { from <= at < from + steps }
+  claim every k in 0..lanes {
+    record.has_failed(k)
+      == ((old record).has_failed(k)
+        or any Record.note(tilt: seen) returned _ { is_past_end(seen, hull.end, k) })
+  }
+
   var tilt = motion.tilt, rate = motion.rate, half_dt = zeros, sixth_dt = zeros
   (dt, two) = (motion.dt, [F32(2); lanes])
   for k in 0..lanes { (half_dt[k], sixth_dt[k]) = (dt[k] / 2.0, dt[k] / 6.0) }
 
   var water = [Water {}; 2 * block_steps + 1]
-  for first in 0..steps by block_steps {
+  var first = 0
+  while first < steps {
+    invariant first <= steps and Record.note.calls.size == first
+    invariant every Record.note(_step: at) returned _ { from <= at < from + first }
+    invariant every k in 0..lanes {
+      record.has_failed(k)
+        == ((old record).has_failed(k)
+          or any Record.note(tilt: seen) returned _ { is_past_end(seen, hull.end, k) })
+    }
+
     count = min(block_steps, steps - first)
     water[0] = waves.now
     waves.advance(edit water[1..=2 * count])
     waves.now = water[2 * count]
     for step in 0..count {
+      invariant Record.note.calls.size == first + step
+      invariant every Record.note(_step: at) returned _ { from <= at < from + first + step }
+      invariant every k in 0..lanes {
+        record.has_failed(k)
+          == ((old record).has_failed(k)
+            or any Record.note(tilt: seen) returned _ { is_past_end(seen, hull.end, k) })
+      }
+
       rate1 = rate
       a1 = hull.acceleration(water[2 * step], hull.righting(tilt), rate1)
       righting2 = hull.righting(moved(tilt, rate1, half_dt))
@@ -309,13 +380,15 @@ simd fn integrate(
       rate3 = moved(rate1, a2, half_dt)
       righting3 = hull.righting(moved(tilt, rate2, half_dt))
       righting4 = hull.righting(moved(tilt, rate3, dt))
-      record.note(hull, water[2 * step], tilt, rate1, a1)
+      record.note(hull, water[2 * step], tilt, rate1, a1, from + first + step)
       a3 = hull.acceleration(water[2 * step + 1], righting3, rate3)
       rate4 = moved(rate1, a3, dt)
       a4 = hull.acceleration(water[2 * step + 2], righting4, rate4)
       tilt = moved(tilt, moved(add(rate1, rate4), add(rate2, rate3), two), sixth_dt)
       rate = moved(rate1, moved(add(a1, a4), add(a2, a3), two), sixth_dt)
     }
+
+    first += count
   }
 
   (motion.tilt, motion.rate) = (tilt, rate)
