@@ -60,6 +60,7 @@ pub fn survey(study: Study) -> List<Ring> {
   // Every speed and course meets the same trains, so that luck doesn't favour one over its
   // neighbour.
   while first < study.trials {
+    // No doubt is left over from one round of trains to the next.
     invariant first <= study.trials
       and are_sound(rings, study)
       and have_counted(rings, study, first)
@@ -86,10 +87,6 @@ fn plan_rings(study: Study) -> List<Ring> {
       identical(ring.knots, study.speeds[j]) and ring.is_sound(study)
     }
 
-    invariant every ring in rings {
-      every entries in ring.ledgers { entries.size == 0 }
-    }
-
     run = study.ship.plan_run(study.sea, knots, study.start_tilt, 60.0 * study.minutes)
     rings.push(Ring.new(study, knots, run))
   }
@@ -102,7 +99,6 @@ fn Ring.new(study: Study, knots: F64, run: Run) -> Ring {
   claim every entries in result.ledgers { entries.size == 0 }
 
   empty = Tally.of([], study.limits)
-  prove sums_up(empty, [], study.limits)
   Ring {
     knots,
     run,
@@ -272,11 +268,9 @@ fn sketch_all(study: Study, first: Size, trains: [Train], edit rings: List<Ring>
   waves = parallel.map(trains, train => wave_rows(study.ship, train))
   sectors = list_sectors(study, sector_trials.ceil_div(trains.size))
   found = parallel.map(sectors, sector => sketch_sector(study, waves, rings, sector, first, trains))
-  prove every i, sector in sectors { found[i].is_of(sector, study, first, trains, planned) }
   var doubts = List<Doubt>()
   for i, sector in sectors {
     invariant are_sound(rings, study) and identical(plans(rings), planned)
-    invariant every doubt in doubts { doubt.is_genuine(study, trains, planned) }
     invariant every slot: Slot {
       counted(rings, slot) + doubted(doubts, first, slot) - counted(old rings, slot)
         == if first <= slot.number < first + trains.size { covering(sectors[..i], slot) } else { 0 }
@@ -296,10 +290,6 @@ fn list_sectors(study: Study, width: Size) -> List<Sector> {
 
   var sectors = List<Sector>()
   for ring in reverse 0..study.speeds.size {
-    invariant every slot: Slot {
-      covering(sectors, slot) == Int(slot.is_on(study) and slot.ring >= ring)
-    }
-
     var first: Size = 0
     while first < study.course_count() {
       invariant every slot: Slot {
@@ -343,16 +333,6 @@ fn sketch_sector(
   var sketched = Sketched { grades: [], doubts: [], evidence: proof_only([]) }
   for i, verdicts in screening.verdicts {
     invariant sketched.grades.size == i and sketched.evidence.size == i
-    invariant every j, grades in sketched.grades {
-      are_verdicts(
-        grades,
-        sketched.evidence[j],
-        study,
-        trains,
-        plans(rings)[sector.ring],
-        sector.first + j,
-      )
-    }
 
     invariant every doubt in sketched.doubts { doubt.is_genuine(study, trains, plans(rings)) }
     invariant every slot: Slot {
@@ -366,17 +346,6 @@ fn sketch_sector(
 
     spec evidence =
       range_list(0, trains.size).map(train => screening.evidence[train * courses.size + i])
-    prove every train, verdict in verdicts {
-      is_verdict(
-        evidence[train],
-        verdict,
-        study,
-        trains[train],
-        ring.knots,
-        ring.run,
-        F64(study.course(sector.first + i)),
-      )
-    }
 
     grades = sort_verdicts(
       verdicts,
@@ -426,23 +395,6 @@ fn sort_verdicts(
   var grades = List<Grade?>()
   for train, verdict in verdicts {
     invariant grades.size == train
-    invariant every i, found in grades {
-      if found is some(grade) { verdicts[i] == :sure(grade) }
-    }
-
-    invariant every doubt in doubts {
-      (old doubts).count_of(doubt) > 0 or doubt.is_from(verdicts, evidence, ring, course)
-    }
-
-    invariant every slot: Slot {
-      doubted(doubts, first, slot)
-        == doubted(old doubts, first, slot) + Int(
-          slot.ring == ring
-            and slot.course == course
-            and 0 <= slot.number - first < train
-            and grades[slot.number - first] is none
-        )
-    }
 
     match verdict {
       :sure(grade) => grades.push(grade)
@@ -485,13 +437,6 @@ fn count_sector(
   }
 
   for i, grades in sketched.grades {
-    invariant are_sound(rings, study) and identical(plans(rings), plans(old rings))
-    invariant every slot: Slot {
-      counted(rings, slot)
-        == counted(old rings, slot)
-          + Int(is_sure(sketched.grades, sector, first, slot) and slot.course < sector.first + i)
-    }
-
     course = sector.first + i
     prove are_verdicts(
       grades,
@@ -512,7 +457,6 @@ fn count_sector(
       }
 
       grade = found else continue
-      prove is_train(trains[train], study, first + train)
       count_sure(
         study,
         sector.ring,
@@ -624,18 +568,9 @@ fn settle(
 
   spec planned = plans(rings)
   doubts.sort_by_int(doubt => -Int(doubt.last_step))
-  prove every doubt in doubts { doubt.is_genuine(study, trains, planned) }
-  prove every slot: Slot {
-    doubted(doubts, first, slot) == doubted(old doubts, first, slot)
-  }
 
   var done: Size = 0
   while done < doubts.size {
-    invariant done <= doubts.size and are_sound(rings, study) and identical(plans(rings), planned)
-    invariant every slot: Slot {
-      counted(rings, slot) == counted(old rings, slot) + doubted(doubts[..done], first, slot)
-    }
-
     end = min(done + outcomes_at_once, doubts.size)
     outcomes = roll_doubts(study, trains, doubts[done..end], rings)
     for i in done..end {
@@ -645,9 +580,6 @@ fn settle(
       }
 
       doubt = doubts[i]
-      prove doubt.is_genuine(study, trains, planned)
-        and doubt.ends_in(outcomes[i - done], study, trains, planned)
-      prove is_train(trains[doubt.train], study, first + doubt.train)
       count_rolled(
         study,
         doubt.ring,

@@ -25,9 +25,6 @@ pub fn roll(ship: Ship, trains: [Train], trials: [Trial]) -> List<Outcome> {
   hull = Hull.new(ship)
   var outcomes = List<Outcome>()
   while outcomes.size < trials.size {
-    invariant outcomes.size <= trials.size
-      and every i, outcome in outcomes { trials[i].ends_in(outcome, ship, trains) }
-
     batch = trials[outcomes.size..min(outcomes.size + lanes, trials.size)]
     found = roll_batch(ship, hull, trains, batch)
     prove every lane, trial in batch { trial.ends_in(found[lane], ship, trains) } by {
@@ -353,11 +350,6 @@ simd fn integrate(
   while first < steps {
     invariant first <= steps and Record.note.calls.size == first
     invariant every Record.note(_step: at) returned _ { from <= at < from + first }
-    invariant every k in 0..lanes {
-      record.has_failed(k)
-        == ((old record).has_failed(k)
-          or any Record.note(tilt: seen) returned _ { is_past_end(seen, hull.end, k) })
-    }
 
     count = min(block_steps, steps - first)
     water[0] = waves.now

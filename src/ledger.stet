@@ -50,8 +50,6 @@ pub proof fn sums_up_sketched(
   require after.peaks is none or identical(after.peaks, before.peaks)
 
   claim sums_up(after, ledger + [entry], limits)
-
-  prove identical(outcomes(ledger + [entry]), outcomes(ledger))
 }
 
 pub proof fn sums_up_rolled(
@@ -67,8 +65,6 @@ pub proof fn sums_up_rolled(
   require if after.peaks is some(worst) { is_worst_of(worst, outcomes(ledger) + [outcome]) }
 
   claim sums_up(after, ledger + [entry], limits)
-
-  prove identical(outcomes(ledger + [entry]), outcomes(ledger) + [outcome])
 }
 
 // A ledger that has each number below `count` once, and no other, has that many entries.

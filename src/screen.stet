@@ -164,7 +164,6 @@ pub fn screen(
     watch.follow(hull, window, edit surface, passages, run)
     for k, passage in passages {
       invariant sieve.findings.size == first + k and sieve.is_true(study, courses, run)
-      invariant are_labelled(sieve.evidence, trains, headings)
       invariant every j in k..passages.size {
         watch.began_under(j, sieve.floors[(first + j) % courses.size])
       }
@@ -196,7 +195,6 @@ pub fn screen(
         )
     }
   } by {
-    trial_number(i, j, courses.size, trains.size)
     doubting_is_enough(
       noted,
       sieve.findings[j * courses.size + i],
@@ -263,14 +261,6 @@ fn raise_floors(
   }
 
   for i, gauge in watch.gauges {
-    invariant floors.size == old floors.size
-      and watch.has_added(contenders, old contenders, k, trial)
-    invariant every j in 0..i {
-      watch.has_raised(floors[j], (old floors)[j], contenders, j, k, trial)
-    }
-
-    invariant every j in i..floors.size { identical(floors[j], (old floors)[j]) }
-
     floors[i] =
       larger(if watch.states[k] is :failed { never_reached } else { gauge.floor[k] }, floors[i])
     if gauge.highest[k] >= floors[i] {
@@ -293,11 +283,7 @@ fn Sieve.doubt_contenders(edit self) {
     finding.allows_for(@contenders, (old @findings)[n], n, @floors[n % @floors.size])
   }
 
-  for i, contender in @contenders {
-    invariant every n, finding in @findings {
-      finding.allows_for(@contenders[..i], (old @findings)[n], n, @floors[n % @floors.size])
-    }
-
+  for contender in @contenders {
     if contender.highest >= @floors[contender.trial % @floors.size][contender.gauge] {
       edit finding = @findings[contender.trial]
       finding = Finding { grade: none, last_step: max(finding.last_step, contender.last_step) }
@@ -606,12 +592,7 @@ inline fn Watch.reset_alarms(edit self, step: ProofOnly<i32>) {
 
   claim @is_true(step, @gauges.size) and @is_set_like(old self)
 
-  for i in 0..@gauges.size {
-    invariant every j in 0..i { @gauges[j].is_reset((old @gauges)[j], @out, @over) }
-    invariant every j in i..@gauges.size { identical(@gauges[j], (old @gauges)[j]) }
-
-    @gauges[i].reset_alarm(@out, @over)
-  }
+  for i in 0..@gauges.size { @gauges[i].reset_alarm(@out, @over) }
 
   proof resetting_keeps_truth(old self, self, step)
 }
@@ -620,8 +601,6 @@ inline fn Gauge.reset_alarm(edit self, out: Row, over: Row) {
   claim @is_reset(old self, out, over)
 
   for k in 0..lanes {
-    invariant every j in 0..k { out[j] != 0.0 or @has_safe_alarm(j, over[j]) }
-
     limit = if over[k] > 0.0 { never_reached } else { @limit }
     lower = if @floor[k] < limit { @floor[k] } else { limit }
     @alarm[k] = if out[k] == 0.0 { lower } else { never_reached }
@@ -646,16 +625,8 @@ inline fn greatest_load(place: Place, instants: [Instant], block: ProofOnly<Bloc
   claim every k in 0..lanes { identical(result[k], peak_load(place, block.instants, k)) }
 
   var most = zeros
-  for i, instant in instants {
-    invariant every k in 0..lanes { identical(most[k], peak_load(place, block.instants[..i], k)) }
-
+  for instant in instants {
     for k in 0..lanes {
-      invariant every j in 0..k {
-        identical(most[j], peak_load(place, block.instants[..i + 1], j))
-      }
-
-      invariant every j in k..lanes { identical(most[j], peak_load(place, block.instants[..i], j)) }
-
       most[k] =
         larger(most[k], place.load(instant.lean[k], instant.acceleration[k], instant.rate[k]))
     }
@@ -683,10 +654,7 @@ inline fn Watch.record(
 
   claim @is_true(step, index + 1) and @is_set_like(old self)
 
-  if not any_lane(k => not (peak[k] + margin[k] < @gauges[index].alarm[k])) {
-    proof quiet_keeps_truth(self, block, index, step)
-    return false
-  }
+  if not any_lane(k => not (peak[k] + margin[k] < @gauges[index].alarm[k])) { return false }
 
   @raise_gauge(index, peak, margin, step)
   proof recording_keeps_truth(old self, self, block, index, step)

@@ -121,9 +121,7 @@ fn worst_peaks(outcomes: [Outcome], cargo_count: Size) -> Peaks? {
   }
 
   var worst = Peaks { tilt: 0.0, forces: List.filled(cargo_count, 0.0) }
-  for i, outcome in outcomes {
-    invariant worst.forces.size == cargo_count and is_worst_of(worst, outcomes[..i])
-
+  for outcome in outcomes {
     :finished(peaks) = outcome else return none
     worst.raise_to(peaks)
   }

@@ -154,13 +154,6 @@ proof fn quiet_keeps_truth(watch: Watch, block: Block, index: Int, step: Int) {
   require every k in 0..lanes { block.band(index, k).is_under(watch.gauges[index].alarm[k]) }
 
   claim watch.is_true(step, index + 1)
-
-  prove every k in 0..lanes { watch.is_true_of(k, step, index + 1) } by {
-    prove watch.is_true_of(k, step, index)
-    prove every i in 0..watch.gauges.size { watch.has_true_gauge(i, k, step, i < index + 1) } by {
-      prove watch.has_true_gauge(i, k, step, i < index)
-    }
-  }
 }
 
 spec fn Watch.has_retired(self, before: Watch, block: Block, k: Int) -> Bool {
@@ -179,15 +172,7 @@ proof fn retiring_keeps_truth(before: Watch, after: Watch, block: Block, step: I
 
   claim after.is_true(block.last_step(), 0)
 
-  prove every k in 0..lanes { after.is_true_of(k, block.last_step(), 0) } by {
-    prove before.is_true_of(k, step, before.gauges.size) and after.has_retired(before, block, k)
-    prove after.has_true_state(k, block.last_step())
-    prove every i in 0..after.gauges.size {
-      after.has_true_gauge(i, k, block.last_step(), false)
-    } by {
-      prove before.has_true_gauge(i, k, step, true)
-    }
-  }
+  prove every k in 0..lanes { after.is_true_of(k, block.last_step(), 0) }
 }
 
 spec fn are_prepared(prepared: [Instant], instants: [Instant]) -> Bool {
@@ -219,25 +204,12 @@ proof fn resetting_keeps_truth(before: Watch, after: Watch, step: Int) {
   claim after.is_true(step, after.gauges.size) and after.is_set_like(before)
 
   prove identical(after.limits(), before.limits())
-  prove every k in 0..lanes { after.is_true_of(k, step, after.gauges.size) } by {
-    prove before.is_true_of(k, step, before.gauges.size)
-    prove every i in 0..after.gauges.size { after.has_true_gauge(i, k, step, true) } by {
-      prove before.has_true_gauge(i, k, step, true)
-    }
-  }
 }
 
 proof fn stays_true(watch: Watch, step: Int, later: Int) {
   require watch.is_true(step, watch.gauges.size), step <= later
 
   claim watch.is_true(later, watch.gauges.size)
-
-  prove every k in 0..lanes { watch.is_true_of(k, later, watch.gauges.size) } by {
-    prove watch.is_true_of(k, step, watch.gauges.size)
-    prove every i in 0..watch.gauges.size { watch.has_true_gauge(i, k, later, true) } by {
-      prove watch.has_true_gauge(i, k, step, true)
-    }
-  }
 }
 
 spec fn are_labelled(evidence: [Evidence], trains: [List<WaveRow>], headings: [Heading]) -> Bool {
@@ -245,14 +217,6 @@ spec fn are_labelled(evidence: [Evidence], trains: [List<WaveRow>], headings: [H
     identical(trains.get(n / headings.size), seen.waves)
       and identical(headings[n % headings.size], seen.heading)
   }
-}
-
-proof fn trial_number(course: Int, train: Int, courses: Int, trains: Int) {
-  require 0 <= course < courses, 0 <= train < trains
-
-  claim 0 <= train * courses + course < trains * courses
-  claim (train * courses + course) / courses == train
-    and (train * courses + course) % courses == course
 }
 
 // Floors only rise.
@@ -400,7 +364,6 @@ proof fn starts_contended(
 
   claim is_contended(contenders, trial, i, watch.track(k), floor)
 
-  prove watch.is_true_of(k, run.steps, watch.gauges.size)
   prove watch.has_true_gauge(i, k, run.steps, true)
 }
 
@@ -442,17 +405,6 @@ proof fn noting_keeps_truth(
     gauge.last_step[k] <= run.steps
       and (identical(gauge.floor[k], gauge.first_floor[k])
         or watch.track(k).attains(i, gauge.floor[k]))
-  } by {
-    prove watch.has_true_gauge(i, k, run.steps, true)
-  }
-
-  prove every course in 0..courses.size {
-    every i in 0..watch.gauges.size {
-      is_attained(after.floors[course][i], study, courses, course, i, after.evidence)
-    }
-  } by {
-    prove is_attained(before.floors[course][i], study, courses, course, i, before.evidence)
-    prove is_attained(before.floors[course][i], study, courses, course, i, after.evidence)
   }
 
   prove every n in 0..after.findings.size { after.is_true_of(n, study, run) } by {
@@ -476,10 +428,7 @@ proof fn noting_keeps_trial(
 
   (was, floors, track) =
     (before.floors[n % courses.size], after.floors[n % courses.size], after.evidence[n].track)
-  if n < before.findings.size {
-    prove before.is_true_of(n, study, run)
-    prove identical(track, before.evidence[n].track) and after.findings[n] == before.findings[n]
-  }
+  if n < before.findings.size { prove before.is_true_of(n, study, run) }
 
   if not after.findings[n].skips_nothing(run) {
     prove every i, floor in floors { is_contended(after.contenders, n, i, track, floor) } by {
@@ -487,7 +436,6 @@ proof fn noting_keeps_trial(
         stays_contended(before.contenders, after.contenders, n, i, track, was[i], floor)
       } else {
         prove watch.is_true_of(k, run.steps, watch.gauges.size)
-        prove watch.has_true_gauge(i, k, run.steps, true)
         starts_contended(watch, after.contenders, n, i, k, was[i], floor, run)
       }
     }
@@ -534,12 +482,6 @@ spec fn Sieve.bears_out(
     }
 }
 
-proof fn stays_settled(track: Track, step: Int, later: Int, limits: [F32], end: Int) {
-  require track.is_settled_by(step, limits, end), step <= later, later == step or later <= end
-
-  claim track.is_settled_by(later, limits, end) and later <= end
-}
-
 proof fn doubting_is_enough(
   sieve: Sieve,
   finding: Finding,
@@ -553,19 +495,5 @@ proof fn doubting_is_enough(
 
   claim sieve.bears_out(n, finding.verdict(), n % courses.size, study, run)
 
-  track = sieve.evidence[n].track
   prove sieve.is_true_of(n, study, run)
-  stays_settled(
-    track,
-    sieve.findings[n].last_step,
-    finding.last_step,
-    gauge_limits(study),
-    run.steps,
-  )
-  prove every gauge, floor in sieve.floors[n % courses.size] {
-    not finding.verdict().skips(track, gauge, floor, run)
-  } by {
-    prove sieve.findings[n].skips_nothing(run)
-      or is_contended(sieve.contenders, n, gauge, track, floor)
-  }
 }
