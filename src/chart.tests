@@ -71,6 +71,16 @@ test "so it is with more trains than are held at once" {
   })
 }
 
+test "later trains are measured against their own course's earlier peaks" {
+  set_time_limit(120s)
+  expect_reference_tallies(Study {
+    ..quick_study(),
+    course_step: 120,
+    trials: 2 * trains_at_once,
+    minutes: 0.1,
+  })
+}
+
 test "a limit that a peak just reaches, or just misses, is judged by the full roll" {
   set_time_limit(120s)
   entered = Study { ..quick_study(), course_step: 360, trials: 8, minutes: 0.5 }
