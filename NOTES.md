@@ -18,7 +18,7 @@
 
 ## Other rules
 - The righting curve is straight between its points, and the same to both sides. A ship whose first lever isn't positive is refused, since she has no upright roll period.
-- A trial starts at rest, heeled to starboard by `start_tilt`, in the full sea. Its peaks and its failure are judged at every step, including the start.
+- A trial starts at rest, heeled to starboard by `start_tilt`, in the full sea. Its peaks and its failure are judged at every step, including the start. A tilt that overflows to something that isn't a number counts as a failure.
 - Every speed and course meets the same wave trains. Raising `count` keeps the earlier trains and adds more.
 - Where any trial failed, no peaks are shown, since nothing is known past the curve's end. The CSV leaves them blank.
 - The grades are calm, rough (over a limit, with no failures) and failing. A CSV turn is in degrees, positive to starboard, and blank if no course is calmer.

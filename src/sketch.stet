@@ -5,8 +5,8 @@
 // along too. It grows where the roll is sensitive, and fades where it's damped.
 //
 // The margins are estimates, and not bounds. Their factors were set by comparing the two rolls on
-// varied ships, so that the worst error in 500,000 violent trials was under half of its margin.
-// Smaller ones are quicker, but can change a chart.
+// varied ships. Smaller ones are quicker, but can change a chart, so run slow/compare.sh after any
+// edit here.
 import math { tau }
 import ./hull { Hull, Line, Water }
 import ./rows { Row, add, lanes, larger, loaded, moved, zeros }
