@@ -1,6 +1,6 @@
 // Compares sketches with full rolls, on drawn studies of half-hour trials. It fails if a chart
 // isn't the one that rolling every trial gives, or if a full roll's peak is outside its sketch's
-// margins. The gate tries a few studies, and slow/compare.sh a great many.
+// margins. test/compare.sh tries a few studies, and slow/compare.sh a great many.
 import cli
 import parallel
 import ./drawn
