@@ -15,3 +15,15 @@ test "each speed and course has a row, with blanks for what isn't known" {
 
     """
 }
+
+fn first_row(marks: Str) -> Text {
+  csv(study.parse(small_study), [small_ring(0.0, marks)]).lines()[1]
+}
+
+test "a turn that starts among failures says whether it crosses more" {
+  expect first_row("X#X.XXXX") == "0,0,failing,3,2,0,135,calm,true,,"
+}
+
+test "a tie goes to the side that's clear of failures, even from a failing course" {
+  expect first_row("XX.###.#") == "0,0,failing,3,2,0,-90,calm,false,,"
+}

@@ -43,3 +43,8 @@ test "each kind of advice has its mark" {
 
     """)
 }
+
+test "a turn out of one patch of failures is warned of the next" {
+  eighths = study.parse(small_study)
+  expect turns(eighths, [small_ring(0.0, "X#X.XXXX")]).contains("000  S135!\n")
+}
