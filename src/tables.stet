@@ -80,7 +80,7 @@ fn turn_entry(grades: [Grade], from: Size, course_step: Int) -> Text {
 
   // Neither mark ever hides the other.
   claim if turn.best_turn(grades, from) is some(best) {
-    result.ends_with("!") == best.enters_failures(grades, from)
+    result.ends_with("!") == best.passes_failures(grades, from)
       and result.ends_with("~") == (grades[best.to] != :calm)
   }
 

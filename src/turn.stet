@@ -29,10 +29,9 @@ pub spec fn Turn.passes(self, from: Int, course: Int, count: Int) -> Bool {
   first < course < last or first < course + count < last or first < course - count < last
 }
 
-// She's clear of failures now, but would swing through some.
-pub spec fn Turn.enters_failures(self, grades: [Grade], from: Int) -> Bool {
-  grades.get(from) != :failing
-    and any course, grade in grades { grade == :failing and @passes(from, course, grades.size) }
+// She would swing through a course where trials failed.
+pub spec fn Turn.passes_failures(self, grades: [Grade], from: Int) -> Bool {
+  any course, grade in grades { grade == :failing and @passes(from, course, grades.size) }
 }
 
 // A tie goes to starboard, unless that swings her through worse courses and port doesn't.
@@ -48,9 +47,16 @@ pub fn best_turn(grades: [Grade], from: Size) -> Turn? {
     result is some(turn) and grades[turn.to] == :calm
   }
 
-  // The only worse course that it can cross is one where trials failed.
+  // Nobody is sent through failures when as good a turn would miss them.
+  claim if result is some(turn) and turn.passes_failures(grades, from) {
+    every other: Turn {
+      if is_best_turn(grades, from, other) { other.passes_failures(grades, from) }
+    }
+  }
+
+  // A turn is warned of failures just when it swings through some, wherever it starts.
   claim if result is some(turn) {
-    turn.crosses_worse(grades, from) == turn.enters_failures(grades, from)
+    turn.crosses_worse(grades, from) == turn.passes_failures(grades, from)
   }
 
   var best = Turn { to: from, intervals: 0 }
