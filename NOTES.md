@@ -3,7 +3,6 @@
 ## Open questions about the spec
 - **Where does the righting curve end?** We take its last entered tilt, or the tilt where its lever falls to zero if that comes first. A ship has nothing to right her past either.
 - **What is "a calmer region"?** We take the calmest grade that any course has at the same speed: calm if there is one, and otherwise over the limits but with no failures.
-- **Should a turn that starts among failures be warned of the others that it crosses?** We warn only of a grade worse than the one she's on, so a turn from a failing course never has a `!`, and its `turn_crosses_failures` is false. That holds even if it leaves one patch of failures and crosses another.
 - **What are "the limits"?** We take one for tilt, and one for the sideways force on each piece of cargo. A peak that equals its limit isn't under it.
 - **What tolerance?** We take 1% of the plain integrator's peak, over two minutes of rolling.
 - **Must a long, sensitive trial end just as one particular integrator says?** The spec only asks that of short runs. We aim for it anyway, so that tuning changes no chart, but we trust a quick sketch of a trial wherever its estimated error can't matter. Certainty would mean rolling every trial in full, which takes about six times as long.
@@ -22,7 +21,7 @@
 - Every speed and course meets the same wave trains. Raising `count` keeps the earlier trains and adds more.
 - Where any trial failed, no peaks are shown, since nothing is known past the curve's end. The CSV leaves them blank.
 - The grades are calm, rough (over a limit, with no failures) and failing. A CSV turn is in degrees, positive to starboard, and blank if no course is calmer.
-- A turn keeps the speed, and ends on one of the chart's courses. A tie goes to starboard, unless only port avoids swinging through a worse grade. The smallest turn is shown even if it swings through one, with a warning.
+- A turn keeps the speed, and ends on one of the chart's courses. A tie goes to starboard, unless only port avoids swinging through failures. The smallest turn is shown even if it swings through some, with a warning. Any failing course between its start and its end counts, even one in the patch that she's leaving.
 - Peaks are judged before they're rounded for printing.
 - Where several speeds or courses share a character of the rose, the worst shows. The rose is coloured only on a terminal, and not if NO_COLOR is set.
 - A number in a study is 0, or from a millionth to a million in size, so that 32-bit lanes can hold what's made from it. A seed is any whole number from 0 up to 2^63 - 1. A trial that needs over 2^24 steps, about a month at sea, is refused as too long to be accurate.

@@ -15,7 +15,7 @@ pub fn csv(study: Study, rings: [Ring]) -> Text {
       text.add("{tally.trials},{tally.failures},{tally.over_limits},")
       if turn.best_turn(grades, i) is some(best) {
         text.add(
-          "{best.intervals * study.course_step},{grades[best.to].name},{best.crosses_worse(grades, i)},"
+          "{best.intervals * study.course_step},{grades[best.to].name},{best.crosses_failures(grades, i)},"
         )
       } else {
         text.add(",,,")

@@ -11,7 +11,7 @@ test "each speed and course has a row, with blanks for what isn't known" {
     7.5,0,failing,3,2,0,90,rough,false,,
     7.5,90,rough,3,0,2,,,,9.000,75.000
     7.5,180,failing,3,2,0,-90,rough,false,,
-    7.5,270,failing,3,2,0,180,rough,false,,
+    7.5,270,failing,3,2,0,180,rough,true,,
 
     """
 }

@@ -81,20 +81,16 @@ fn turn_entry(grades: [Grade], from: Size, course_step: Int) -> Text {
   // Neither mark ever hides the other.
   claim if turn.best_turn(grades, from) is some(best) {
     result.ends_with("!") == best.passes_failures(grades, from)
-      and result.ends_with("~") == (grades[best.to] != :calm)
+      and (result.ends_with("~!") or result.ends_with("~ ")) == (grades[best.to] != :calm)
   }
 
   best = turn.best_turn(grades, from) else return if grades[from] == :calm { ". " } else { "none " }
   side = if best.intervals > 0 { "S" } else { "P" }
-  mark = if best.crosses_worse(grades, from) {
-    "!"
-  } else if grades[best.to] != :calm {
-    "~"
-  } else {
-    " "
-  }
 
-  "{side}{best.intervals.abs() * course_step}{mark}"
+  // Either all of a speed's turns end calm or none does, so the digits still line up.
+  not_calm = if grades[best.to] != :calm { "~" } else { "" }
+  warning = if best.crosses_failures(grades, from) { "!" } else { " " }
+  "{side}{best.intervals.abs() * course_step}{not_calm}{warning}"
 }
 
 // Each entry of a column ends with a mark or a space, so that the digits line up.

@@ -35,11 +35,11 @@ test "a peak is marked against its own limit, and failures are counted in its pl
 test "each kind of advice has its mark" {
   rings = [small_ring(0.0, "#X.X"), small_ring(1.0, "X#XX"), small_ring(2.0, "XXXX")]
   expect turns(quarters(), rings).ends_with("""
-    course  0 kn   1 kn   2 kn
-       000  S180!   S90~  none
-       090   S90   none   none
-       180     .    P90~  none
-       270   P90   S180~  none
+    course  0 kn    1 kn   2 kn
+       000  S180!   S90~   none
+       090   S90    none   none
+       180     .    P90~   none
+       270   P90   S180~!  none
 
     """)
 }

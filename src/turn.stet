@@ -34,7 +34,7 @@ pub spec fn Turn.passes_failures(self, grades: [Grade], from: Int) -> Bool {
   any course, grade in grades { grade == :failing and @passes(from, course, grades.size) }
 }
 
-// A tie goes to starboard, unless that swings her through worse courses and port doesn't.
+// A tie goes to starboard, unless that swings her through failures and port doesn't.
 pub fn best_turn(grades: [Grade], from: Size) -> Turn? {
   require from < grades.size
 
@@ -54,13 +54,15 @@ pub fn best_turn(grades: [Grade], from: Size) -> Turn? {
     }
   }
 
-  // A turn is warned of failures just when it swings through some, wherever it starts.
-  claim if result is some(turn) {
-    turn.crosses_worse(grades, from) == turn.passes_failures(grades, from)
-  }
-
   var best = Turn { to: from, intervals: 0 }
   for to, grade in grades {
+    // It only turns to port if the same turn to starboard is worse.
+    invariant every other in 0..to {
+      if best.intervals < 0 and grades[other] == grades[best.to] {
+        short_way(from, other, grades.size) != -best.intervals
+      }
+    }
+
     intervals = short_way(from, to, grades.size)
     is_nearer =
       intervals.abs() < best.intervals.abs() or (intervals > 0 and intervals == -best.intervals)
@@ -70,7 +72,7 @@ pub fn best_turn(grades: [Grade], from: Size) -> Turn? {
   }
 
   if best.to == from { return none }
-  if best.intervals > 0 and best.crosses_worse(grades, from) {
+  if best.intervals > 0 and best.crosses_failures(grades, from) {
     to = if from >= best.intervals {
       from - best.intervals
     } else {
@@ -78,7 +80,9 @@ pub fn best_turn(grades: [Grade], from: Size) -> Turn? {
     }
 
     to_port = Turn { to, intervals: -best.intervals }
-    if grades[to] == grades[best.to] and not to_port.crosses_worse(grades, from) { return to_port }
+    if grades[to] == grades[best.to] and not to_port.crosses_failures(grades, from) {
+      return to_port
+    }
   }
 
   best
@@ -90,23 +94,21 @@ fn short_way(from: Size, to: Size, count: Size) -> Int {
   if 2 * clockwise <= count { clockwise } else { clockwise - count }
 }
 
-// Whether the ship has to swing through a worse course than the one that she's on.
-pub fn Turn.crosses_worse(self, grades: [Grade], from: Size) -> Bool {
+// The course that she starts on doesn't count, but the rest of its patch of failures does.
+pub fn Turn.crosses_failures(self, grades: [Grade], from: Size) -> Bool {
   require from < grades.size, -grades.size <= @intervals <= grades.size
 
-  claim result == any course, grade in grades {
-    grades[from].is_calmer_than(grade) and @passes(from, course, grades.size)
-  }
+  claim result == @passes_failures(grades, from)
 
   for passed in 1..@intervals.abs() {
     invariant every course, grade in grades {
       if Turn { to: 0, intervals: passed * @intervals.sign() }.passes(from, course, grades.size) {
-        not grades[from].is_calmer_than(grade)
+        grade != :failing
       }
     }
 
     course = (from + passed * @intervals.sign()).floor_mod(grades.size)
-    if grades[from].is_calmer_than(grades[course]) { return true }
+    if grades[course] == :failing { return true }
   }
 
   false

@@ -33,7 +33,7 @@ fn grade_after(grades: [Grade], from: Size, turn: Int) -> Grade {
 
 fn is_clear(grades: [Grade], from: Size, turn: Int) -> Bool {
   for part in min(turn, 0)..=max(turn, 0) {
-    if Int(grade_after(grades, from, part)) > Int(grades[from]) { return false }
+    if part != 0 and grade_after(grades, from, part) == :failing { return false }
   }
 
   true
@@ -60,15 +60,16 @@ test "the turn is the one that a search outward finds" (grades: List<Grade>) {
 
 fn crosses(marks: Str, from: Size) -> Bool {
   grades = compass(marks)
-  (best_turn(grades, from) else panic("there's a turn")).crosses_worse(grades, from)
+  (best_turn(grades, from) else panic("there's a turn")).crosses_failures(grades, from)
 }
 
 test crosses {
   "#X.#####", 0 => true
   "######.X", 0 => true
   "##.XXXXX", 0 => false
-  "XX.XXXXX", 0 => false
+  "XX.XXXXX", 0 => true
   "#.XXXXXX", 0 => false
-  "X#X.XXXX", 0 => false
+  "X#X.XXXX", 0 => true
+  "X#.XXXXX", 0 => false
   "X.######", 7 => true
 }

@@ -14,11 +14,11 @@ grep -q 'of 9,360 speeds and courses. Failed: [0-9,]* of 159,120 trials' chart
 "$PROGRAM" "$(dirname "$0")/../studies/large-ship.txt" > chart
 grep -q 'Calm: 976 of 1,872 speeds and courses. Failed: 2,082 of 93,600 trials' chart
 
-# The checksums are of the first version's CSV, which rolled every trial as reference.tests does.
+# The checksums are of the CSV that comes of rolling every trial in full, as reference.tests does.
 "$PROGRAM" --csv "$(dirname "$0")/../studies/large-ship.txt" > rows
-[ "$(cksum < rows)" = '2405232512 292179' ]
+[ "$(cksum < rows)" = '1791650824 291892' ]
 
 # In this rougher sea, many rolls are violent enough to make much of the smallest error.
 sed 's/height=6 period=13/height=7 period=14/; s/height=3 period=17/height=3.5 period=18/; s/seed=1/seed=5/' \
   "$(dirname "$0")/../studies/large-ship.txt" | "$PROGRAM" --csv > rows
-[ "$(cksum < rows)" = '3531369181 256108' ]
+[ "$(cksum < rows)" = '2950971411 255492' ]
