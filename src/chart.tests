@@ -114,3 +114,10 @@ test "a study gives the same chart each time, and another seed gives another" {
   expect survey(entered)[0].run == survey(entered)[0].run
   expect survey(entered)[0].tallies != survey(Study { ..entered, seed: 6 })[0].tallies
 }
+
+test "a ship that starts at the limit isn't calm, even in still water" {
+  still = small_study.replace("height=4", "height=0").replace("limit=60", "limit=1000")
+  at_limit = study.parse(still.replace("limits tilt=12", "limits tilt=10") + " start_tilt=10")
+  tally = survey(Study { ..at_limit, speeds: [0.0], course_step: 360, minutes: 0.1 })[0].tallies[0]
+  expect (tally.grade(), tally.over_limits) == (:rough, 3)
+}
