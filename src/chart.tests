@@ -121,3 +121,21 @@ test "a ship that starts at the limit isn't calm, even in still water" {
   tally = survey(Study { ..at_limit, speeds: [0.0], course_step: 360, minutes: 0.1 })[0].tallies[0]
   expect (tally.grade(), tally.over_limits) == (:rough, 3)
 }
+
+// Her start is the one tilt that's known exactly, so no rounding or sketch may take from it.
+test "no peak is under the tilt that she starts at, and no limit up to it is kept" (seed: u32) {
+  set_time_limit(120s)
+  var rng = random.new(seed)
+  drawn = any_study(edit rng)
+  entered = Study {
+    ..drawn,
+    sea: any_sea(drawn.ship, 2.0, edit rng),
+    limits: tally.Limits { tilt: drawn.start_tilt, forces: drawn.ship.cargo.map(_ => 1e6) },
+    course_step: 360,
+    minutes: 0.1,
+  }
+
+  found = survey(entered)[0].tallies[0]
+  expect found.failures + found.over_limits == entered.trials
+  if found.peaks is some(peaks) { expect peaks.tilt >= entered.start_tilt }
+}
