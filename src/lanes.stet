@@ -133,7 +133,7 @@ fn roll_batch(ship: Ship, hull: Hull, trains: [Train], batch: [Trial]) -> List<O
 
     integrate(hull, edit waves, edit motion, noted, batch[lane].last_step + 1 - noted, edit record)
     noted = batch[lane].last_step + 1
-    outcomes[lane] = record.outcome(lane, ship)
+    outcomes[lane] = record.outcome(lane, ship, batch[lane].run)
   }
 
   outcomes
@@ -279,10 +279,11 @@ spec fn Record.has_failed(self, lane: Int) -> Bool {
   0 <= lane < lanes and @is_past_end[lane] != 0.0
 }
 
-fn Record.outcome(self, lane: Int, ship: Ship) -> Outcome {
+// Rounding to 32 bits may have lowered her starting tilt, which would let it pass an equal limit.
+fn Record.outcome(self, lane: Int, ship: Ship, run: Run) -> Outcome {
   if @is_past_end[lane] != 0.0 { return :failed }
   :finished(Peaks {
-    tilt: F64(@tilt[lane]).to_degrees(),
+    tilt: max(F64(@tilt[lane]).to_degrees(), run.start_tilt.abs()),
     forces: List.filled_by(@loads.size, i => ship.cargo[i].tonnes * F64(@loads[i][lane])),
   })
 }

@@ -37,7 +37,7 @@ pub fn roll_for_reference(
     integrate(hull, edit waves, F32(run.start_tilt.to_radians()), F32(dt), run.steps, edit record)
 
     // The last batch may have spare lanes, which are not trials.
-    for lane in 0..batch.size { outcomes.push(record.outcome(lane, ship)) }
+    for lane in 0..batch.size { outcomes.push(record.outcome(lane, ship, run)) }
   }
 
   outcomes
@@ -149,10 +149,11 @@ data Record {
   loads: List<Row>,
 }
 
-fn Record.outcome(self, lane: Int, ship: Ship) -> Outcome {
+// Rounding to 32 bits may have lowered her starting tilt, which would let it pass an equal limit.
+fn Record.outcome(self, lane: Int, ship: Ship, run: Run) -> Outcome {
   if @is_past_end[lane] != 0.0 { return :failed }
   :finished(Peaks {
-    tilt: F64(@tilt[lane]).to_degrees(),
+    tilt: max(F64(@tilt[lane]).to_degrees(), run.start_tilt.abs()),
     forces: List.filled_by(@loads.size, i => ship.cargo[i].tonnes * F64(@loads[i][lane])),
   })
 }
