@@ -39,3 +39,15 @@ test "colour changes nothing else" {
   for grade in Grade.all { text = text.replace(colour(grade), "") }
   expect text.replace("\u{1b}[0m", "") == draw(sample_rings(), false)
 }
+
+// The rose without its labels, which is found by where north is marked.
+fn picture(rings: [Ring]) -> List<Text> {
+  text = draw(rings, false)
+  lines = text.lines()[2..]
+  north = lines[0].find('0') else panic("north is marked")
+  lines.map(line => copy line[north + 1 - width / 2..])
+}
+
+test "a long label doesn't push its row aside" {
+  expect picture([small_ring(0.0, ".#X."), small_ring(19.438, "X..#")]) == picture(sample_rings())
+}
