@@ -51,3 +51,10 @@ fn picture(rings: [Ring]) -> List<Text> {
 test "a long label doesn't push its row aside" {
   expect picture([small_ring(0.0, ".#X."), small_ring(19.438, "X..#")]) == picture(sample_rings())
 }
+
+test "the speeds' numbers change only the labels" (speeds: List<u32>) {
+  rings = speeds.first_items(20).map(speed => small_ring(F64(speed) / 7.0, ".#X."))
+  if rings.is_empty() { return }
+  expect picture(rings) == picture(rings.map(ring => Ring { ..ring, knots: 0.0 }))
+  expect draw(rings, false).contains("{rings[rings.size - 1].knots} kn ")
+}
