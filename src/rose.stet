@@ -9,7 +9,7 @@ const hub_radius = 2.5
 const rim_radius = F64(radius) + 0.5
 const height = 2 * radius + 1
 const width = 2 * height + 1
-const margin = 9
+const least_margin = 9
 
 table mark(grade: Grade) -> Str {
   :calm    => "."
@@ -33,6 +33,8 @@ pub fn draw(rings: [Ring], in_colour: Bool) -> Text {
   }
 
   labels[radius] = "270"
+  var margin = least_margin
+  for label in labels { margin = max(margin, label.size + 1) }
 
   key = [(Grade.calm, "calm"), (:rough, "over a limit"), (:failing, "trials failed")]
   var text = "Courses run around the rose, and speed rises outward\n"
