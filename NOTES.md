@@ -4,7 +4,9 @@
 - **Where does the righting curve end?** We take its last entered tilt, or the tilt where its lever falls to zero if that comes first. A ship has nothing to right her past either.
 - **What is "a calmer region"?** We take the calmest grade that any course has at the same speed: calm if there is one, and otherwise over the limits but with no failures.
 - **What are "the limits"?** We take one for tilt, and one for the sideways force on each piece of cargo. A peak that equals its limit isn't under it.
-- **What tolerance?** We take 1% of the plain integrator's peak, over two minutes of rolling.
+- **What tolerance, and for which ships?** We take 1% of the plain integrator's peak, over two minutes of rolling, but not every accepted study meets it. Against four times as many steps, the sample ships were within 0.5%, and 12 of 432,000 trials of drawn merchant ships were over 1%, and the worst was 2.3% out. Six more failed at one step size and not at the other. Small boats with little damping, or jagged curves, can be 35% out, and 5% even against the same steps in 64 bits. Nothing warns of that. Shorter steps would help the milder cases, but would slow and change every chart.
+- **Should a sheer drop at the curve's end be read as its end?** We roll the curve as it's entered, with steps that suit its steepest piece. So a drop to 0 within a hundredth of a degree takes the large ship from under a second to 45 s, and a sheerer one takes longer still.
+- **May a cargo's name have a `#`?** We take any `#` to begin a comment. So a line that ends `name=bay#3 offset=18` is a cargo named `bay` on the centreline, with no warning. Requiring a space before a comment would allow such names.
 - **Must a long, sensitive trial end just as one particular integrator says?** The spec only asks that of short runs. We aim for it anyway, so that tuning changes no chart, but we trust a quick sketch of a trial wherever its estimated error can't matter. Certainty would mean rolling every trial in full, which takes about six times as long.
 
 ## Rules that must always hold
