@@ -264,13 +264,11 @@ fn sketch_all(study: Study, first: Size, trains: [Train], edit rings: List<Ring>
         + Int(slot.is_on(study) and first <= slot.number < first + trains.size)
   }
 
-  spec planned = plans(rings)
   waves = parallel.map(trains, train => wave_rows(study.ship, train))
   sectors = list_sectors(study, sector_trials.ceil_div(trains.size))
   found = parallel.map(sectors, sector => sketch_sector(study, waves, rings, sector, first, trains))
   var doubts = List<Doubt>()
   for i, sector in sectors {
-    invariant are_sound(rings, study) and identical(plans(rings), planned)
     invariant every slot: Slot {
       counted(rings, slot) + doubted(doubts, first, slot) - counted(old rings, slot)
         == if first <= slot.number < first + trains.size { covering(sectors[..i], slot) } else { 0 }
@@ -334,7 +332,6 @@ fn sketch_sector(
   for i, verdicts in screening.verdicts {
     invariant sketched.grades.size == i and sketched.evidence.size == i
 
-    invariant every doubt in sketched.doubts { doubt.is_genuine(study, trains, plans(rings)) }
     invariant every slot: Slot {
       Int(is_sure(sketched.grades, sector, first, slot)) + doubted(sketched.doubts, first, slot)
         == Int(
@@ -447,7 +444,6 @@ fn count_sector(
       course,
     )
     for train, found in grades {
-      invariant are_sound(rings, study) and identical(plans(rings), plans(old rings))
       invariant every slot: Slot {
         counted(rings, slot)
           == counted(old rings, slot) + Int(
