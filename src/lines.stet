@@ -68,6 +68,20 @@ pub fn Line.floats(self, name: Str, sign: Sign) -> List<F64> {
   @text(name).split(',').map(digits => @to_float(name, digits, sign))
 }
 
+// Splits a field at its commas, and refuses a number that's there twice, however it's spelled. An
+// entry that isn't a number is left for `float` to refuse.
+pub fn Line.alternatives(self, name: Str) -> List<Text> {
+  entries: List<Text> = @text(name).split(',').map(entry => "{entry}")
+  numbers = entries.filter_map(entry => entry.to_float()).sorted_by(number => number)
+  for i in 1..numbers.size {
+    if numbers[i] == numbers[i - 1] { fail @invalid("{name} lists {numbers[i]} twice") }
+  }
+
+  entries
+}
+
+pub fn Line.set(edit self, name: Str, value: Str) { @fields[name] = value }
+
 pub fn Line.whole(self, name: Str, low: Int, high: Int, default: Int) -> Int {
   claim if succeeds { result == default or low <= result <= high }
 

@@ -31,8 +31,10 @@ pub fn Study.course_count(self) -> Size { 360 / @course_step }
 // In compass degrees.
 pub fn Study.course(self, index: Int) -> Int { index * @course_step }
 
-pub fn parse(text: Str) -> Study {
-  all = lines.parse(text)
+// Reads a study that has one value for each field. One with lists is for `variants.parse`.
+pub fn parse(text: Str) -> Study { from_lines(lines.parse(text)) }
+
+pub fn from_lines(all: [Line]) -> Study {
   for line in all {
     if not keywords.has(line.keyword) {
       fail line.invalid("a line can't begin with {line.keyword}, only with {keywords.join(", ")}")

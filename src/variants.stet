@@ -1,0 +1,107 @@
+// A study whose fields may list several values, as in `roll_period=24,22,26`. Each combination of
+// them is a variant, and is read just as if it had been entered alone.
+import ./lines { Invalid, Line }
+import ./study { Study }
+
+const max_variants = 1000
+
+// The fields that may have a list.
+pub table Field | keyword: Str {
+  roll_period   | "ship"
+  gm_change     | "ship"
+  linear        | "damping"
+  quadratic     | "damping"
+  height        | "waves"
+  period        | "waves"
+  from          | "waves"
+}
+
+// A field that has several values.
+pub data Listed {
+  field: Field,
+  nth: Size,   // which of its keyword's lines it's on, from 0
+  line: Size,  // that line's position among them all
+  entries: List<Text>,
+}
+
+// For each list, the position of one of its values.
+pub type Choice = List<Size>
+
+// Variants are numbered from 0, which is the best guess. A study with no list has just that one.
+pub type Variants {
+  pub readonly best_guess: Study,
+  pub readonly lists: List<Listed>,
+  pub readonly choices: List<Choice>,  // one for each variant
+  lines: List<Line>,
+}
+
+pub fn parse(text: Str) -> Variants {
+  all = lines.parse(text)
+  lists = find_lists(all)
+  choices = combinations(lists)
+  best_guess = read_variant(all, lists, choices[0])
+
+  // The others are only checked here, since a thousand copies of a large study could fill memory.
+  for choice in choices[1..] { _ = read_variant(all, lists, choice) }
+  Variants { best_guess, lists, choices, lines: all }
+}
+
+pub fn Variants.count(self) -> Size { @choices.size }
+
+pub fn Variants.has_lists(self) -> Bool { not @lists.is_empty() }
+
+pub fn Variants.study(self, number: Size) -> Study {
+  read_variant(@lines, @lists, @choices[number]) catch _ { panic("parse read every variant") }
+}
+
+// In the order that they were entered.
+pub fn Variants.values(self, listed: Listed) -> List<F64> {
+  @lines[listed.line].floats(listed.field.name, :either) catch _ { panic("parse read every value") }
+}
+
+// They're in the order that the chart gives them in, whatever the order of the lines.
+fn find_lists(all: [Line]) -> List<Listed> {
+  var lists = List<Listed>()
+  for fields in Field.all.chunks_by(field => field.keyword) {
+    var nth: Size = 0
+    for at, line in all {
+      if line.keyword != fields[0].keyword { continue }
+      for field in fields {
+        if not line.has(field.name) { continue }
+        entries = line.alternatives(field.name)
+        if entries.size > 1 { lists.push(Listed { field, nth, line: at, entries }) }
+      }
+
+      nth += 1
+    }
+  }
+
+  lists
+}
+
+// The first one has each list's first value.
+fn combinations(lists: [Listed]) -> List<Choice> {
+  var choices: List<Choice> = [[]]
+  for listed in lists {
+    if choices.size * listed.entries.size > max_variants {
+      fail Invalid {
+        line: none,
+        message: "the lists make over {max_variants.with_commas()} variants. Give them fewer values",
+      }
+    }
+
+    choices = choices.flat_map(choice => List.filled_by(listed.entries.size, i => choice + [i]))
+  }
+
+  choices
+}
+
+fn read_variant(all: [Line], lists: [Listed], choice: Choice) -> Study {
+  if lists.is_empty() { return study.from_lines(all) }
+  var chosen = copy all
+  for i, listed in lists {
+    chosen[listed.line].set(listed.field.name, listed.entries[choice[i]])
+  }
+
+  study.from_lines(chosen)
+}
