@@ -78,7 +78,7 @@ pub fn survey(study: Study) -> List<Ring> {
   rings
 }
 
-fn plan_rings(study: Study) -> List<Ring> {
+pub fn plan_rings(study: Study) -> List<Ring> {
   claim if succeeds { are_sound(result, study) and have_counted(result, study, 0) }
 
   var rings = List<Ring>()

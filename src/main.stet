@@ -5,13 +5,13 @@ import cli
 import io
 import system
 import terminal
-import ./chart
+import ./combined
 import ./lines { Invalid }
 import ./rose
 import ./ship
 import ./spreadsheet
-import ./study
 import ./tables
+import ./variants
 
 // Rolls a loaded ship through random seas, and charts the speeds and courses to avoid.
 data Options {
@@ -25,8 +25,8 @@ type Format = csv | chart(in_colour: Bool)
 
 fn render(input: [u8], format: Format) -> Text {
   text = input.utf8() else fail Invalid { line: none, message: "the study isn't UTF-8 text" }
-  entered = study.parse(text)
-  rings = chart.survey(entered) catch ship.TooManySteps(_) {
+  entered = variants.parse(text)
+  rings = combined.survey(entered) catch ship.TooManySteps(_) {
     fail Invalid {
       line: none,
       message: "a trial would take over {ship.max_steps.with_commas()} steps, which is too many to be accurate. Give it fewer minutes",
@@ -34,12 +34,12 @@ fn render(input: [u8], format: Format) -> Text {
   }
 
   match format {
-    :csv => spreadsheet.csv(entered, rings)
+    :csv => spreadsheet.csv(entered.best_guess, rings)
     :chart(in_colour) => [
       tables.summary(entered, rings),
       rose.draw(rings, in_colour),
-      tables.peaks(entered, rings),
-      tables.turns(entered, rings),
+      tables.peaks(entered.best_guess, rings),
+      tables.turns(entered.best_guess, rings),
     ].join("\n")
   }
 }

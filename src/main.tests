@@ -54,6 +54,21 @@ test "a bad study exits with 1, and prints no chart" with scenarios {
   })
 }
 
+test "a mistake in any variant exits with 1, and prints no chart" with scenarios {
+  (before, after, message) = each(
+    ("roll_period=12", "roll_period=24,22,24.0", "line 1: roll_period lists 24 twice"),
+    ("height=4 period=11", "height=3,9 period=13,6", "line 5: waves of this period would break"),
+    ("height=9", "height=24,20", "line 6: height must be a number"),
+    ("linear=0.04", "linear=0.04,1e6", "a trial would take over 16,777,216 steps"),
+  )
+
+  with_tool(() => {
+    result = run_command("", input: small_study.replace(before, after))
+    expect result.exit_code == 1 and result.stdout == ""
+    expect result.stderr.starts_with("rollchart: {message}")
+  })
+}
+
 test "a bad command line exits with 2" with scenarios {
   with_tool(() => {
     expect run_command("x")

@@ -1,6 +1,6 @@
 // The chart as a compass rose of characters, with courses around it and speeds rising outward.
 import math { tau }
-import ./chart { Ring }
+import ./combined { Ring }
 import ./tally { Grade }
 
 // In rows. A character is about half as wide as it's tall, so there are twice as many columns.

@@ -55,6 +55,6 @@ test "a long label doesn't push its row aside" {
 test "the speeds' numbers change only the labels" (speeds: List<u32>) {
   rings = speeds.first_items(20).map(speed => small_ring(F64(speed) / 7.0, ".#X."))
   if rings.is_empty() { return }
-  expect picture(rings) == picture(rings.map(ring => Ring { ..ring, knots: 0.0 }))
+  expect picture(rings) == picture(rings.map(ring => Ring.new(0.0, ring.tallies)))
   expect draw(rings, false).contains("{rings[rings.size - 1].knots} kn ")
 }

@@ -1,10 +1,10 @@
 // A ship and a sea for other modules' tests.
 import random
-import ./chart { Ring }
+import ./combined { Ring }
 import ./curve { Curve, Point }
 import ./outcome { Outcome, Peaks }
 import ./sea { Sea, WaveSystem }
-import ./ship { Cargo, Run, Ship }
+import ./ship { Cargo, Ship }
 import ./study { Study }
 import ./tally { Limits, Tally }
 
@@ -135,5 +135,5 @@ pub fn small_ring(knots: F64, marks: Str) -> Ring {
     Tally.of([outcome, quiet, outcome], Limits { tilt: 12.0, forces: [60.0] })
   })
 
-  Ring { knots, run: Run { start_tilt: 1.0, seconds: 60.0, steps: 100 }, tallies }
+  Ring.new(knots, tallies)
 }

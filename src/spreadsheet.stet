@@ -1,5 +1,5 @@
 // The chart as CSV, with a row for each speed and course. No field can need quotes.
-import ./chart { Ring }
+import ./combined { Ring }
 import ./study { Study }
 import ./turn
 

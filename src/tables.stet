@@ -1,18 +1,24 @@
 // The training chart's tables, which have a row for each course and a column for each speed.
 import unicode
-import ./chart { Ring }
+import ./combined { Ring }
 import ./outcome { Peaks }
 import ./study { Study }
 import ./tally { Grade, Tally }
 import ./turn
+import ./variants { Field, Variants }
 
-pub fn summary(study: Study, rings: [Ring]) -> Text {
+pub fn summary(variants: Variants, rings: [Ring]) -> Text {
+  study = variants.best_guess
   ship = study.ship
+  roll_period = values_of(variants, :roll_period, 0, ship.roll_period)
   var text =
-    "GM is {ship.curve.metacentric_height().to_fixed(2)} m, and she rolls in {ship.roll_period} s. "
+    "GM is {ship.curve.metacentric_height().to_fixed(2)} m, and she rolls in {roll_period} s. "
   text.add("Her righting curve ends at {ship.curve.end().to_fixed(1)} degrees.\n")
-  for system in study.sea.systems {
-    text.add("Waves of {system.height} m and {system.period} s come from {system.from} degrees.\n")
+  for i, system in study.sea.systems {
+    height = values_of(variants, :height, i, system.height)
+    period = values_of(variants, :period, i, system.period)
+    from = values_of(variants, :from, i, system.from)
+    text.add("Waves of {height} m and {period} s come from {from} degrees.\n")
   }
 
   tallies = rings.flat_map(ring => ring.tallies)
@@ -20,11 +26,23 @@ pub fn summary(study: Study, rings: [Ring]) -> Text {
   failures = tallies.sum(tally => tally.failures)
   trials = tallies.sum(tally => tally.trials)
   text.add(
-    "Each speed and course had {study.trials.with_noun("trial", "trials")} of {study.minutes} min.\n"
+    "Each speed and course had {study.trials.with_noun("trial", "trials")} of {study.minutes} min"
   )
+  if variants.has_lists() {
+    text.add(" in each of {variants.count().with_commas()} variants")
+  }
+
+  text.add(".\n")
   text.add("Calm: {calm.with_commas()} of {tallies.size.with_commas()} speeds and courses. ")
   text.add("Failed: {failures.with_commas()} of {trials.with_commas()} trials.\n")
   text
+}
+
+// The field's list, or its only value. `nth` says which of its keyword's lines it's on.
+fn values_of(variants: Variants, field: Field, nth: Size, only: F64) -> Text {
+  listed =
+    variants.lists.first_where(each => each.field == field and each.nth == nth) else return "{only}"
+  variants.values(listed).map(value => "{value}").join(" or ")
 }
 
 // A table of tilts, and one of forces for each cargo.

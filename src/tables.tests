@@ -3,13 +3,28 @@ import ./samples { small_ring, small_study }
 fn quarters() -> Study { Study { ..study.parse(small_study), course_step: 90 } }
 
 test "the summary adds up the tallies" {
-  expect summary(quarters(), [small_ring(0.0, ".#X#"), small_ring(7.5, "X.X.")]) == """
+  rings = [small_ring(0.0, ".#X#"), small_ring(7.5, "X.X.")]
+  expect summary(variants.parse(small_study), rings) == """
     GM is 1.15 m, and she rolls in 12 s. Her righting curve ends at 18.0 degrees.
     Waves of 4 m and 11 s come from 90 degrees.
     Each speed and course had 3 trials of 1 min.
     Calm: 3 of 8 speeds and courses. Failed: 6 of 24 trials.
 
     """
+}
+
+test "the summary gives each list in its own place, as it was entered, and counts the variants" {
+  text = small_study.replace("roll_period=12", "roll_period=12,10.50,1.4e1")
+    + "\nwaves from=9,-0 period=9,8 height=2,1\nwaves height=1 period=7,6,8,9,10 from=0"
+  entered = variants.parse(text.replace("linear=0.04", "linear=0,1,2,3,4,5,6,7"))
+  expect summary(entered, []).starts_with("""
+    GM is 1.15 m, and she rolls in 12 or 10.5 or 14 s. Her righting curve ends at 18.0 degrees.
+    Waves of 4 m and 11 s come from 90 degrees.
+    Waves of 2 or 1 m and 9 or 8 s come from 9 or 0 degrees.
+    Waves of 1 m and 7 or 6 or 8 or 9 or 10 s come from 0 degrees.
+    Each speed and course had 3 trials of 1 min in each of 960 variants.
+
+    """)
 }
 
 test "a peak is marked against its own limit, and failures are counted in its place" {
