@@ -23,6 +23,12 @@ pub fn Ring.add_variant(edit self, tallies: [Tally]) {
 
 pub fn Ring.grades(self) -> List<Grade> { @tallies.map(tally => tally.grade()) }
 
+pub fn Ring.best_guess(self, course: Size) -> Grade { @by_variant[0][course] }
+
+pub fn Ring.variants_not_calm(self, course: Size) -> Int {
+  @by_variant.count(grades => grades[course] != :calm)
+}
+
 // Returns a ring for each of the study's speeds.
 pub fn survey(variants: Variants) -> List<Ring> {
   // A variant whose trials are too long is refused before any work. The best guess is planned by

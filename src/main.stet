@@ -34,7 +34,7 @@ fn render(input: [u8], format: Format) -> Text {
   }
 
   match format {
-    :csv => spreadsheet.csv(entered.best_guess, rings)
+    :csv => spreadsheet.csv(entered, rings)
     :chart(in_colour) => [
       tables.summary(entered, rings),
       rose.draw(rings, in_colour),

@@ -137,3 +137,10 @@ pub fn small_ring(knots: F64, marks: Str) -> Ring {
 
   Ring.new(knots, tallies)
 }
+
+// The same, with a row of marks for each variant.
+pub fn ring_of_variants(knots: F64, rows: [Str]) -> Ring {
+  var ring = small_ring(knots, rows[0])
+  for marks in rows[1..] { ring.add_variant(small_ring(knots, marks).tallies) }
+  ring
+}

@@ -1,12 +1,14 @@
 // The chart as CSV, with a row for each speed and course. No field can need quotes.
 import ./combined { Ring }
-import ./study { Study }
 import ./turn
+import ./variants { Variants }
 
-pub fn csv(study: Study, rings: [Ring]) -> Text {
+pub fn csv(variants: Variants, rings: [Ring]) -> Text {
+  study = variants.best_guess
   var text =
     "knots,course,grade,trials,failures,over_limits,turn,turn_grade,turn_crosses_failures,tilt"
   for cargo in study.ship.cargo { text.add(",kn_on_{cargo.name}") }
+  if variants.has_lists() { text.add(",best_guess,variants_not_calm") }
   text.add("\n")
   for ring in rings {
     grades = ring.grades()
@@ -26,6 +28,10 @@ pub fn csv(study: Study, rings: [Ring]) -> Text {
         for force in peaks.forces { text.add(",{force.to_fixed(3)}") }
       } else {
         text.add(",".repeat(study.ship.cargo.size))
+      }
+
+      if variants.has_lists() {
+        text.add(",{ring.best_guess(i).name},{ring.variants_not_calm(i)}")
       }
 
       text.add("\n")
