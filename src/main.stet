@@ -5,13 +5,13 @@ import cli
 import io
 import system
 import terminal
-import ./combined
+import ./combined { Ring }
 import ./lines { Invalid }
 import ./rose
 import ./ship
 import ./spreadsheet
 import ./tables
-import ./variants
+import ./variants { Variants }
 
 // Rolls a loaded ship through random seas, and charts the speeds and courses to avoid.
 data Options {
@@ -35,13 +35,20 @@ fn render(input: [u8], format: Format) -> Text {
 
   match format {
     :csv => spreadsheet.csv(entered, rings)
-    :chart(in_colour) => [
-      tables.summary(entered, rings),
-      rose.draw(rings, in_colour),
-      tables.peaks(entered.best_guess, rings),
-      tables.turns(entered.best_guess, rings),
-    ].join("\n")
+    :chart(in_colour) => sections(entered, rings, in_colour).join("\n")
   }
+}
+
+fn sections(entered: Variants, rings: [Ring], in_colour: Bool) -> List<Text> {
+  var texts: List<Text> = [
+    tables.summary(entered, rings),
+    rose.draw(rings, in_colour),
+    tables.peaks(entered.best_guess, rings),
+    tables.turns(entered.best_guess, rings),
+  ]
+
+  if entered.has_lists() { texts.push(tables.variants_not_calm(entered, rings)) }
+  texts
 }
 
 // Prints the message on standard error, with any control characters escaped, and returns the code.

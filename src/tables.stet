@@ -111,6 +111,22 @@ fn turn_entry(grades: [Grade], from: Size, course_step: Int) -> Text {
   "{side}{best.intervals.abs() * course_step}{not_calm}{warning}"
 }
 
+pub fn variants_not_calm(variants: Variants, rings: [Ring]) -> Text {
+  var text = "Variants that aren't calm, of {variants.count().with_commas()}\n"
+  text.add("  . all are calm   ? the best guess is calm, but others aren't\n")
+  text + grid(variants.best_guess, rings, variants_column)
+}
+
+fn variants_column(ring: Ring) -> List<Text> {
+  List.filled_by(ring.tallies.size, course => variants_entry(ring, course))
+}
+
+fn variants_entry(ring: Ring, course: Size) -> Text {
+  count = ring.variants_not_calm(course)
+  if count == 0 { return ". " }
+  "{count}{if ring.best_guess(course) == :calm { "?" } else { " " }}"
+}
+
 // Each entry of a column ends with a mark or a space, so that the digits line up.
 fn grid(study: Study, rings: [Ring], column: fn(Ring) -> List<Text>) -> Text {
   var rows: List<List<Text>> = [["course"]]

@@ -1,4 +1,4 @@
-import ./samples { small_ring, small_study }
+import ./samples { ring_of_variants, small_ring, small_study }
 
 fn quarters() -> Study { Study { ..study.parse(small_study), course_step: 90 } }
 
@@ -62,4 +62,23 @@ test "each kind of advice has its mark" {
 test "a turn out of one patch of failures is warned of the next" {
   eighths = study.parse(small_study)
   expect turns(eighths, [small_ring(0.0, "X#X.XXXX")]).contains("000  S135!\n")
+}
+
+test "variants that aren't calm are counted, with a ? where the best guess hides them" {
+  text = small_study.replace("course_step=45", "course_step=90").replace("from=90", "from=90,0,5")
+  rings = [
+    ring_of_variants(0.0, ["..#X", "..f#", ".X.X"]),
+    ring_of_variants(7.5, ["#...", ".#..", ".X.."]),
+  ]
+
+  expect variants_not_calm(variants.parse(text), rings) == """
+    Variants that aren't calm, of 3
+      . all are calm   ? the best guess is calm, but others aren't
+    course  0 kn   7.5 kn
+       000     .        1
+       090     1?       2?
+       180     2        .
+       270     3        .
+
+    """
 }
