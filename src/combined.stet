@@ -29,6 +29,16 @@ pub fn Ring.variants_not_calm(self, course: Size) -> Int {
   @by_variant.count(grades => grades[course] != :calm)
 }
 
+// How many courses are calm in every one of the variants that have these numbers.
+pub fn Ring.courses_calm_in(self, numbers: [Size]) -> Int {
+  var count = 0
+  for course in 0..@tallies.size {
+    if numbers.all(number => @by_variant[number][course] == :calm) { count += 1 }
+  }
+
+  count
+}
+
 // Returns a ring for each of the study's speeds.
 pub fn survey(variants: Variants) -> List<Ring> {
   // A variant whose trials are too long is refused before any work. The best guess is planned by

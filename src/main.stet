@@ -47,7 +47,11 @@ fn sections(entered: Variants, rings: [Ring], in_colour: Bool) -> List<Text> {
     tables.turns(entered.best_guess, rings),
   ]
 
-  if entered.has_lists() { texts.push(tables.variants_not_calm(entered, rings)) }
+  if entered.has_lists() {
+    texts.push(tables.variants_not_calm(entered, rings))
+    texts.push(tables.calm_if_known(entered, rings))
+  }
+
   texts
 }
 

@@ -39,6 +39,31 @@ test "--csv prints a header and a row for each speed and course" with scenarios 
   })
 }
 
+test "only a study with lists gets the sections and columns about variants" with scenarios {
+  with_tool(() => {
+    for flag in ["", "--csv"] {
+      expect not run_command(flag, input: tiny_study()).stdout.lower_ascii().contains("variant")
+    }
+
+    expect not run_command("study").stdout.contains("if one value were known")
+    listed = tiny_study().replace("height=4", "height=0,0.1")
+    expect run_command("--csv", input: listed).stdout.ends_with(",calm,0\n")
+    expect run_command("", input: listed).stdout.ends_with("""
+         180      .
+
+      Variants that aren't calm, of 2
+        . all are calm   ? the best guess is calm, but others aren't
+      course  12 kn
+         000      .
+         180      .
+
+      Calm speeds and courses, if one value were known
+        waves 1 height: 2 if 0, 2 if 0.1
+
+      """)
+  })
+}
+
 test "a bad study exits with 1, and prints no chart" with scenarios {
   with_tool(() => {
     expect run_command("", input: "")

@@ -127,6 +127,21 @@ fn variants_entry(ring: Ring, course: Size) -> Text {
   "{count}{if ring.best_guess(course) == :calm { "?" } else { " " }}"
 }
 
+pub fn calm_if_known(variants: Variants, rings: [Ring]) -> Text {
+  var text = "Calm speeds and courses, if one value were known\n"
+  for list, listed in variants.lists {
+    var counts = List<Text>()
+    for i, value in variants.values(listed) {
+      numbers = variants.with_value(list, i)
+      counts.push("{rings.sum(ring => ring.courses_calm_in(numbers)).with_commas()} if {value}")
+    }
+
+    text.add("  {listed.title()}: {counts.join(", ")}\n")
+  }
+
+  text
+}
+
 // Each entry of a column ends with a mark or a space, so that the digits line up.
 fn grid(study: Study, rings: [Ring], column: fn(Ring) -> List<Text>) -> Text {
   var rows: List<List<Text>> = [["course"]]

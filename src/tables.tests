@@ -82,3 +82,19 @@ test "variants that aren't calm are counted, with a ? where the best guess hides
 
     """
 }
+
+test "a value counts the speeds and courses that are calm in every variant that has it" {
+  text =
+    small_study.replace("linear=0.04", "linear=0.04,0") + "\nwaves height=1 period=9,7,8.0 from=0"
+  rings = [
+    ring_of_variants(0.0, ["....", "...#", "....", "#...", ".X.#", "f..."]),
+    ring_of_variants(7.5, ["....", "....", "..XX", "....", "....", "...."]),
+  ]
+
+  expect calm_if_known(variants.parse(text), rings) == """
+    Calm speeds and courses, if one value were known
+      linear: 5 if 0.04, 5 if 0
+      waves 2 period: 7 if 9, 6 if 7, 5 if 8
+
+    """
+}

@@ -24,6 +24,10 @@ pub data Listed {
   entries: List<Text>,
 }
 
+pub fn Listed.title(self) -> Text {
+  if @field.keyword == "waves" { "waves {@nth + 1} {@field.name}" } else { @field.name }
+}
+
 // For each list, the position of one of its values.
 pub type Choice = List<Size>
 
@@ -52,6 +56,16 @@ pub fn Variants.has_lists(self) -> Bool { not @lists.is_empty() }
 
 pub fn Variants.study(self, number: Size) -> Study {
   read_variant(@lines, @lists, @choices[number]) catch _ { panic("parse read every variant") }
+}
+
+// The numbers of the variants that take this value from this list. Both are given by position.
+pub fn Variants.with_value(self, list: Size, value: Size) -> List<Size> {
+  var numbers = List<Size>()
+  for number, choice in @choices {
+    if choice[list] == value { numbers.push(number) }
+  }
+
+  numbers
 }
 
 // In the order that they were entered.
