@@ -1,5 +1,6 @@
 #!/bin/sh
-# Runs the built program, $PROGRAM, on the finest chart, a great many trials, and the large ship.
+# Runs the built program, $PROGRAM, on the finest chart, a great many trials, the most variants,
+# and the large ship.
 set -eu
 grep -v -e '^chart' -e '^trials' "$(dirname "$0")/../studies/container-ship.txt" > ship
 
@@ -10,6 +11,13 @@ grep -q 'of 9,360 speeds and courses. Failed: [0-9,]* of 159,120 trials' chart
 { cat ship; echo 'chart speeds=3 course_step=180'; echo 'trials count=100001 minutes=1'; } > many
 "$PROGRAM" --csv many > rows
 [ "$(grep -c ',100001,' rows)" = 2 ]
+
+sed "s/roll_period=24/roll_period=$(seq -s, 20 29)/; s/from=0/from=$(seq -s, 0 99)/" ship > variants
+{ echo 'chart speeds=0,6,12,18,24'; echo 'trials count=2 minutes=2'; } >> variants
+"$PROGRAM" variants > chart
+grep -q 'had 2 trials of 2 min in each of 1,000 variants' chart
+grep -q 'of 120 speeds and courses. Failed: [0-9,]* of 240,000 trials' chart
+grep -q "^Variants that aren't calm, of 1,000$" chart
 
 "$PROGRAM" "$(dirname "$0")/../studies/large-ship.txt" > chart
 grep -q 'Calm: 976 of 1,872 speeds and courses. Failed: 2,082 of 93,600 trials' chart
