@@ -122,6 +122,10 @@ fn variants_column(ring: Ring) -> List<Text> {
 }
 
 fn variants_entry(ring: Ring, course: Size) -> Text {
+  claim (result == ". ") == (ring.tallies[course].grade() == :calm)
+  claim result.ends_with("?")
+    == (ring.alone[course][0].grade() == :calm and ring.tallies[course].grade() != :calm)
+
   count = ring.variants_not_calm(course)
   if count == 0 { return ". " }
   "{count}{if ring.best_guess(course) == :calm { "?" } else { " " }}"

@@ -5,7 +5,8 @@ import ./study { Study }
 
 const max_variants = 1000
 
-// The fields that may have a list.
+// The fields that may have a list, in the chart's order. Those of one keyword have to stay
+// together.
 pub table Field | keyword: Str {
   roll_period   | "ship"
   gm_change     | "ship"
@@ -38,6 +39,19 @@ pub type Variants {
   pub readonly choices: List<Choice>,  // one for each variant
   lines: List<Line>,
 }
+  claim 1 <= @choices.size <= max_variants
+  claim has_every_choice(@choices, @lists)
+
+spec fn is_choice(choice: [Size], lists: [Listed]) -> Bool {
+  choice.size == lists.size and every i, listed in lists { choice[i] < listed.entries.size }
+}
+
+// No combination of the lists' values is left out.
+spec fn has_every_choice(choices: [Choice], lists: [Listed]) -> Bool {
+  every choice: Choice {
+    if is_choice(choice, lists) { choices.has(choice) }
+  }
+}
 
 pub fn parse(text: Str) -> Variants {
   all = lines.parse(text)
@@ -55,6 +69,7 @@ pub fn Variants.count(self) -> Size { @choices.size }
 pub fn Variants.has_lists(self) -> Bool { not @lists.is_empty() }
 
 pub fn Variants.study(self, number: Size) -> Study {
+  if number == 0 { return @best_guess }
   read_variant(@lines, @lists, @choices[number]) catch _ { panic("parse read every variant") }
 }
 
@@ -95,8 +110,14 @@ fn find_lists(all: [Line]) -> List<Listed> {
 
 // The first one has each list's first value.
 fn combinations(lists: [Listed]) -> List<Choice> {
+  claim if succeeds {
+    result.size <= max_variants and has_every_choice(result, lists)
+  }
+
   var choices: List<Choice> = [[]]
-  for listed in lists {
+  for done, listed in lists {
+    invariant choices.size <= max_variants and has_every_choice(choices, lists[..done])
+
     if choices.size * listed.entries.size > max_variants {
       fail Invalid {
         line: none,
@@ -104,10 +125,32 @@ fn combinations(lists: [Listed]) -> List<Choice> {
       }
     }
 
-    choices = choices.flat_map(choice => List.filled_by(listed.entries.size, i => choice + [i]))
+    spec before = choices
+    choices = with_each_value(choices, listed.entries.size)
+    prove every choice: Choice {
+      if is_choice(choice, lists[..done + 1]) { choices.has(choice) }
+    } by {
+      prove is_choice(choice[..done], lists[..done])
+      prove before.has(choice[..done])
+      prove choice == choice[..done] + [choice[done]]
+    }
   }
 
   choices
+}
+
+fn with_each_value(choices: [Choice], count: Size) -> List<Choice> {
+  claim result.size == choices.size * count
+  claim every choice in choices {
+    every value in 0..count { result.has(choice + [value]) }
+  }
+
+  var longer = List<Choice>()
+  for choice in choices {
+    for value in 0..count { longer.push(choice + [value]) }
+  }
+
+  longer
 }
 
 fn read_variant(all: [Line], lists: [Listed], choice: Choice) -> Study {
