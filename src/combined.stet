@@ -1,6 +1,6 @@
 // Surveys each variant as a study alone, and puts all their trials into one chart.
 import ./chart
-import ./outcome { Outcome, is_worst_of, worst_of_both }
+import ./outcome { Outcome, is_worst_of }
 import ./tally { Grade, Tally }
 import ./variants { Variants }
 
@@ -40,21 +40,6 @@ spec fn worst_outcome(tally: Tally) -> Outcome {
   if tally.peaks is some(peaks) { :finished(peaks) } else { :failed }
 }
 
-// `parts` are those that the total has so far.
-fn add_part(edit total: Tally, part: Tally, parts: ProofOnly<List<Tally>>) {
-  proved require is_total_of(total, parts)
-
-  claim is_total_of(total, parts + [part])
-
-  spec before = total
-  total.add(part)
-  proof {
-    if total.peaks is some(worse) and before.peaks is some(a) and part.peaks is some(b) {
-      worst_of_both(worse, a, b, parts.map(each => worst_outcome(each)), [worst_outcome(part)])
-    }
-  }
-}
-
 pub fn Ring.new(knots: F64, best_guess: [Tally]) -> Ring {
   claim identical(result.knots, knots) and result.by_variant.size == 1
   claim result.has_variant(0, best_guess)
@@ -77,10 +62,7 @@ pub fn Ring.add_variant(edit self, tallies: [Tally]) {
     not tally.grade().is_calmer_than((old @tallies)[course].grade())
   }
 
-  for course, tally in tallies {
-    add_part(edit @tallies[course], tally, proof_only(@alone[course]))
-  }
-
+  for course, tally in tallies { @tallies[course].add(tally) }
   @alone = proof_only(range_list(0, tallies.size).map(course => @alone[course] + [tallies[course]]))
   @by_variant.push(tallies.map(tally => tally.grade()))
 }
