@@ -1,10 +1,10 @@
 # Notes
 
 ## Open questions about the spec
-None.
+- Should cargo that `--cargo` leaves out still count toward "calm"? The ticket offers the option in place of deleting `cargo` lines, which drops their limits too, and its cases pass either way. We keep every limit, by rule 1, since a crew could otherwise be sent on a course that overloads another stack. Is that what's wanted? It means that a course can be rough with no `#` in any table that's shown, and the chart doesn't say which piece is the cause.
 
 ## Rules that must always hold
-1. A speed and course is marked calm only if every one of its trials stays under the limits.
+1. A speed and course is marked calm only if every one of its trials stays under the limits, including those of cargo that isn't shown.
 2. A trial that passes the end of the righting curve is counted as a failure, exactly once, and no other trial is.
 3. Every speed and course gets just the number of trials that I asked for, in each variant. They're the very trials that the variant would get as a study alone.
 4. Short runs match a plain integrator within tolerance.
@@ -13,6 +13,8 @@ None.
 7. A speed and course is marked calm only if every variant, run alone, finds it calm.
 8. Its counts are the sums of the variants' own, and its peaks are the worst of theirs, so adding a value never makes it calmer.
 9. A study with no list gets none of the words, sections or columns about variants, and pays no time for them.
+10. `--cargo` only chooses whose forces are printed, and adds no time. The named pieces' peak forces, the peak tilts, the grades, the counts and the turns are the same as without it.
+11. Without `--cargo`, every piece is shown, and the summary has no "Cargo shown" line.
 
 ## Other rules
 - The righting curve ends at its last entered tilt, or where its lever falls to zero if that comes first.
@@ -38,3 +40,6 @@ None.
 - The summary names only the numbers that it names without lists, so a list of `gm_change`, `linear` or `quadratic` shows just in the chart's last section.
 - That section goes by field, whatever the order of the study's lines, and gives all of one `waves` line's lists before the next one's. A lone `waves` line is `waves 1`.
 - A count has commas in a sentence, as in "1,000 variants", and none in a table or the CSV.
+- Users must be told that cargo that's left out still counts, so a course can be rough with no `#` in the tables that are shown.
+- An empty or repeated name in `--cargo` is reported before the study is read. A name that no `cargo` line has is reported after the study's own mistakes, except for a trial that's too long. Of several such names, the first is given.
+- Spaces around a name in `--cargo` are part of it, so `a, b` is refused. So is giving the option twice. A name may begin with a dash.
