@@ -1,4 +1,4 @@
-// rollchart [--csv] [STUDY]
+// rollchart [--csv] [--cargo NAMES] [STUDY]
 //
 // Rolls a ship through random seas at every speed and course, and prints a training chart.
 import cli
@@ -8,6 +8,7 @@ import terminal
 import ./combined { Ring }
 import ./lines { Invalid }
 import ./rose
+import ./selection { BadName, Selection }
 import ./ship
 import ./spreadsheet
 import ./tables
@@ -17,15 +18,20 @@ import ./variants { Variants }
 data Options {
   file: cli.File?,  // the ship, the sea and the cargo, or standard input if it's left out
   csv: Bool,        // print a row of numbers for each speed and course, in place of the chart
+
+  // show the forces on just this cargo, as in a,b. The rest still counts toward calm
+  cargo: cli.AnyText?,
 }
 
-Options is cli.Cli { file as "STUDY" }
+Options is cli.Cli { file as "STUDY", cargo as "--cargo NAMES" }
 
 type Format = csv | chart(in_colour: Bool)
 
-fn render(input: [u8], format: Format) -> Text {
+fn render(input: [u8], names: Set<Text>?, format: Format) -> Text {
   text = input.utf8() else fail Invalid { line: none, message: "the study isn't UTF-8 text" }
   entered = variants.parse(text)
+  cargo = entered.best_guess.ship.cargo
+  shown = if names is some(asked) { Selection.named(cargo, asked) } else { Selection.all(cargo) }
   rings = combined.survey(entered) catch ship.TooManySteps(_) {
     fail Invalid {
       line: none,
@@ -34,16 +40,16 @@ fn render(input: [u8], format: Format) -> Text {
   }
 
   match format {
-    :csv => spreadsheet.csv(entered, rings)
-    :chart(in_colour) => sections(entered, rings, in_colour).join("\n")
+    :csv => spreadsheet.csv(entered, rings, shown)
+    :chart(in_colour) => sections(entered, rings, shown, in_colour).join("\n")
   }
 }
 
-fn sections(entered: Variants, rings: [Ring], in_colour: Bool) -> List<Text> {
+fn sections(entered: Variants, rings: [Ring], shown: Selection, in_colour: Bool) -> List<Text> {
   var texts: List<Text> = [
-    tables.summary(entered, rings),
+    tables.summary(entered, rings, shown),
     rose.draw(rings, in_colour),
-    tables.peaks(entered.best_guess, rings),
+    tables.peaks(entered.best_guess, rings, shown),
     tables.turns(entered.best_guess, rings),
   ]
 
@@ -60,12 +66,22 @@ fn report(exit_code: u8, message: Str) -> u8 {
   io.report(exit_code, "rollchart: {system.unquoted_line(message)}")
 }
 
+fn report_bad_name(bad: BadName) -> u8 { report(2, "--cargo {bad.message()}") }
+
 fn main() -> u8 {
   options = cli.read<Options>("rollchart") catch e { return cli.report(e) }
+  names = options.cargo.map(list => selection.parse_names(list.text())) catch e {
+    return report_bad_name(e)
+  }
+
   input = io.reader_or_stdin(options.file?.path()).read_all() catch e { return report(2, "{e}") }
   in_colour = terminal.palette(:output) is not :plain | :no_color
-  output = render(input, if options.csv { :csv } else { :chart(in_colour) }) catch e {
-    return report(1, if e.line is some(line) { "line {line}: {e.message}" } else { e.message })
+  output = render(input, names, if options.csv { :csv } else { :chart(in_colour) }) catch e {
+    return match e {
+      BadName(bad) => report_bad_name(bad)
+      Invalid { line: some(line), message } => report(1, "line {line}: {message}")
+      Invalid { line: none, message } => report(1, message)
+    }
   }
 
   io.with_stdout(add => add(output)) catch e { return report(3, "the chart is incomplete: {e}") }

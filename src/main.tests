@@ -64,6 +64,70 @@ test "only a study with lists gets the sections and columns about variants" with
   })
 }
 
+// The mast is over its limit from the start, and the others never reach theirs.
+fn laden_study() -> Text {
+  tiny_study() + """
+
+    cargo name=mast tonnes=2 height=20 limit=0.001
+    cargo name=-aft tonnes=50 height=2 offset=4 limit=900
+    """
+}
+
+test "--cargo leaves out the other tables, adds a line to the summary, and changes nothing else"
+    with scenarios {
+  with_tool(() => {
+    whole = run_command("", input: laden_study()).stdout
+    expect not whole.contains("Cargo shown")
+
+    kept = whole.split_text("\n\n").list().filter(part => not part.contains("force on mast"))
+    expect run_command("--cargo -aft,crane", input: laden_study()).stdout
+      == "{kept[0]}\nCargo shown: 2 of 3.\n\n{kept[1..].join("\n\n")}"
+    expect run_command("--cargo mast,-aft,crane", input: laden_study()).stdout
+      == whole.replace(" trials.\n", " trials.\nCargo shown: 3 of 3.\n")
+  })
+}
+
+test "cargo that's left out still keeps a course from being calm" with scenarios {
+  with_tool(() => {
+    options = "--csv --cargo crane"
+    expect run_command(options, input: tiny_study()).stdout.count(",calm,3,") == 2
+    expect run_command(options, input: laden_study()).stdout.count(",rough,3,") == 2
+  })
+}
+
+test "a wrong name exits with 2, and prints no chart" with scenarios {
+  (names, message) = each(
+    ("crane,Crane,hold", "names \"Crane\", but the study has no such cargo"),
+    ("crane,crane", "names \"crane\" twice"),
+    ("crane,,hold", "has an empty name"),
+    ("", "has an empty name"),
+  )
+
+  with_tool(() => {
+    expect run_command("--cargo={names} study")
+      == CommandResult { exit_code: 2, stderr: "rollchart: --cargo {message}\n" }
+  })
+}
+
+test "a mistake in cargo that's left out exits with 1, even if a name is unknown too"
+    with scenarios {
+  with_tool(() => {
+    for names in ["crane", "hold"] {
+      expect run_command("--cargo {names}", input: laden_study().replace("tonnes=50", "tonnes=0"))
+        == CommandResult {
+          exit_code: 1,
+          stderr: "rollchart: line 11: tonnes must be a number above 0\n",
+        }
+    }
+  })
+}
+
+test "the help tells of --cargo" with scenarios {
+  with_tool(() => {
+    expect run_command("--help").stdout.contains("--cargo NAMES")
+  })
+}
+
 test "a bad study exits with 1, and prints no chart" with scenarios {
   with_tool(() => {
     expect run_command("", input: "")

@@ -4,6 +4,7 @@ import ./combined { Ring }
 import ./curve { Curve, Point }
 import ./outcome { Outcome, Peaks }
 import ./sea { Sea, WaveSystem }
+import ./selection { Selection }
 import ./ship { Cargo, Ship }
 import ./study { Study }
 import ./tally { Limits, Tally }
@@ -119,6 +120,9 @@ pub const small_study = """
   chart speeds=0,12 course_step=45
   trials count=3 minutes=1 seed=5
   """
+
+// The small study's one piece of cargo, as it's shown when none is named.
+pub const small_cargo = Selection { positions: [0], is_by_name: false }
 
 // Made-up results under the small study's limits, with a mark for each course: `.` is calm, `#`
 // tilts too far, `f` has too much force, and `X` has two failures.

@@ -1,13 +1,14 @@
 // The chart as CSV, with a row for each speed and course. No field can need quotes.
 import ./combined { Ring }
+import ./selection { Selection }
 import ./turn
 import ./variants { Variants }
 
-pub fn csv(variants: Variants, rings: [Ring]) -> Text {
+pub fn csv(variants: Variants, rings: [Ring], shown: Selection) -> Text {
   study = variants.best_guess
   var text =
     "knots,course,grade,trials,failures,over_limits,turn,turn_grade,turn_crosses_failures,tilt"
-  for cargo in study.ship.cargo { text.add(",kn_on_{cargo.name}") }
+  for piece in shown.positions { text.add(",kn_on_{study.ship.cargo[piece].name}") }
   if variants.has_lists() { text.add(",best_guess,variants_not_calm") }
   text.add("\n")
   for ring in rings {
@@ -25,9 +26,9 @@ pub fn csv(variants: Variants, rings: [Ring]) -> Text {
 
       if tally.peaks is some(peaks) {
         text.add(peaks.tilt.to_fixed(3))
-        for force in peaks.forces { text.add(",{force.to_fixed(3)}") }
+        for piece in shown.positions { text.add(",{peaks.forces[piece].to_fixed(3)}") }
       } else {
-        text.add(",".repeat(study.ship.cargo.size))
+        text.add(",".repeat(shown.positions.size))
       }
 
       if variants.has_lists() {

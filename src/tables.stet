@@ -2,12 +2,13 @@
 import unicode
 import ./combined { Ring }
 import ./outcome { Peaks }
+import ./selection { Selection }
 import ./study { Study }
 import ./tally { Grade, Tally }
 import ./turn
 import ./variants { Field, Variants }
 
-pub fn summary(variants: Variants, rings: [Ring]) -> Text {
+pub fn summary(variants: Variants, rings: [Ring], shown: Selection) -> Text {
   study = variants.best_guess
   ship = study.ship
   roll_period = values_of(variants, :roll_period, 0, ship.roll_period)
@@ -35,6 +36,12 @@ pub fn summary(variants: Variants, rings: [Ring]) -> Text {
   text.add(".\n")
   text.add("Calm: {calm.with_commas()} of {tallies.size.with_commas()} speeds and courses. ")
   text.add("Failed: {failures.with_commas()} of {trials.with_commas()} trials.\n")
+  if shown.is_by_name {
+    text.add(
+      "Cargo shown: {shown.positions.size.with_commas()} of {ship.cargo.size.with_commas()}.\n"
+    )
+  }
+
   text
 }
 
@@ -45,14 +52,14 @@ fn values_of(variants: Variants, field: Field, nth: Size, only: F64) -> Text {
   variants.values(listed).map(value => "{value}").join(" or ")
 }
 
-// A table of tilts, and one of forces for each cargo.
-pub fn peaks(study: Study, rings: [Ring]) -> Text {
+// A table of tilts, and one of forces for each cargo that's shown.
+pub fn peaks(study: Study, rings: [Ring], shown: Selection) -> Text {
   var text = "Peak tilt in degrees (limit {study.limits.tilt})\n"
   text.add("  # reaches the limit   X3: 3 trials passed the end of the righting curve\n")
   text.add(grid(study, rings, ring => peak_column(ring, study.limits.tilt, worst => worst.tilt)))
-  for i, cargo in study.ship.cargo {
+  for i in shown.positions {
     limit = study.limits.forces[i]
-    text.add("\nPeak sideways force on {cargo.name} in kN (limit {limit})\n")
+    text.add("\nPeak sideways force on {study.ship.cargo[i].name} in kN (limit {limit})\n")
     text.add(grid(study, rings, ring => peak_column(ring, limit, worst => worst.forces[i])))
   }
 

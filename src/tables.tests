@@ -1,10 +1,10 @@
-import ./samples { ring_of_variants, small_ring, small_study }
+import ./samples { ring_of_variants, small_cargo, small_ring, small_study }
 
 fn quarters() -> Study { Study { ..study.parse(small_study), course_step: 90 } }
 
 test "the summary adds up the tallies" {
   rings = [small_ring(0.0, ".#X#"), small_ring(7.5, "X.X.")]
-  expect summary(variants.parse(small_study), rings) == """
+  expect summary(variants.parse(small_study), rings, small_cargo) == """
     GM is 1.15 m, and she rolls in 12 s. Her righting curve ends at 18.0 degrees.
     Waves of 4 m and 11 s come from 90 degrees.
     Each speed and course had 3 trials of 1 min.
@@ -17,7 +17,7 @@ test "the summary gives each list in its own place, as it was entered, and count
   text = small_study.replace("roll_period=12", "roll_period=12,10.50,1.4e1")
     + "\nwaves from=9,-0 period=9,8 height=2,1\nwaves height=1 period=7,6,8,9,10 from=0"
   entered = variants.parse(text.replace("linear=0.04", "linear=0,1,2,3,4,5,6,7"))
-  expect summary(entered, []).starts_with("""
+  expect summary(entered, [], small_cargo).starts_with("""
     GM is 1.15 m, and she rolls in 12 or 10.5 or 14 s. Her righting curve ends at 18.0 degrees.
     Waves of 4 m and 11 s come from 90 degrees.
     Waves of 2 or 1 m and 9 or 8 s come from 9 or 0 degrees.
@@ -28,7 +28,7 @@ test "the summary gives each list in its own place, as it was entered, and count
 }
 
 test "a peak is marked against its own limit, and failures are counted in its place" {
-  expect peaks(quarters(), [small_ring(0.0, ".#X."), small_ring(7.5, "f..X")]) == """
+  expect peaks(quarters(), [small_ring(0.0, ".#X."), small_ring(7.5, "f..X")], small_cargo) == """
     Peak tilt in degrees (limit 12)
       # reaches the limit   X3: 3 trials passed the end of the righting curve
     course  0 kn   7.5 kn
