@@ -26,6 +26,10 @@ grep -q 'Calm: 976 of 1,872 speeds and courses. Failed: 2,082 of 93,600 trials' 
 "$PROGRAM" --csv "$(dirname "$0")/../studies/large-ship.txt" > rows
 [ "$(cksum < rows)" = '1791650824 291892' ]
 
+# --cargo only drops columns. If the other pieces weren't judged, two of these grades would change.
+"$PROGRAM" --csv --cargo bay30-10,bay10-05 "$(dirname "$0")/../studies/large-ship.txt" > two
+cut -d, -f1-10,15,20 rows | cmp - two
+
 # In this rougher sea, many rolls are violent enough to make much of the smallest error.
 sed 's/height=6 period=13/height=7 period=14/; s/height=3 period=17/height=3.5 period=18/; s/seed=1/seed=5/' \
   "$(dirname "$0")/../studies/large-ship.txt" | "$PROGRAM" --csv > rows
