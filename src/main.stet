@@ -28,6 +28,22 @@ Options is cli.Cli { file as "STUDY", cargo as "--cargo NAMES" }
 type Format = csv | chart(in_colour: Bool)
 
 fn render(input: [u8], names: Set<Text>?, format: Format) -> Text {
+  // Whatever is named, the whole study is surveyed, and those very results are printed.
+  claim before combined.survey(surveyed) {
+    last variants.parse returned whole and identical(surveyed, whole)
+  }
+
+  claim before spreadsheet.csv(_, printed, _) {
+    last combined.survey returned found and identical(printed, found)
+  }
+
+  claim before sections(_, printed, _, _) {
+    last combined.survey returned found and identical(printed, found)
+  }
+
+  // A wrong name costs no rolling.
+  claim if fails BadName(_) { combined.survey never called }
+
   text = input.utf8() else fail Invalid { line: none, message: "the study isn't UTF-8 text" }
   entered = variants.parse(text)
   cargo = entered.best_guess.ship.cargo

@@ -30,12 +30,27 @@ pub data Selection {
 }
 
 pub fn Selection.all(cargo: [Cargo]) -> Selection {
+  claim result.positions == range_list(0, cargo.size) and not result.is_by_name
+
   Selection { positions: List.filled_by(cargo.size, i => i), is_by_name: false }
 }
 
 pub fn Selection.named(cargo: [Cargo], names: Set<Text>) -> Selection {
+  claim succeeds == every name in names {
+    any piece in cargo { piece.name == name }
+  }
+
+  claim if succeeds {
+    result.is_by_name
+      and result.positions == range_list(0, cargo.size).filter(i => names.has(cargo[i].name))
+  }
+
   var positions = List<Size>(), found = Set<Text>()
   for i, piece in cargo {
+    invariant every done in cargo[..i] {
+      if names.has(done.name) { found.has(done.name) }
+    }
+
     if names.has(piece.name) {
       positions.push(i)
       found.add(piece.name)
