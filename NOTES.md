@@ -42,4 +42,4 @@
 - A count has commas in a sentence, as in "1,000 variants", and none in a table or the CSV.
 - Users must be told that cargo that's left out still counts, so a course can be rough with no `#` in the tables that are shown.
 - An empty or repeated name in `--cargo` is reported before the study is read. A name that no `cargo` line has is reported after the study's own mistakes, except for a trial that's too long. Of several such names, the first is given.
-- Spaces around a name in `--cargo` are part of it, so `a, b` is refused. So is giving the option twice. A name may begin with a dash.
+- Spaces around a name in `--cargo` are part of it, so `a, b` is refused. A name may begin with a dash. If the option is given several times, its names make one list.

@@ -20,10 +20,16 @@ data Options {
   csv: Bool,        // print a row of numbers for each speed and course, in place of the chart
 
   // show the forces on just this cargo, as in a,b. The rest still counts toward calm
-  cargo: cli.AnyText?,
+  cargo: List<cli.AnyText>,
 }
 
 Options is cli.Cli { file as "STUDY", cargo as "--cargo NAMES" }
+
+// Returns none if there's no --cargo. If there are several, their names make one list.
+fn Options.cargo_names(self) -> Set<Text>? {
+  if @cargo.is_empty() { return none }
+  selection.parse_names(@cargo.map(names => names.text()).join(","))
+}
 
 type Format = csv | chart(in_colour: Bool)
 
@@ -86,10 +92,7 @@ fn report_bad_name(bad: BadName) -> u8 { report(2, "--cargo {bad.message()}") }
 
 fn main() -> u8 {
   options = cli.read<Options>("rollchart") catch e { return cli.report(e) }
-  names = options.cargo.map(list => selection.parse_names(list.text())) catch e {
-    return report_bad_name(e)
-  }
-
+  names = options.cargo_names() catch e { return report_bad_name(e) }
   input = io.reader_or_stdin(options.file?.path()).read_all() catch e { return report(2, "{e}") }
   in_colour = terminal.palette(:output) is not :plain | :no_color
   output = render(input, names, if options.csv { :csv } else { :chart(in_colour) }) catch e {

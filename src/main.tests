@@ -95,6 +95,14 @@ test "cargo that's left out still keeps a course from being calm" with scenarios
   })
 }
 
+test "a second --cargo adds to the first" with scenarios {
+  with_tool(() => {
+    expect run_command("--csv --cargo mast --cargo crane", input: laden_study()).stdout
+      .contains(",tilt,kn_on_crane,kn_on_mast\n")
+    expect run_command("--cargo crane --cargo crane study").stderr.contains("twice")
+  })
+}
+
 test "a wrong name exits with 2, and prints no chart" with scenarios {
   (names, message) = each(
     ("crane,Crane,hold", "names \"Crane\", but the study has no such cargo"),
