@@ -44,3 +44,43 @@ These follow README.md or NOTES.md, but could hurt a user. "The sample" is studi
 - 1,400 drawn studies with lists and shuffled lines, against running each variant alone. A separate script checked their counts, peaks, CSV turns, tables of peaks, counts "if one value were known" and `--cargo`.
 - 1,500 studies with fields at 0, a millionth or a million, and NaN, CR LF, UTF-16, a name that isn't ASCII, a study twice over, an empty one, a link, a folder, a full disk, the output piped back in, and one core against three. None panicked.
 - A million trials, trials of 28 days, 36,000 speeds and courses, 6,000 points on the curve, 100 more seas and 5,000 pieces of cargo. Each took under 6 s.
+
+## 2027-01-09, a second review, at 4dd663f
+
+I found no new bug. The program hasn't changed, so the bug above is still open.
+
+### For the owner to decide
+These follow README.md or NOTES.md too, and are numbered on from those above.
+
+7. **A large, slow ship can miss the 1% tolerance too.** README.md warns only of small, quick ships and jagged curves, and NOTES.md's worst for a merchant ship is 2.3%. In this two-minute study, course 175 is printed as rough, at 35.041 degrees. A separate 64-bit integrator gives 28.335, which is calm, with 6,000 steps and with 24,000. That's 24% out. I don't count it as a bug, since NOTES.md says that not every study meets the tolerance.
+
+        ship length=232 beam=29.3 draught=8.9 roll_period=46.1 gm_change=0.53
+        damping linear=0.019 quadratic=0.30
+        righting tilt=5 lever=0.025
+        righting tilt=10 lever=0.064
+        righting tilt=15 lever=0.134
+        righting tilt=20 lever=0.252
+        righting tilt=25 lever=0.382
+        righting tilt=30 lever=0.486
+        righting tilt=35 lever=0.571
+        righting tilt=40 lever=0.636
+        waves height=1.2 period=13.6 from=90 spread=5
+        waves height=5.2 period=12.8 from=120 spread=5 peakedness=1
+        waves height=8.2 period=10.4 from=345 spread=5 peakedness=10
+        limits tilt=30
+        chart speeds=20 course_step=5
+        trials count=1 minutes=2 seed=12
+
+    It's rare, and her GM is only 0.29 m. Of 5 million such trials of large, slow ships, 25 differed from four times as many steps by over 1%, or in whether they failed. Four were printed as rough where the separate integrator fails them, and none was wrongly calm. Should README.md name ships with little GM as well?
+8. **A turn with no `!` can swing through failures that lie between the chart's courses.** At 18 knots the sample shows no failure at all, and advises `S30` from 180. With `course_step=1`, 11 of the courses that this turn crosses have failed trials. Eleven of the sample's turns from rough courses cross failures in this way. Speeds have the same gap: 255 is calm at 0 and at 3 knots, and reaches 28 degrees at 1 knot. README.md warns of values between those in a list, but not of these, and the rose fills the gaps in.
+9. **At the default `count`, many calm marks are luck.** With `count=1000`, which takes under a second, 41 of the sample's 143 calm speeds and courses aren't calm, and 4 of those have failures. Just swapping its two `waves` lines makes 7 of them rough. README.md says that more trials can find a rarer bad one, but the chart doesn't. Should the default be higher than 32?
+10. **Damping that's given as a percentage makes everything calm.** `linear=2.5`, for the sample's 0.025, is accepted, and all 216 speeds and courses are calm, with no failures in place of 357. The summary doesn't name the damping. Should it, or should `linear` over 1 be refused?
+11. **One rounded lever near upright can change much of the chart.** The sample's lever at 1 degree is 0.034. Adding that point as 0.03 gives 107 calm speeds and courses, and as 0.04 gives 180, among them 000 at 6 knots, where 20 of the sample's 32 trials fail. README.md says that the first point sets GM, and the summary shows GM.
+12. **The count of failures depends on there being 64 waves.** In a scratch copy with 1,024 for each `waves` line, the sample had about 25% more failures, and yet about 15 more calm speeds and courses. That held for each of 6 seeds, at `count=512`. Is 64 enough?
+
+### What else I tried, and found right
+- 9.5 million trials of 5,080 drawn merchant ships, against a scratch copy that rolls every trial to its end. They had GM from 0.15 to 10 m, a knuckle at the deck's edge, uneven points, seas with no spread, trials of up to 12 hours, and counts past 256. Every CSV was the same.
+- 300 short trials against an integrator written in Python, from the same wave trains. The worst tilt was 0.2% out. Widening the band of wave frequencies made no clear difference to the sample.
+- The rose and its labels, 94,000 entries in the tables of turns, and the summary's totals, against the CSVs of 600 studies with 1 to 40 speeds and 1 to 360 courses. Those charts and CSVs were also just what the program printed before `--cargo`, and the released program printed the same charts.
+- Longer trials never made a course of the sample calmer, and its peak tilts didn't depend on `course_step`.
+- Broken lists and counts, cargo named like an option or a column, odd uses of `--cargo`, and colour on a terminal. Two pasted characters are taken silently, like the slips in 6: a lone CR or U+2028 after a comment hides the next line, and a no-break space after a cargo's name makes its `offset` part of the name.
