@@ -1,5 +1,5 @@
 // Compares sketches with full rolls, on drawn studies of half-hour trials. It fails if a chart
-// isn't the one that rolling every trial gives, or if a full roll's peak is outside its sketch's
+// isn't the one that rolling every trial gives, or if a full roll ever leaves its sketch's
 // margins. test/compare.sh tries a few studies, and slow/compare.sh a great many.
 import cli
 import parallel
@@ -14,7 +14,7 @@ import /src/tally { Grade, Tally }
 // Compares sketches with full rolls.
 data Options {
   first: Size = 0,     // the seed of the first study
-  studies: Size = 12,  // how many to draw
+  studies: Size = 12,  // how many of each kind to draw
 }
 
 Options is cli.Cli
@@ -34,8 +34,13 @@ fn roll_course(entered: Study, trains: [Train], ring: Ring, course: F64) -> Tall
 fn main() -> u8 {
   options = cli.read<Options>("compare") catch e { return cli.report(e) }
   var trials = 0, wrong = 0, worst_share = 0.0, grades = List<Grade>()
+  var texts = List<(Int, Text)>()
   for seed in options.first..options.first + options.studies {
-    text = drawn.study_text(seed)
+    texts.push((seed, drawn.study_text(seed)))
+    texts.push((seed, drawn.sensitive_study_text(seed)))
+  }
+
+  for (seed, text) in texts {
     entered = study.parse(text)
     trains = List.filled_by(entered.trials, number => entered.sea.train(entered.seed, number))
     for ring in chart.survey(entered) {

@@ -33,6 +33,45 @@ pub fn study_text(seed: Int) -> Text {
   lines.join("\n")
 }
 
+// A boat or a ship with little damping, whose curve stiffens quickly and may be jagged, in waves
+// near her own period. Many of her trials make much of the smallest error.
+pub fn sensitive_study_text(seed: Int) -> Text {
+  var rng = random.stream(seed, 1)
+  length = between(edit rng, 15.0, 400.0)
+  gm = between(edit rng, 0.3, 10.0)
+  end = between(edit rng, 6.0, 30.0)
+  period = between(edit rng, 6.0, 20.0)
+  gm_change = gm * or_zero(edit rng, 0.2)
+  var lines: List<Text> = [
+    "ship length={length} beam={length / 6.5} draught={length / 17.0} roll_period={period} gm_change={gm_change}",
+    "damping linear={or_zero(edit rng, 0.01)} quadratic={between(edit rng, 0.0, 1.0)}",
+  ]
+
+  (count, stiffening) = (2 + rng.below(14), between(edit rng, 0.3, 3.0))
+  jaggedness = or_zero(edit rng, 0.1)
+  for i in 1..=count {
+    share = F64(i) / F64(count)
+    smooth = gm * (end * share).to_radians() * (1.0 + stiffening * share * share)
+    lines.push("righting tilt={end * share} lever={smooth * (1.0 + jaggedness * rng.float())}")
+  }
+
+  wave_period = period * between(edit rng, 0.6, 1.0)
+  height = wave_period * wave_period * end * between(edit rng, 0.001, 0.006)
+  lines.push(
+    "waves height={height} period={wave_period} from={rng.below(360)} spread={or_zero(edit rng, 20.0)} peakedness={1 + rng.below(7)}"
+  )
+  for i in 0..rng.below(2) { lines.push(cargo_line(edit rng, i)) }
+  lines.push("limits tilt={end * between(edit rng, 0.5, 0.99)}")
+  lines.push("chart speeds={or_zero(edit rng, 20.0)} course_step=72")
+  lines.push("trials count=32 minutes=30 seed={seed}")
+  lines.join("\n")
+}
+
+// Half of these are 0.
+fn or_zero(edit rng: Rng, high: F64) -> F64 {
+  if rng.below(2) == 0 { 0.0 } else { between(edit rng, 0.0, high) }
+}
+
 // The points may be evenly spaced, or crowded near upright.
 fn righting_lines(edit rng: Rng, gm: F64, end: F64) -> List<Text> {
   (count, crowding, stiffening) = (1 + rng.below(45), 1 + rng.below(2), 3.0 * rng.float())

@@ -3,7 +3,7 @@ import math { pi }
 import /src/encounter { Heading, wave_rows }
 import /src/hull { Hull, Water }
 import /src/lanes { Trial }
-import /src/rows
+import /src/rows { Row }
 import /src/sea { Train, gravity }
 import /src/ship { Cargo, Run, Ship }
 import /src/sketch { Extremes, Instant, Sketch }
@@ -21,23 +21,32 @@ fn Estimate.share_used(self, full: F64) -> F64 {
 }
 
 // A trial's sketch, for as long as it was close and short of the curve's end.
-data Followed { steps: Size = 0, tilt: Estimate = Estimate {}, loads: List<Estimate> }
+data Followed {
+  steps: Size = 0,
+  tilt: Estimate = Estimate {},
+  loads: List<Estimate>,
+  strayed: F64 = 0.0,  // the worst error in its tilt at any step, as a share of the margin then
+}
 
-// Returns the worst error in any peak of one batch of the trains, as a share of its margin.
+// Returns the worst error in any tilt or peak of one batch of the trains, as a share of its margin.
 pub fn worst_share(ship: Ship, trains: [Train], knots: F64, course: F64, run: Run) -> F64 {
-  sketches = follow(ship, trains.first_items(rows.lanes), Heading.new(ship, knots, course), run)
-  trials = List.filled_by(sketches.size, train => Trial {
+  whole = List.filled_by(min(trains.size, rows.lanes), train => Trial {
     train,
     knots,
     course,
     run,
-    last_step: max(sketches[train].steps - 1, 0),
+    last_step: run.steps,
   })
+
+  tilts = lanes.tilts(ship, trains, whole, run.steps + 1)
+  sketches = follow(ship, trains[..whole.size], Heading.new(ship, knots, course), run, tilts)
+  trials = whole.map(trial => Trial { ..trial, last_step: max(sketches[trial.train].steps - 1, 0) })
 
   var worst = 0.0
   for k, outcome in lanes.roll(ship, trains, trials) {
     if sketches[k].steps == 0 { continue }
     :finished(peaks) = outcome else return F64.infinity()
+    worst = max(worst, sketches[k].strayed)
     worst = max(worst, sketches[k].tilt.share_used(peaks.tilt.to_radians()))
     for i, cargo in ship.cargo {
       worst = max(worst, sketches[k].loads[i].share_used(peaks.forces[i] / cargo.tonnes))
@@ -47,7 +56,8 @@ pub fn worst_share(ship: Ship, trains: [Train], knots: F64, course: F64, run: Ru
   worst
 }
 
-fn follow(ship: Ship, trains: [Train], heading: Heading, run: Run) -> List<Followed> {
+// `tilts` are the full rolls', at each step.
+fn follow(ship: Ship, trains: [Train], heading: Heading, run: Run, tilts: [Row]) -> List<Followed> {
   (hull, waves) = (Hull.new(ship), trains.map(train => wave_rows(ship, train)))
   passages = List.filled_by(waves.size, k => Passage { waves: waves[k], heading })
   spacing = choose_spacing(passages[..1], run)
@@ -79,6 +89,11 @@ fn follow(ship: Ship, trains: [Train], heading: Heading, run: Run) -> List<Follo
 
       trial.steps += count
       trial.tilt.raise(tilt, margin)
+      for step, now in instants[..count] {
+        error = now.lean[k] + water[2 * step].slope[k] - tilts[first + step][k]
+        trial.strayed = max(trial.strayed, F64(error).abs() / margin)
+      }
+
       for i, cargo in ship.cargo {
         trial.loads[i].raise(
           peak_load(cargo, instants[..count], k),

@@ -103,13 +103,7 @@ fn roll_batch(ship: Ship, hull: Hull, trains: [Train], batch: [Trial]) -> List<O
       }
   }
 
-  // Spare lanes are upright in still water.
-  var motion = Motion {}, waves = meet_waves(ship, trains, batch)
-  for lane, trial in batch {
-    motion.tilt[lane] = F32(trial.run.start_tilt.to_radians())
-    motion.dt[lane] = F32(trial.run.step_seconds())
-  }
-
+  var motion = Motion.at_start(batch), waves = meet_waves(ship, trains, batch)
   var record = Record { loads: List.filled(ship.cargo.size, zeros) }
   var outcomes = List.filled(batch.size, Outcome.failed), noted = 0
   order = List.filled_by(batch.size, lane => lane).sorted_by(lane => batch[lane].last_step)
@@ -137,6 +131,22 @@ fn roll_batch(ship: Ship, hull: Hull, trains: [Train], batch: [Trial]) -> List<O
   }
 
   outcomes
+}
+
+// Returns a batch's tilts, in radians, at each of its first `steps` steps. Sketches are tested
+// against these.
+pub fn tilts(ship: Ship, trains: [Train], batch: [Trial], steps: Size) -> List<Row> {
+  require batch.size <= lanes
+
+  hull = Hull.new(ship)
+  var motion = Motion.at_start(batch), waves = meet_waves(ship, trains, batch)
+  var record = Record { loads: List.filled(ship.cargo.size, zeros) }, found = List<Row>()
+  for step in 0..steps {
+    found.push(motion.tilt)
+    integrate(hull, edit waves, edit motion, step, 1, edit record)
+  }
+
+  found
 }
 
 // One wave of each lane's train, which is advanced by half steps with no call of sin or cos. The
@@ -262,6 +272,19 @@ inline fn add_group(edit group: [Oscillator; group_size], edit halves: [Water]) 
 }
 
 data Motion { tilt: Row = zeros, rate: Row = zeros, dt: Row = zeros }
+
+// Spare lanes are upright in still water.
+fn Motion.at_start(batch: [Trial]) -> Motion {
+  require batch.size <= lanes
+
+  var motion = Motion {}
+  for lane, trial in batch {
+    motion.tilt[lane] = F32(trial.run.start_tilt.to_radians())
+    motion.dt[lane] = F32(trial.run.step_seconds())
+  }
+
+  motion
+}
 
 // The worst that each lane has seen. Tilts are in radians, and loads in metres a second squared.
 data Record {
