@@ -1,8 +1,9 @@
 // A quick roll that follows the one in lanes.stet closely, and estimates how far it may stray.
 //
-// It takes the same Runge-Kutta steps, so the two differ almost only in their water. A small error
-// in the tilt and the rate obeys the ship's equation, linearized, so their covariance is carried
-// along too. It grows where the roll is sensitive, and fades where it's damped.
+// It takes the same Runge-Kutta steps, so the two differ only in their water. A small error in the
+// tilt and the rate goes through those steps too, linearized, and so does their covariance. It
+// grows where the roll is sensitive, and fades where it's damped. That has to be done stage by
+// stage: any error in the rate of growth is compounded over hundreds of rolls.
 //
 // The margins are estimates, and not bounds. Their factors were set by comparing the two rolls on
 // varied ships. Smaller ones are quicker, but can change a chart, so run slow/compare.sh after any
@@ -12,15 +13,12 @@ import ./hull { Hull, Line, Water }
 import ./rows { Row, add, lanes, larger, loaded, moved, zeros }
 import ./surface { Accuracy }
 
-// The covariance moves on once in this many steps.
-const steps_a_check = 4
-
 // How many standard deviations of the error are allowed for.
 const safety: F32 = 8.0
 
-// The variance of a check's kick, as a share of its square. Without it the covariance can collapse
-// onto a line, and then miss growth in a slightly different direction.
-const kick_doubt: F32 = 0.01
+// The variance of the kick that an error gets in a step, as a share of its square. Without it the
+// covariance can collapse onto a line, and then miss growth in a slightly different direction.
+const kick_doubt: F32 = 0.04
 
 // The slope shares a transform with the weakening, and takes on this share of its error.
 const leak: F32 = 0.1
@@ -47,29 +45,28 @@ pub type Sketch {
   rate: Row = zeros,
   errors: Covariance = Covariance {},
 
-  // What each check adds to the rate's variance, in any case and for the righting acceleration.
+  // What each step adds to the rate's variance, in any case and for the righting acceleration.
   steady_noise: Row = zeros,
   righting_noise: Row = zeros,
 
-  last_slope: Row,            // of the curve, at the last check
   corner_noise: Row = zeros,  // the error in the rate from each unit of a corner times the rate
 }
 
 data Covariance { tilt: Row = zeros, both: Row = zeros, rate: Row = zeros }
 
-// The greatest values that the checks have seen in a block.
-data Checked { variance: Row = zeros, pull: Row = zeros, righting: Row = zeros }
+// The greatest values at the start of any step in a block.
+data Greatest { variance: Row = zeros, pull: Row = zeros, righting: Row = zeros }
 
 pub simd fn Sketch.new(hull: Hull, start_tilt: F32, dt: F32, accuracy: Accuracy) -> Sketch {
   Accuracy { deviation, share, blur, impulse, blur_time } = accuracy
   tilt = [start_tilt; lanes]
   start = hull.line_at(tilt)
   righting = start.at(tilt)
-  var sketch = Sketch { dt, accuracy, tilt, last_slope: start.slope }
+  var sketch = Sketch { dt, accuracy, tilt }
 
   // An error in the water pushes her the same way for about one roll. The blur is too quick to do
   // that, apart from the little of it that's mixed down by the curve's bends and the damping.
-  lasting = F32(tau) / hull.stiffness.sqrt() * F32(steps_a_check) * dt
+  lasting = F32(tau) / hull.stiffness.sqrt() * dt
   mixed = 0.02 * hull.stiffness * blur_time * blur_time
   for k in 0..lanes {
     slope = share * 0.3 * (deviation.slope[k] + leak * deviation.weakening[k])
@@ -122,63 +119,44 @@ inline fn Sketch.advance_by(
 
   (dt, half_dt, sixth_dt) = ([@dt; lanes], [@dt / 2.0; lanes], [@dt / 6.0; lanes])
   var tilt = loaded(@tilt), rate = loaded(@rate)
-  var most_tilt = zeros, pull = zeros, checked = Checked {}
-  first_line = line_at(tilt)
-  var intercept = loaded(first_line.intercept), slope = loaded(first_line.slope)
-  first = hull.acceleration(water[0], first_line.at(tilt), rate)
-  var next_middle = moved(moved(tilt, rate, half_dt), first, [@dt * @dt / 8.0; lanes])
-  var next_end = moved(moved(tilt, rate, dt), first, [@dt * @dt / 2.0; lanes])
-  for k in 0..lanes {
-    checked.variance[k] = @errors.size(hull, k)
-    checked.pull[k] = F32(steps_a_check) * slope[k].abs()
-    checked.righting[k] = slope[k].mul_add(tilt[k], intercept[k]).abs()
-  }
-
+  var most_tilt = zeros, greatest = Greatest {}
   for step, edit instant in instants {
     (start, middle, end) = (water[2 * step], water[2 * step + 1], water[2 * step + 2])
-    righting = moved(intercept, slope, tilt)
+    tilt2 = moved(tilt, rate, half_dt)
+    (line1, line2) = (line_at(tilt), line_at(tilt2))
+    righting = line1.at(tilt)
     a1 = hull.acceleration(start, righting, rate)
+    rate2 = moved(rate, a1, half_dt)
+    a2 = hull.acceleration(middle, line2.at(tilt2), rate2)
+    rate3 = moved(rate, a2, half_dt)
+    (tilt3, tilt4) = (moved(tilt, rate2, half_dt), moved(tilt, rate3, dt))
+    (line3, line4) = (line_at(tilt3), line_at(tilt4))
+    a3 = hull.acceleration(middle, line3.at(tilt3), rate3)
+    rate4 = moved(rate, a3, dt)
+    a4 = hull.acceleration(end, line4.at(tilt4), rate4)
     for k in 0..lanes { instant.lean[k] = tilt[k] - start.slope[k] }
     for k in 0..lanes { instant.acceleration[k] = a1[k] }
     for k in 0..lanes { instant.rate[k] = rate[k] }
     for k in 0..lanes {
+      stages = [
+        Stage.new(hull, start.weakening[k], line1.slope[k], rate[k]),
+        Stage.new(hull, middle.weakening[k], line2.slope[k], rate2[k]),
+        Stage.new(hull, middle.weakening[k], line3.slope[k], rate3[k]),
+        Stage.new(hull, end.weakening[k], line4.slope[k], rate4[k]),
+      ]
+
       most_tilt[k] = larger(most_tilt[k], tilt[k].abs())
-      pull[k] = (start.weakening[k] - 1.0).mul_add(slope[k], pull[k])
-    }
+      greatest.variance[k] = larger(greatest.variance[k], @errors.size(hull, k))
+      greatest.pull[k] = larger(greatest.pull[k], stages[0].pull.abs())
+      greatest.righting[k] = larger(greatest.righting[k], righting[k].abs())
 
-    // The stages come in pairs whose tilts are almost the same, so one lookup serves each pair.
-    (halfway, whole_way) = (moved(tilt, rate, half_dt), moved(tilt, rate, dt))
-    (middle_line, end_line) = (line_at(next_middle), line_at(next_end))
-    a2 = hull.acceleration(middle, middle_line.at(halfway), moved(rate, a1, half_dt))
-    tilt3 = moved(halfway, a1, [@dt * @dt / 4.0; lanes])
-    a3 = hull.acceleration(middle, middle_line.at(tilt3), moved(rate, a2, half_dt))
-    tilt4 = moved(whole_way, a2, [@dt * @dt / 2.0; lanes])
-    a4 = hull.acceleration(end, end_line.at(tilt4), moved(rate, a3, dt))
-
-    // Guessing the next step's tilts from this one's means that its lookups needn't wait.
-    for k in 0..lanes {
-      next_middle[k] = a2[k].mul_add(1.125 * @dt * @dt, rate[k].mul_add(dt[k], halfway[k]))
-      next_end[k] = a2[k].mul_add(2.0 * @dt * @dt, rate[k].mul_add(dt[k], whole_way[k]))
+      corners = (line2.slope[k] - line1.slope[k]).abs() + (line4.slope[k] - line2.slope[k]).abs()
+      @errors.advance(k, stages, @dt, @noise(k, stages[1].pull, corners, righting[k], rate[k]))
     }
 
     for k in 0..lanes {
-      inner = a2[k] + a3[k]
-      tilt[k] = (a1[k] + inner).mul_add(@dt * @dt / 6.0, whole_way[k])
-      rate[k] = (a1[k] + inner + inner + a4[k]).mul_add(sixth_dt[k], rate[k])
-    }
-
-    for k in 0..lanes {
-      (intercept[k], slope[k]) = (end_line.intercept[k], end_line.slope[k])
-    }
-
-    if step % steps_a_check == steps_a_check - 1 {
-      for k in 0..lanes {
-        @check(hull, k, pull[k], slope[k], righting[k], rate[k], a1[k])
-        checked.variance[k] = larger(checked.variance[k], @errors.size(hull, k))
-        checked.pull[k] = larger(checked.pull[k], pull[k].abs())
-        checked.righting[k] = larger(checked.righting[k], righting[k].abs())
-        pull[k] = 0.0
-      }
+      tilt[k] = (rate2[k] + rate3[k]).mul_add(2.0, rate[k] + rate4[k]).mul_add(sixth_dt[k], tilt[k])
+      rate[k] = (a2[k] + a3[k]).mul_add(2.0, a1[k] + a4[k]).mul_add(sixth_dt[k], rate[k])
     }
   }
 
@@ -194,44 +172,56 @@ inline fn Sketch.advance_by(
   }
 
   extremes = Extremes { tilt: most_tilt, lean, acceleration, rate: most_rate }
-  (extremes, @margins(hull, extremes, checked))
+  (extremes, @margins(hull, extremes, greatest))
 }
 
-// Moves a lane's covariance on. `pull` is the sum over the steps of the acceleration that each
-// radian of error would have added.
-inline fn Sketch.check(
-  edit self,
-  hull: Hull,
-  k: Size,
-  pull: F32,
-  slope: F32,
-  righting: F32,
-  rate: F32,
-  acceleration: F32,
-) {
+// What a step adds to the variance of a lane's rate. `corners` is how much the curve's slope
+// changes on the way, since a corner is sudden enough to catch the blur on one side of its swing.
+inline fn Sketch.noise(self, k: Size, pull: F32, corners: F32, righting: F32, rate: F32) -> F32 {
   require k < lanes
 
-  // The second term of the kick makes up for the long stride, so that the error keeps her period.
-  time = F32(steps_a_check) * @dt
-  kick = pull * pull.mul_add(@dt * @dt * time / 12.0, @dt)
-  damping = hull.damping_slope(rate) * time
-  kept = damping.mul_add(damping.mul_add(0.5, -1.0), 1.0)
   from_water = squared(righting).mul_add(@righting_noise[k], @steady_noise[k])
+  from_corners = squared(corners * rate * @corner_noise[k])
+  (kick_doubt * squared(pull * @dt)).mul_add(@errors.tilt[k], from_water + from_corners)
+}
 
-  // At a corner of the curve, a stage may be on the other side from its lookup. A corner is also
-  // sudden enough to catch the blur on one side of its swing.
-  corners = slope - replace(edit @last_slope[k], slope)
-  from_corners = squared(corners)
-    * (squared(acceleration * (@dt * @dt * @dt / 24.0)) + squared(rate * @corner_noise[k]))
-  noise = (kick_doubt * squared(kick)).mul_add(@errors.tilt[k], from_water + from_corners)
+// At one stage of a step, the acceleration that's added by each unit of error in the tilt, and
+// taken away by each in the rate.
+data Stage { pull: F32, damping: F32 }
 
-  // The rate's error is kicked and damped, and then the tilt's drifts by it.
-  (tilt, damped) = (@errors.tilt[k], kept * @errors.both[k])
-  both = kick.mul_add(tilt, damped)
-  of_rate = kick.mul_add(both + damped, squared(kept).mul_add(@errors.rate[k], noise))
-  drifted = time.mul_add(of_rate, both)
-  (@errors.tilt[k], @errors.both[k], @errors.rate[k]) =
-    (time.mul_add(both + drifted, tilt), drifted, of_rate)
+inline fn Stage.new(hull: Hull, weakening: F32, curve_slope: F32, rate: F32) -> Stage {
+  Stage { pull: (weakening - 1.0) * curve_slope, damping: hull.damping_slope(rate) }
+}
+
+inline fn Stage.acceleration(self, tilt: F32, rate: F32) -> F32 {
+  @pull.mul_add(tilt, -@damping * rate)
+}
+
+// What a step makes of a small error in the tilt and the rate.
+inline fn carried(stages: [Stage; 4], dt: F32, tilt: F32, rate: F32) -> (F32, F32) {
+  (halfway, whole_way) = (rate.mul_add(dt / 2.0, tilt), rate.mul_add(dt, tilt))
+  a1 = stages[0].acceleration(tilt, rate)
+  a2 = stages[1].acceleration(halfway, a1.mul_add(dt / 2.0, rate))
+  a3 = stages[2].acceleration(a1.mul_add(dt * dt / 4.0, halfway), a2.mul_add(dt / 2.0, rate))
+  a4 = stages[3].acceleration(a2.mul_add(dt * dt / 2.0, whole_way), a3.mul_add(dt, rate))
+  inner = a2 + a3
+  (
+    (a1 + inner).mul_add(dt * dt / 6.0, whole_way),
+    inner.mul_add(2.0, a1 + a4).mul_add(dt / 6.0, rate),
+  )
+}
+
+// The step is the matrix M = (a b; c d), and takes a lane's covariance C to M C Mᵀ.
+inline fn Covariance.advance(edit self, k: Size, stages: [Stage; 4], dt: F32, noise: F32) {
+  require k < lanes
+
+  (a, c) = carried(stages, dt, 1.0, 0.0)
+  (b, d) = carried(stages, dt, 0.0, 1.0)
+  top = (a.mul_add(@tilt[k], b * @both[k]), a.mul_add(@both[k], b * @rate[k]))
+  bottom = (c.mul_add(@tilt[k], d * @both[k]), c.mul_add(@both[k], d * @rate[k]))
+  @tilt[k] = a.mul_add(top.0, b * top.1)
+  @both[k] = c.mul_add(top.0, d * top.1)
+  @rate[k] = c.mul_add(bottom.0, d.mul_add(bottom.1, noise))
 }
 
 // The variance of the error's amplitude, in radians squared.
@@ -241,7 +231,7 @@ inline fn Covariance.size(self, hull: Hull, k: Size) -> F32 {
   @rate[k].mul_add(1.0 / hull.stiffness, @tilt[k])
 }
 
-inline fn Sketch.margins(self, hull: Hull, extremes: Extremes, checked: Checked) -> Extremes {
+inline fn Sketch.margins(self, hull: Hull, extremes: Extremes, greatest: Greatest) -> Extremes {
   Accuracy { deviation, share, blur, blur_time, .. } = @accuracy
   most_share = 4.0 * safety * share  // where the water is at four standard deviations
   var margins = Extremes {}
@@ -250,9 +240,9 @@ inline fn Sketch.margins(self, hull: Hull, extremes: Extremes, checked: Checked)
     wrong_slope = most_share * (deviation.slope[k] + leak * deviation.weakening[k])
     slope = blur.slope[k] + wrong_slope
     weakening = blur.weakening[k] + most_share * deviation.weakening[k]
-    push = hull.stiffness * slope + 1.5 * checked.righting[k] * weakening
-    stiffness = hull.stiffness + checked.pull[k] * F32(1.5 / F64(steps_a_check))
-    strayed = safety * checked.variance[k].sqrt() + slack * extremes.tilt[k]
+    push = hull.stiffness * slope + 1.5 * greatest.righting[k] * weakening
+    stiffness = hull.stiffness + 1.5 * greatest.pull[k]
+    strayed = safety * greatest.variance[k].sqrt() + slack * extremes.tilt[k]
     (tilt, rate) =
       (strayed + 2.0 * push * blur_time * blur_time, strayed * stiffness.sqrt() + push * blur_time)
     margins.tilt[k] = tilt + wrong_slope
