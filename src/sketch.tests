@@ -2,8 +2,8 @@ import random
 import ./encounter { Heading, wave_rows }
 import ./lanes { Trial }
 import ./samples { any_ship, sea_for }
-import ./sea { gravity }
-import ./ship { Ship }
+import ./sea { Train, Wave, gravity }
+import ./ship { Run, Ship, metres_a_second_in_a_knot }
 import ./surface { Passage, Spacing, Surface, Window }
 import ./study
 
@@ -89,6 +89,42 @@ test "an ordinary ship's margins are narrow" {
   ship = samples.box_ship()
   expect expect_within_margins(ship, sea_for(ship, 6.0), 10.0, each(0.0, 60.0, 150.0), 1.0, 4)
     < 0.005
+}
+
+// Each lane is nearer to the wave's own speed than the one before, from a hundredth out to under a
+// billionth. Somewhere between, the full roll's wave moves so little in a step that it's rounded.
+test "the full roll stays within the margins on a wave that she nearly keeps pace with" {
+  set_time_limit(120s)
+  ship = Ship { ..samples.box_ship(), linear_damping: 0.0, quadratic_damping: 0.0, cargo: [] }
+  train = Train {
+    waves: [Wave { amplitude: 2.0, frequency: 0.5, phase: each(1.0, 4.0), from: 0.0 }],
+  }
+
+  run = Run { start_tilt: 5.0, seconds: 800.0, steps: 2000 }
+  trials = List.filled_by(rows.lanes, k => Trial {
+    train: 0,
+    knots: gravity / 0.5 / metres_a_second_in_a_knot * (1.0 + 0.01 * (-0.57).powi(k)),
+    course: 180.0,
+    run,
+    last_step: run.steps,
+  })
+
+  full = lanes.tilts(ship, [train], trials, run.steps)
+  (hull, waves, window) = (Hull.new(ship), wave_rows(ship, train), Window.new(run.steps, 8))
+  passages = trials.map(trial => Passage { waves, heading: Heading.new(ship, trial.knots, 180.0) })
+  var surface = Surface.new(window, 8, run), water = [Water {}; 65], instants = [Instant {}; 32]
+  surface.read_block(window, passages, 0, edit water)
+  var sketch = Sketch.new(hull, F32(5).to_radians(), F32(run.step_seconds()), surface.accuracy)
+  for block in 0..run.steps / 32 {
+    if block > 0 { surface.read_block(window, passages, block, edit water) }
+    margins = sketch.advance(hull, water, edit instants).1
+    for step, now in instants {
+      for k in 0..rows.lanes {
+        tilt = now.lean[k] + water[2 * step].slope[k]
+        expect tilt.is_near(full[32 * block + step][k], margins.tilt[k])
+      }
+    }
+  }
 }
 
 const large_ship: [u8] = embed "../studies/large-ship.txt"
