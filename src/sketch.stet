@@ -69,10 +69,10 @@ pub simd fn Sketch.new(hull: Hull, start_tilt: F32, dt: F32, accuracy: Accuracy)
   lasting = F32(tau) / hull.stiffness.sqrt() * dt
   mixed = 0.02 * hull.stiffness * blur_time * blur_time
   for k in 0..lanes {
-    slope = share * 0.3 * (deviation.slope[k] + leak * deviation.weakening[k])
+    slope = share[k] * 0.3 * (deviation.slope[k] + leak * deviation.weakening[k])
       + mixed * blur.slope[k]
       + 1e-10
-    weakening = share * (0.5 * deviation.weakening[k] + 0.05) + mixed * blur.weakening[k]
+    weakening = share[k] * (0.5 * deviation.weakening[k] + 0.05) + mixed * blur.weakening[k]
     sketch.steady_noise[k] = lasting * squared(hull.stiffness * slope)
     sketch.righting_noise[k] = lasting * squared(weakening)
     sketch.corner_noise[k] = 0.5 * blur.weakening[k] * blur_time * blur_time
@@ -233,9 +233,10 @@ inline fn Covariance.size(self, hull: Hull, k: Size) -> F32 {
 
 inline fn Sketch.margins(self, hull: Hull, extremes: Extremes, greatest: Greatest) -> Extremes {
   Accuracy { deviation, share, blur, blur_time, .. } = @accuracy
-  most_share = 4.0 * safety * share  // where the water is at four standard deviations
   var margins = Extremes {}
   for k in 0..lanes {
+    most_share = 4.0 * safety * share[k]  // where the water is at four standard deviations
+
     // The error in the waves themselves may be slow enough for her to follow.
     wrong_slope = most_share * (deviation.slope[k] + leak * deviation.weakening[k])
     slope = blur.slope[k] + wrong_slope

@@ -33,7 +33,12 @@ pub data Spread {
 
 // For each place in a row, sums over the waves that have been there. `impulse` is the integral of
 // the blur at the run's start, with time measured so that one spacing is 2 pi.
-pub data Totals { squares: Water = Water {}, blur: Water = Water {}, impulse: Water = Water {} }
+pub data Totals {
+  squares: Water = Water {},
+  blur: Water = Water {},
+  impulse: Water = Water {},
+  slowest: Row = [F32.infinity(); lanes],  // the least frequency that she meets any of them at
+}
 
 // The signal is the complex number `weakening + i slope`.
 pub simd fn Spread.set(
@@ -56,6 +61,8 @@ pub simd fn Spread.set(
     totals.squares.weakening[k] += weakening * weakening
     totals.blur.slope[k] += slope.abs() * blur
     totals.blur.weakening[k] += weakening.abs() * blur
+    is_slowest = (waves.amplitude[k] > 0.0) & (F32(frequency).abs() < totals.slowest[k])
+    totals.slowest[k] = if is_slowest { F32(frequency).abs() } else { totals.slowest[k] }
 
     // A wave that she overtakes is the same as one of the opposite frequency, phase and slope.
     sign: F32 = if turns < 0.0 { -1.0 } else { 1.0 }

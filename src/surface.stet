@@ -23,6 +23,16 @@ pub type Spacing = Int where 2 <= it <= max_spacing
 // The lanes' oscillators wander from a true wave by up to this share in each step, from rounding.
 const step_error = 1e-9
 
+// The gap between 32-bit numbers just under 1.
+const rounding = 6e-8
+
+// How far an oscillator may wander in a run, as a share of its wave. If she nearly keeps pace with
+// the wave, each half step turns it by only a few roundings, and their errors no longer cancel.
+fn wander(run: Run, frequency: F64) -> F64 {
+  roundings = frequency * run.step_seconds() / 2.0 / rounding
+  step_error * F64(run.steps) + min(rounding * F64(run.steps), 1.0 / (roundings * roundings))
+}
+
 // What all transforms of one size have in common.
 pub data Window {
   circle: List<Phasor>,
@@ -97,7 +107,7 @@ fn blur_share(passages: [Passage], spacing: Spacing, run: Run) -> F32 {
 // How far the water may be from that in lanes.stet.
 pub data Accuracy {
   deviation: Water = Water {},  // the standard deviation of the water itself
-  share: F32,                   // the error in each wave, as a share of it
+  share: Row = zeros,           // the error in each wave, as a share of it
   blur: Water = Water {},       // the most that the spline and the waves left out can add
   impulse: Water = Water {},    // the blur's integral at the start, if that's to average 0
   blur_time: F32,               // all of the blur turns by a radian in less than this
@@ -106,20 +116,15 @@ pub data Accuracy {
 pub type Surface {
   pub readonly accuracy: Accuracy,
   spacing: Spacing,
-  dt: F64,
+  run: Run,
   slots: List<Slot>,
   first: Int,  // the number of the window's first sample
 }
 
 pub fn Surface.new(window: Window, spacing: Spacing, run: Run) -> Surface {
-  dt = run.step_seconds()
-  accuracy = Accuracy {
-    share: F32(wave_error + step_error * F64(run.steps)),
-    blur_time: F32(F64(spacing) * dt / (tau * most_turns)),
-  }
-
+  accuracy = Accuracy { blur_time: F32(F64(spacing) * run.step_seconds() / (tau * most_turns)) }
   slots = List.filled(margin + window.circle.size / 2, empty_slot)
-  Surface { accuracy, spacing, dt, slots, first: 0 }
+  Surface { accuracy, spacing, run, slots, first: 0 }
 }
 
 pub fn Surface.block_steps(self) -> Size {
@@ -220,11 +225,11 @@ fn Surface.fill_window(edit self, window: Window, passages: [Passage], first: In
   sampling = Sampling {
     size: F64(window.circle.size),
     spacing: F64(@spacing),
-    dt: @dt,
+    dt: @run.step_seconds(),
     middle: F64(first + window.samples.size / 2),
   }
 
-  time_unit = F32(F64(@spacing) * @dt / tau)
+  time_unit = F32(sampling.spacing * sampling.dt / tau)
   var spread_row = Spread {}
   for lane, passage in passages {
     var totals = Totals {}
@@ -233,6 +238,8 @@ fn Surface.fill_window(edit self, window: Window, passages: [Passage], first: In
       spread_row.add_to(edit @slots, lane)
     }
 
+    slowest = totals.slowest.min() else panic("a row has lanes")
+    @accuracy.share[lane] = F32(wave_error + wander(@run, F64(slowest)))
     @accuracy.deviation.slope[lane] = (total(totals.squares.slope) / 2.0).sqrt()
     @accuracy.deviation.weakening[lane] = (total(totals.squares.weakening) / 2.0).sqrt()
     @accuracy.blur.slope[lane] = total(totals.blur.slope)

@@ -41,11 +41,11 @@ fn expect_true_water(
       (slope_size, weakening_size) = (F64(deviation.slope[1]), F64(deviation.weakening[1]))
       expect F64(water[half].slope[1]).is_near(
         slope,
-        F64(blur.slope[1]) + 10.0 * F64(share) * (slope_size + 0.1 * weakening_size),
+        F64(blur.slope[1]) + 10.0 * F64(share[1]) * (slope_size + 0.1 * weakening_size),
       )
       expect F64(water[half].weakening[1]).is_near(
         weakening,
-        F64(blur.weakening[1]) + 10.0 * F64(share) * (weakening_size + 0.1 * slope_size),
+        F64(blur.weakening[1]) + 10.0 * F64(share[1]) * (weakening_size + 0.1 * slope_size),
       )
       expect water[half].slope[2] == 0.0 and water[half].weakening[lanes - 1] == 0.0
     }
