@@ -83,6 +83,9 @@ pub simd fn Sketch.new(hull: Hull, start_tilt: F32, dt: F32, accuracy: Accuracy)
     push = hull.stiffness * blur.slope[k] + righting[k].abs() * blur.weakening[k]
     left = 0.05 + blur_time * (start.slope[k].abs().sqrt() + hull.linear_damping)
     sketch.errors.rate[k] = squared(3.0 / safety * left * push * blur_time)
+
+    // The quiver's tilt is left too. That changes the size of her roll, and so its period.
+    sketch.errors.tilt[k] = squared(3.0 / safety * push * blur_time * blur_time)
   }
 
   sketch
