@@ -166,6 +166,22 @@ test "a mistake in any variant exits with 1, and prints no chart" with scenarios
   })
 }
 
+test "a comment that ends in a lone CR doesn't hide the next line" with scenarios {
+  with_tool(() => {
+    commented = laden_study().replace("cargo name=mast", "# aloft\rcargo name=mast")
+    expect run_command("--csv", input: commented) == run_command("--csv", input: laden_study())
+  })
+}
+
+test "every kind of line ending counts toward a mistake's line" with scenarios {
+  with_tool(() => {
+    comments = "# one\r\n# two\r# three\u{b}# four\u{c}# five\u{85}# six\u{2028}# seven\u{2029}"
+    result = run_command("", input: "{comments}swell height=3\n{tiny_study()}")
+    expect result.exit_code == 1 and result.stdout == ""
+    expect result.stderr.starts_with("rollchart: line 8: a line can't begin with swell")
+  })
+}
+
 test "a bad command line exits with 2" with scenarios {
   with_tool(() => {
     expect run_command("x")
