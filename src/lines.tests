@@ -7,6 +7,45 @@ test "comments, blank lines and a byte-order mark are skipped, and lines keep th
   expect lines[0].float("from", :either) == -10.0
 }
 
+table Ending          | text: Str {
+  lf                  | "\n"
+  cr_lf               | "\r\n"
+  cr                  | "\r"
+  vertical_tab        | "\u{b}"
+  form_feed           | "\u{c}"
+  next_line           | "\u{85}"
+  line_separator      | "\u{2028}"
+  paragraph_separator | "\u{2029}"
+}
+
+// The odd letters share their last bytes with U+0085 and U+2028.
+table Content | text: Str {
+  empty       | ""
+  blank       | " \t"
+  comment     | "# a gale"
+  fields      | "waves height=6 from=0"
+  commented   | "limits tilt=20 # or less"
+  odd         | "cargo name=\u{c5}\u{2005}\u{3028}"
+}
+
+test "whatever ends each line, it's read as it would be alone, and keeps its number" (
+  written: List<(Content, Ending)>,
+  last: Content,
+) {
+  var text = "", expected = List<Line>(), number = 1
+  for (content, ending) in written {
+    expected.append(parse(content.text).map(line => Line { ..line, number }))
+    text.add(content.text)
+
+    // An LF straight after a CR is the rest of that ending.
+    if not (ending == :lf and text.ends_with("\r")) { number += 1 }
+    text.add(ending.text)
+  }
+
+  expected.append(parse(last.text).map(line => Line { ..line, number }))
+  expect parse(text + last.text) == expected
+}
+
 test "a field needs a value, a known name and no twin" {
   expect parse("\nwaves 6") fails Invalid { line: 2, message: "expected name=value, but found 6" }
   expect parse("waves a=1 a=1") fails Invalid { line: 1, message: "a is given twice" }
