@@ -15,6 +15,7 @@
 9. A study with no list gets none of the words, sections or columns about variants, and pays no time for them.
 10. `--cargo` only chooses whose forces are printed, and adds no time. The named pieces' peak forces, the peak tilts, the grades, the counts and the turns are the same as without it.
 11. Without `--cargo`, every piece is shown, and the summary has no "Cargo shown" line.
+12. Changing which line endings a study uses never changes its answer, or the line that a mistake is reported on.
 
 ## Other rules
 - The righting curve ends at its last entered tilt, or where its lever falls to zero if that comes first.

@@ -21,9 +21,19 @@ table Sign.allows(self, number: F64) -> Bool {
 
 pub type Line { number: Int, pub readonly keyword: Text, fields: Map<Text, Text> }
 
+// Each of these ends a line, just as LF does. CR LF is one ending, so it has to come before CR.
+const other_endings = ["\r\n", "\r", "\u{b}", "\u{c}", "\u{85}", "\u{2028}", "\u{2029}"]
+
+fn with_plain_endings(text: Str) -> Text {
+  var plain: Text = text
+  for ending in other_endings { plain = plain.replace(ending, "\n") }
+  plain
+}
+
 pub fn parse(text: Str) -> List<Line> {
   var lines = List<Line>()
-  for index, source in text.trim_prefix("\u{feff}").lines() {
+  plain = with_plain_endings(text.trim_prefix("\u{feff}"))
+  for index, source in plain.lines() {
     words = source.cut('#').0.words().list()
     keyword = words.first() else continue
     var line = Line { number: index + 1, keyword, fields: Map() }
