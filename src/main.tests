@@ -166,6 +166,16 @@ test "a mistake in any variant exits with 1, and prints no chart" with scenarios
   })
 }
 
+test "damping that's given as a percentage, or with a decimal comma, is refused" with scenarios {
+  mistyped = tiny_study().replace("linear=0.04", "linear={each("2.5", "0,025")}")
+  with_tool(() => {
+    expect run_command("", input: mistyped) == CommandResult {
+      exit_code: 1,
+      stderr: "rollchart: line 2: linear is a share of critical damping, so it must be under 1. Write 2.5% as 0.025\n",
+    }
+  })
+}
+
 test "a comment that ends in a lone CR doesn't hide the next line" with scenarios {
   with_tool(() => {
     commented = laden_study().replace("cargo name=mast", "# aloft\rcargo name=mast")

@@ -32,3 +32,14 @@ knots,course,grade,trials,failures,over_limits,turn,turn_grade,turn_crosses_fail
 3,180,rough,4,0,1,90,calm,false,20.112,49.075
 3,270,calm,4,0,0,,,,2.786,18.882
 END
+
+# Critical damping, and a decimal comma that makes a list of 0 and 25.
+for linear in 1 0,025; do
+  write_study "damping linear=$linear quadratic=0.25" "$curve" "$gale" "$swell" "$cargo" \
+    'limits tilt=20' 'chart speeds=3 course_step=90' 'trials count=4 minutes=15'
+  code=0
+  "$PROGRAM" study > printed 2> message || code=$?
+  [ "$code" = 1 ]
+  [ ! -s printed ]
+  grep -q 'line 2: .*share' message
+done
