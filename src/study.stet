@@ -35,6 +35,8 @@ pub fn Study.course(self, index: Int) -> Int { index * @course_step }
 pub fn parse(text: Str) -> Study { from_lines(lines.parse(text)) }
 
 pub fn from_lines(all: [Line]) -> Study {
+  claim if succeeds { can_roll(result.ship) }
+
   for line in all {
     if not keywords.has(line.keyword) {
       fail line.invalid("a line can't begin with {line.keyword}, only with {keywords.join(", ")}")
@@ -73,7 +75,12 @@ fn the_line(all: [Line], keyword: Str, names: [Str]) -> Line {
   found.first() else fail missing(keyword)
 }
 
+// With critical damping or more she'd only creep upright, and every course would pass for calm.
+spec fn can_roll(ship: Ship) -> Bool { ship.linear_damping < 1.0 }
+
 fn read_ship(all: [Line], take cargo: List<Cargo>) -> Ship {
+  claim if succeeds { can_roll(result) }
+
   hull = the_line(all, "ship", ["length", "beam", "draught", "roll_period", "gm_change"])
   damping = the_line(all, "damping", ["linear", "quadratic"])
   Ship {

@@ -96,6 +96,18 @@ test "a bad value gets the message that it would get alone, wherever it's listed
   panic("it's refused alone")
 }
 
+test "linear is refused just when one of its values is 1 or more" (thousandths: List<u16>, at: u8) {
+  var values: List<Text> = Set.of(thousandths.first_items(4)).keys().map(n => "{n}e-3")
+  (edge, is_too_much) = each(("0.9995", false), ("1.0005", true), ("2e6", true))
+  values.insert(Int(at) % (values.size + 1), edge)
+  found = problem_with("linear=0.04", "linear={values.join(",")}")
+  if is_too_much or thousandths.first_items(4).any(n => n >= 1000) {
+    expect found.starts_with("2: ") and found.contains("share")
+  } else {
+    expect found == "nothing"
+  }
+}
+
 test "values that are each fine with the best guess may be refused together" {
   expect problem_with("height=4 period=11", "height=3,9 period=13") == "nothing"
   expect problem_with("height=4 period=11", "height=3 period=13,6") == "nothing"
