@@ -69,6 +69,6 @@ test "a variant that's too long is refused before the best guess is rolled" {
   // Rolling the best guess would take far longer than a test may.
   endless = small_study.replace("count=3 minutes=1", "count=1000000 minutes=1000")
   expect survey(
-    variants.parse(endless.replace("linear=0.04", "linear=0.04,1,1e6"))
+    variants.parse(endless.replace("quadratic=0.2", "quadratic=0.2,1,1e6"))
   ) fails ship.TooManySteps {}
 }

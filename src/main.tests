@@ -156,7 +156,7 @@ test "a mistake in any variant exits with 1, and prints no chart" with scenarios
     ("roll_period=12", "roll_period=24,22,24.0", "line 1: roll_period lists 24 twice"),
     ("height=4 period=11", "height=3,9 period=13,6", "line 5: waves of this period would break"),
     ("height=9", "height=24,20", "line 6: height must be a number"),
-    ("linear=0.04", "linear=0.04,1e6", "a trial would take over 16,777,216 steps"),
+    ("quadratic=0.2", "quadratic=0.2,1e6", "a trial would take over 16,777,216 steps"),
   )
 
   with_tool(() => {

@@ -89,11 +89,24 @@ fn read_ship(all: [Line], take cargo: List<Cargo>) -> Ship {
     draught: hull.float("draught", :positive),
     roll_period: hull.float("roll_period", :positive),
     gm_change: hull.float("gm_change", :not_negative),
-    linear_damping: damping.float("linear", :not_negative),
+    linear_damping: read_linear_damping(damping),
     quadratic_damping: damping.float("quadratic", :not_negative, 0.0),
     curve: read_curve(all),
     cargo,
   }
+}
+
+// This limit is checked first, so that a huge value is told of it too.
+fn read_linear_damping(damping: Line) -> F64 {
+  claim if succeeds { result < 1.0 }
+
+  if damping.text("linear").to_float() is some(share) and not (share < 1.0) {
+    fail damping.invalid(
+      "linear is a share of critical damping, so it must be under 1. Write 2.5% as 0.025"
+    )
+  }
+
+  damping.float("linear", :not_negative)
 }
 
 fn read_curve(all: [Line]) -> Curve {

@@ -16,7 +16,7 @@ test "the summary adds up the tallies" {
 test "the summary gives each list in its own place, as it was entered, and counts the variants" {
   text = small_study.replace("roll_period=12", "roll_period=12,10.50,1.4e1")
     + "\nwaves from=9,-0 period=9,8 height=2,1\nwaves height=1 period=7,6,8,9,10 from=0"
-  entered = variants.parse(text.replace("linear=0.04", "linear=0,1,2,3,4,5,6,7"))
+  entered = variants.parse(text.replace("quadratic=0.2", "quadratic=0,1,2,3,4,5,6,7"))
   expect summary(entered, [], small_cargo).starts_with("""
     GM is 1.15 m, and she rolls in 12 or 10.5 or 14 s. Her righting curve ends at 18.0 degrees.
     Waves of 4 m and 11 s come from 90 degrees.
