@@ -81,9 +81,9 @@ test "--cargo leaves out the other tables, adds a line to the summary, and chang
 
     kept = whole.split_text("\n\n").list().filter(part => not part.contains("force on mast"))
     expect run_command("--cargo -aft,crane", input: laden_study()).stdout
-      == "{kept[0]}\nCargo shown: 2 of 3.\n\n{kept[1..].join("\n\n")}"
+      == "{kept[0]}\nCargo shown: 2 of 3. The rest still counts toward calm.\n\n{kept[1..].join("\n\n")}"
     expect run_command("--cargo mast,-aft,crane", input: laden_study()).stdout
-      == whole.replace(" trials.\n", " trials.\nCargo shown: 3 of 3.\n")
+      == "{kept[0]}\nCargo shown: 3 of 3.{whole[kept[0].size..]}"
   })
 }
 

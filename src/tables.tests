@@ -9,6 +9,8 @@ test "the summary adds up the tallies" {
     Waves of 4 m and 11 s come from 90 degrees.
     Each speed and course had 3 trials of 1 min.
     Calm: 3 of 8 speeds and courses. Failed: 6 of 24 trials.
+    Only these speeds and courses were tried, so a turn with no ! may still cross failures.
+    Calm means calm in these trials, and more trials may find worse.
 
     """
 }

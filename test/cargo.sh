@@ -42,7 +42,9 @@ GM is 1.95 m, and she rolls in 24 s. Her righting curve ends at 40.0 degrees.
 Waves of 6 m and 13 s come from 0 degrees.
 Each speed and course had 8 trials of 20 min.
 Calm: 10 of 16 speeds and courses. Failed: 7 of 128 trials.
-Cargo shown: 1 of 3.
+Only these speeds and courses were tried, so a turn with no ! may still cross failures.
+Calm means calm in these trials, and more trials may find worse.
+Cargo shown: 1 of 3. The rest still counts toward calm.
 
 Courses run around the rose, and speed rises outward
   . calm   # over a limit   X trials failed
@@ -151,6 +153,9 @@ GM is 1.95 m, and she rolls in 24 or 22 s. Her righting curve ends at 40.0 degre
 Waves of 6 m and 13 s come from 0 degrees.
 Each speed and course had 4 trials of 20 min in each of 2 variants.
 Calm: 3 of 4 speeds and courses. Failed: 5 of 32 trials.
+Only these speeds and courses were tried, so a turn with no ! may still cross failures.
+Calm means calm in these trials, and more trials may find worse.
+Values between those listed were not tried.
 Cargo shown: 3 of 3.
 
 Courses run around the rose, and speed rises outward

@@ -72,6 +72,9 @@ Waves of 6 m and 13 s come from 0 degrees.
 Waves of 3 or 5 m and 17 s come from 270 or 330 degrees.
 Each speed and course had 8 trials of 20 min in each of 12 variants.
 Calm: 9 of 24 speeds and courses. Failed: 98 of 2,304 trials.
+Only these speeds and courses were tried, so a turn with no ! may still cross failures.
+Calm means calm in these trials, and more trials may find worse.
+Values between those listed were not tried.
 
 Courses run around the rose, and speed rises outward
   . calm   # over a limit   X trials failed
