@@ -29,6 +29,34 @@ test "the summary gives each list in its own place, as it was entered, and count
     """)
 }
 
+test "whatever the results, the summary ends with just the warnings that apply to the study" {
+  (has_lists, marks) = (each(false, true), each("....", ".#X#", "XXXX"))
+  (named, cargo_line) = each(
+    ("", ""),
+    ("mast", "Cargo shown: 1 of 3. The rest still counts toward calm.\n"),
+    ("hold,crane", "Cargo shown: 2 of 3. The rest still counts toward calm.\n"),
+    ("hold,crane,mast", "Cargo shown: 3 of 3.\n"),
+  )
+
+  entered = variants.parse(
+    small_study.replace("quadratic=0.2", if has_lists { "quadratic=0.2,0" } else { "" })
+      + "\ncargo name=mast tonnes=2 height=20 limit=9\ncargo name=hold tonnes=9 height=0 limit=9"
+  )
+  cargo = entered.best_guess.ship.cargo
+  shown = if named == "" {
+    Selection.all(cargo)
+  } else {
+    Selection.named(cargo, selection.parse_names(named))
+  }
+
+  from_calm = summary(entered, [small_ring(0.0, marks)], shown).cut_text("\nCalm: ").1
+  expect from_calm?.cut('\n').1
+    == "Only these speeds and courses were tried, so a turn with no ! may still cross failures.\n"
+      + "Calm means calm in these trials, and more trials may find worse.\n"
+      + (if has_lists { "Values between those listed were not tried.\n" } else { "" })
+      + cargo_line
+}
+
 test "a peak is marked against its own limit, and failures are counted in its place" {
   expect peaks(quarters(), [small_ring(0.0, ".#X."), small_ring(7.5, "f..X")], small_cargo) == """
     Peak tilt in degrees (limit 12)
