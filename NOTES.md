@@ -1,7 +1,7 @@
 # Notes
 
 ## Open questions about the spec
-- Should cargo that `--cargo` leaves out still count toward "calm"? The ticket offers the option in place of deleting `cargo` lines, which drops their limits too, and its cases pass either way. We keep every limit, by rule 1, since a crew could otherwise be sent on a course that overloads another stack. Is that what's wanted? It means that a course can be rough with no `#` in any table that's shown, and the chart doesn't say which piece is the cause.
+None.
 
 ## Rules that must always hold
 1. A speed and course is marked calm only if every one of its trials stays under the limits, including those of cargo that isn't shown.
@@ -37,10 +37,10 @@
 - Waves higher than a seventh of their length are refused, as they would break. So are unknown or repeated fields, and cargo names that repeat or have a comma, a quote or a control character.
 - A study is refused before any rolling if a list repeats a number, if it has over 1,000 variants, or if any variant would be refused alone. If it has several of those mistakes, they're reported in that order, and a trial that's too long comes last.
 - Numbers in a list are compared by value, so 0 and -0 are a repeat. `from=0,360` isn't one.
-- Only the listed values are tried, and none between them. Users must be told so.
+- Only the listed values are tried, and none between them. The chart must say so, as it must of the speeds and courses between its own, and of the trials that weren't run. The CSV has no warnings.
 - The summary names only the numbers that it names without lists, so a list of `gm_change`, `linear` or `quadratic` shows just in the chart's last section.
 - That section goes by field, whatever the order of the study's lines, and gives all of one `waves` line's lists before the next one's. A lone `waves` line is `waves 1`.
 - A count has commas in a sentence, as in "1,000 variants", and none in a table or the CSV.
-- Users must be told that cargo that's left out still counts, so a course can be rough with no `#` in the tables that are shown.
+- Whenever a piece is left out, and only then, the chart must say that it still counts, since a course can be rough with no `#` in the tables that are shown. It doesn't say which piece is the cause.
 - An empty or repeated name in `--cargo` is reported before the study is read. A name that no `cargo` line has is reported after the study's own mistakes, except for a trial that's too long. Of several such names, the first is given.
 - Spaces around a name in `--cargo` are part of it, so `a, b` is refused. A name may begin with a dash. If the option is given several times, its names make one list.

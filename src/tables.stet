@@ -36,10 +36,19 @@ pub fn summary(variants: Variants, rings: [Ring], shown: Selection) -> Text {
   text.add(".\n")
   text.add("Calm: {calm.with_commas()} of {tallies.size.with_commas()} speeds and courses. ")
   text.add("Failed: {failures.with_commas()} of {trials.with_commas()} trials.\n")
+  text + warnings(variants, shown)
+}
+
+// A crew that's briefed sees only the chart, so it has to say what it leaves out.
+fn warnings(variants: Variants, shown: Selection) -> Text {
+  var text =
+    "Only these speeds and courses were tried, so a turn with no ! may still cross failures.\n"
+  text.add("Calm means calm in these trials, and more trials may find worse.\n")
+  if variants.has_lists() { text.add("Values between those listed were not tried.\n") }
   if shown.is_by_name {
-    text.add(
-      "Cargo shown: {shown.positions.size.with_commas()} of {ship.cargo.size.with_commas()}.\n"
-    )
+    (count, total) = (shown.positions.size, variants.best_guess.ship.cargo.size)
+    rest = if count < total { " The rest still counts toward calm." } else { "" }
+    text.add("Cargo shown: {count.with_commas()} of {total.with_commas()}.{rest}\n")
   }
 
   text
