@@ -35,6 +35,18 @@ test "waves and cargo may be repeated, and cargo may be left out" {
   expect parse(small_study.replace("cargo", "#")).ship.cargo.is_empty()
 }
 
+const large_ship: [u8] = embed "../studies/large-ship.txt"
+
+fn steps_a_trial(text: Str) -> Int {
+  entered = parse(text)
+  entered.ship.plan_run(entered.sea, 10.0, 1.0, 1800.0).steps
+}
+
+test "a sheer drop at the end of the large ship's curve adds no steps" {
+  text = large_ship.utf8_lossy()
+  expect steps_a_trial(text + "righting tilt=60.001 lever=0") == steps_a_trial(text)
+}
+
 // What's wrong with the small study after one replacement.
 fn problem(before: Str, after: Str) -> Text {
   _ = parse(small_study.replace(before, after)) catch e { return "{e.line else 0}: {e.message}" }
