@@ -47,6 +47,29 @@ test "a sheer drop at the end of the large ship's curve adds no steps" {
   expect steps_a_trial(text + "righting tilt=60.001 lever=0") == steps_a_trial(text)
 }
 
+// In ten-thousandths of a degree.
+type Edge = Int where 180_001 <= it <= 1_700_000
+type Gap = Int where 1 <= it <= 10_000
+
+// The tilts are written as decimals, since those that are half a degree apart may not be as floats.
+// Whatever follows the drop is past the curve's end.
+test "a drop within half a degree leaves the study as it was, and a wider one ends at its zero" (
+  drawn_edge: Edge,
+  drawn_gap: Gap,
+) {
+  (edge, gap) = (each(drawn_edge, 318_000, 636_000, 1_277_000), each(drawn_gap, 4999, 5000))
+  (lever, share) = each(("0", 1.0), ("-0.4", 0.5))
+  without = "{small_study}\nrighting tilt={edge}e-4 lever=0.4"
+  entered = parse(
+    "{without}\nrighting tilt={edge + gap}e-4 lever={lever}{each("", "\nrighting tilt=179 lever=1")}"
+  )
+  if gap < 5000 {
+    expect entered == parse(without)
+  } else {
+    expect entered.ship.curve.end().is_near((F64(edge) + share * F64(gap)) / 1e4, 1e-9)
+  }
+}
+
 // What's wrong with the small study after one replacement.
 fn problem(before: Str, after: Str) -> Text {
   _ = parse(small_study.replace(before, after)) catch e { return "{e.line else 0}: {e.message}" }
