@@ -18,8 +18,8 @@ None.
 12. Changing which line endings a study uses never changes its answer, or the line that a mistake is reported on.
 
 ## Other rules
-- The righting curve ends at its last entered tilt, or where its lever falls to zero if that comes first.
-- The curve is rolled as it's entered, with steps that suit its steepest piece. So a drop to 0 within a hundredth of a degree takes the large ship from under a second to 45 s, and a sheerer one takes longer still. Users must be told so.
+- The righting curve ends at its last entered tilt, or where its lever falls to zero if that comes first, or at the top of that drop if it's under half a degree wide. The width is between the two entered tilts, as they were written, so 31.8 to 32.3 is half a degree. A `start_tilt` on such a drop is refused, as it's past the end.
+- The rest of the curve is rolled as it's entered, with steps that suit its steepest piece. So any other very steep piece can take minutes. Users must be told so.
 - "A calmer region" is the calmest grade that any course has at the same speed: calm if there is one, and otherwise over the limits but with no failures.
 - There's one limit for tilt, and one for the sideways force on each piece of cargo. A peak that equals its limit isn't under it.
 - The tolerance is 1% of the plain integrator's peak, over two minutes of rolling. Not every accepted study meets it, and the chart doesn't warn of that, so users must be told. Against four times as many steps, the sample ships were within 0.5%, and 12 of 432,000 trials of drawn merchant ships were over 1%, and the worst was 2.3% out. Six more failed at one step size and not at the other. Small boats with little damping, or jagged curves, can be 35% out, and 5% even against the same steps in 64 bits.

@@ -18,7 +18,13 @@ pub table Problem | message: Str {
   unstable        | "the first righting lever past upright must be above 0"
 }
 
-// The upright point may be left out. The curve is cut where its lever first falls to zero.
+// A drop to zero in fewer degrees than this is sheer. The allowance is for rounding, which leaves
+// tilts such as 31.8 and 32.3 a hair under half a degree apart.
+const sheer_width = 0.5 - 1e-13
+
+// The upright point may be left out. The curve is cut where its lever first falls to zero, or at
+// the top of that drop if it's sheer, since rolling on so steep a piece would take very short
+// steps.
 pub fn Curve.new(entered: [Point]) -> Curve {
   heeled = past_upright(entered)
   first = heeled.first() else fail Problem.too_short
@@ -33,7 +39,8 @@ pub fn Curve.new(entered: [Point]) -> Curve {
   var points: List<Point> = [Point { tilt: 0.0, lever: 0.0 }, first]
   for point in heeled[1..] {
     if point.lever <= 0.0 {
-      points.push(vanishing_point(points[points.size - 1], point))
+      above = points[points.size - 1]
+      if point.tilt - above.tilt >= sheer_width { points.push(vanishing_point(above, point)) }
       break
     }
 

@@ -43,3 +43,104 @@ for linear in 1 0,025; do
   [ ! -s printed ]
   grep -q 'line 2: .*share' message
 done
+
+# A drop in under half a degree ends the curve at its top.
+write_study 'damping linear=0.025 quadratic=0.25' "$curve" 'righting tilt=40.4 lever=0' "$gale" \
+  "$swell" "$cargo" 'limits tilt=20' 'chart speeds=3 course_step=90' 'trials count=4 minutes=15'
+prints << 'END'
+GM is 1.95 m, and she rolls in 24 s. Her righting curve ends at 40.0 degrees.
+Waves of 6 m and 13 s come from 0 degrees.
+Waves of 3 m and 17 s come from 270 degrees.
+Each speed and course had 4 trials of 15 min.
+Calm: 2 of 4 speeds and courses. Failed: 2 of 16 trials.
+Only these speeds and courses were tried, so a turn with no ! may still cross failures.
+Calm means calm in these trials, and more trials may find worse.
+
+Courses run around the rose, and speed rises outward
+  . calm   # over a limit   X trials failed
+                                       000
+                                 XXXXXXXXXXXXXXX
+                           XXXXXXXXXXXXXXXXXXXXXXXXXXX
+                        XXXXXXXXXXXXXXXXXXXXXXXXXXXXXXXXX
+                     XXXXXXXXXXXXXXXXXXXXXXXXXXXXXXXXXXXXXXX
+                   XXXXXXXXXXXXXXXXXXXXXXXXXXXXXXXXXXXXXXXXXXX
+                 ...XXXXXXXXXXXXXXXXXXXXXXXXXXXXXXXXXXXXXXXX....
+    3 kn       .......XXXXXXXXXXXXXXXXXXXXXXXXXXXXXXXXXXXX........
+              ..........XXXXXXXXXXXXXXXXXXXXXXXXXXXXXXXX...........
+             .............XXXXXXXXXXXXXXXXXXXXXXXXXXXX..............
+            ................XXXXXXXXXXXXXXXXXXXXXXXX.................
+           ...................XXXXXXXXXXXXXXXXXXXX....................
+           .....................XXXXXXXXXXXXXXXX......................
+          ........................XXXXXXXXXXXX.........................
+          ..........................XX     X...........................
+          ..........................         ..........................
+     270  ..........................         ..........................  090
+          ..........................         ..........................
+          ...........................#     ##..........................
+          .........................############........................
+           ......................################.....................
+           ....................####################...................
+            .................########################................
+             ..............############################.............
+              ...........################################..........
+               ........####################################.......
+                 ....########################################...
+                   ###########################################
+                     #######################################
+                        #################################
+                           ###########################
+                                 ###############
+                                       180
+
+Peak tilt in degrees (limit 20)
+  # reaches the limit   X3: 3 trials passed the end of the righting curve
+course  3 kn
+   000    X2
+   090   4.5
+   180  20.1#
+   270   2.8
+
+Peak sideways force on top-tier in kN (limit 55)
+course  3 kn
+   000    X2
+   090  19.0
+   180  49.1
+   270  18.9
+
+Smallest turn to a calm course at the same speed
+  S30: 30 degrees to starboard   P30: to port   . calm already
+  ~ no course is calm, and the turn only gets clear of the failures
+  ! she swings through courses where trials failed
+  none: no course is calmer at this speed
+course  3 kn
+   000   S90
+   090     .
+   180   S90
+   270     .
+END
+
+# The sheerest takes no longer.
+write_study 'damping linear=0.025 quadratic=0.25' "$curve" 'righting tilt=40.0001 lever=-0.1' \
+  "$gale" "$swell" "$cargo" 'limits tilt=20' 'chart speeds=12,15 course_step=90' \
+  'trials count=1000 minutes=30'
+prints --csv << 'END'
+knots,course,grade,trials,failures,over_limits,turn,turn_grade,turn_crosses_failures,tilt,kn_on_top-tier
+12,0,rough,1000,0,2,90,calm,false,31.574,81.434
+12,90,calm,1000,0,0,,,,7.550,26.637
+12,180,calm,1000,0,0,,,,4.719,17.561
+12,270,calm,1000,0,0,,,,9.047,31.056
+15,0,calm,1000,0,0,,,,9.073,26.369
+15,90,calm,1000,0,0,,,,6.930,30.001
+15,180,calm,1000,0,0,,,,5.620,19.418
+15,270,calm,1000,0,0,,,,9.348,27.631
+END
+
+# A drop in just half a degree is part of the curve, so she can start on it.
+write_study 'damping linear=0.999' "$curve" 'righting tilt=40.5 lever=0' \
+  'waves height=0 period=13 from=0' 'limits tilt=20' 'chart speeds=3 course_step=180' \
+  'trials count=2 minutes=1 start_tilt=40.2'
+prints --csv << 'END'
+knots,course,grade,trials,failures,over_limits,turn,turn_grade,turn_crosses_failures,tilt
+3,0,rough,2,0,2,,,,40.200
+3,180,rough,2,0,2,,,,40.200
+END
