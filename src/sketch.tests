@@ -127,6 +127,25 @@ test "the full roll stays within the margins on a wave that she nearly keeps pac
   }
 }
 
+// The forces on cargo depend on her acceleration, and the full roll may be on a piece of the curve
+// that the sketch has just missed.
+test "any tilt within its margin has an acceleration within its margin" (seed: u32) {
+  var rng = random.new(seed)
+  drawn = any_ship(edit rng)
+  points = drawn.curve.points[1..].map(point => (point.tilt, point.lever))
+  at = rng.below(points.size)
+  (corner, lever) = points[at]
+  raised = points[at + 1..].map(((tilt, higher)) => (tilt, higher + lever))
+  curve = samples.curve_of(points[..=at] + [(corner * 1.0002, 2.0 * lever)] + raised)
+  hull = Hull.new(Ship { ..drawn, curve })
+
+  start = F32(corner.to_radians() * each(0.9999, 1.0001, 1.0003))
+  var sketch = Sketch.new(hull, start, 1e-4, Accuracy { blur_time: 1e-4 }), instants = [Instant {}]
+  margins = sketch.advance(hull, [Water {}; 3], edit instants).1
+  righting = hull.righting([start + each(-1.0, 1.0) * margins.tilt[0]; rows.lanes])
+  expect instants[0].acceleration[0].is_near(-righting[0], margins.acceleration[0])
+}
+
 const large_ship: [u8] = embed "../studies/large-ship.txt"
 
 // This trial's sketch passes the end of the curve, though the full roll never does. Its margins
