@@ -13,6 +13,8 @@ pub data Hull {
   pieces: PieceTable,
   later_pieces: List<Piece>,  // any that don't fit in the table
   grid: Grid?,
+  // the greatest size of slope up to the end of each of `pieces`' cells
+  steepest: [F32; table_size],
   places: List<Place>,
 }
 
@@ -44,14 +46,16 @@ pub fn Hull.new(ship: Ship) -> Hull {
     slope: F32(scale * segment.slope),
   })
 
+  table = PieceTable.new(pieces.first_items(table_size))
   Hull {
     stiffness: F32(stiffness),
     linear_damping: F32(2.0 * ship.linear_damping * ship.frequency()),
     quadratic_damping: F32(ship.quadratic_damping),
     end: F32(ship.curve.end().to_radians()),
-    pieces: PieceTable.new(pieces.first_items(table_size)),
+    pieces: table,
     later_pieces: copy pieces[min(table_size, pieces.size)..],
     grid: Grid.of(pieces),
+    steepest: table.steepest_by_cell(pieces),
     places: ship.cargo.map(cargo => Place { height: F32(cargo.height), offset: F32(cargo.offset) }),
   }
 }
@@ -87,6 +91,18 @@ fn PieceTable.new(pieces: [Piece]) -> PieceTable {
 inline fn PieceTable.cell(self, size: F32) -> Int {
   (size * @cells_a_radian).to_int_clamped(0, table_size - 1)
 }
+
+fn PieceTable.steepest_by_cell(self, pieces: [Piece]) -> [F32; table_size] {
+  var steepest = [F32(0); table_size]
+  for piece in pieces {
+    for edit most in steepest[@cell(piece.start)..] { most = max(most, piece.slope.abs()) }
+  }
+
+  steepest
+}
+
+// No piece from upright to a tilt of this size has a slope that's any steeper.
+pub inline fn Hull.steepest_within(self, size: F32) -> F32 { @steepest[@pieces.cell(size)] }
 
 // Returns the intercept and the slope of the piece that each tilt is on.
 inline fn Hull.pieces_at(self, tilt: Row) -> (Row, Row) {

@@ -10,7 +10,7 @@
 // edit here.
 import math { tau }
 import ./hull { Hull, Line, Water }
-import ./rows { Row, add, lanes, larger, loaded, moved, zeros }
+import ./rows { Row, lanes, larger, loaded, moved, zeros }
 import ./surface { Accuracy }
 
 // How many standard deviations of the error are allowed for.
@@ -54,8 +54,8 @@ pub type Sketch {
 
 data Covariance { tilt: Row = zeros, both: Row = zeros, rate: Row = zeros }
 
-// The greatest values at the start of any step in a block.
-data Greatest { variance: Row = zeros, pull: Row = zeros, righting: Row = zeros }
+// The greatest values at the start of any step in a block. `strength` is 1 less the weakening.
+data Greatest { variance: Row = zeros, strength: Row = zeros, righting: Row = zeros }
 
 pub simd fn Sketch.new(hull: Hull, start_tilt: F32, dt: F32, accuracy: Accuracy) -> Sketch {
   Accuracy { deviation, share, blur, impulse, blur_time } = accuracy
@@ -150,7 +150,7 @@ inline fn Sketch.advance_by(
 
       most_tilt[k] = larger(most_tilt[k], tilt[k].abs())
       greatest.variance[k] = larger(greatest.variance[k], @errors.size(hull, k))
-      greatest.pull[k] = larger(greatest.pull[k], stages[0].pull.abs())
+      greatest.strength[k] = larger(greatest.strength[k], (start.weakening[k] - 1.0).abs())
       greatest.righting[k] = larger(greatest.righting[k], righting[k].abs())
 
       corners = (line2.slope[k] - line1.slope[k]).abs() + (line4.slope[k] - line2.slope[k]).abs()
@@ -245,11 +245,14 @@ inline fn Sketch.margins(self, hull: Hull, extremes: Extremes, greatest: Greates
     slope = blur.slope[k] + wrong_slope
     weakening = blur.weakening[k] + most_share * deviation.weakening[k]
     push = hull.stiffness * slope + 1.5 * greatest.righting[k] * weakening
-    stiffness = hull.stiffness + 1.5 * greatest.pull[k]
     strayed = safety * greatest.variance[k].sqrt() + slack * extremes.tilt[k]
-    (tilt, rate) =
-      (strayed + 2.0 * push * blur_time * blur_time, strayed * stiffness.sqrt() + push * blur_time)
+    tilt = strayed + 2.0 * push * blur_time * blur_time
     margins.tilt[k] = tilt + wrong_slope
+
+    // The full roll may be on a steep piece of the curve that the sketch stepped over.
+    steepest = hull.steepest_within(extremes.tilt[k] + margins.tilt[k])
+    stiffness = hull.stiffness + 1.5 * greatest.strength[k] * steepest
+    rate = strayed * stiffness.sqrt() + push * blur_time
     margins.lean[k] = tilt + slope
     margins.rate[k] = rate
     margins.acceleration[k] = push + stiffness * tilt + hull.damping_slope(extremes.rate[k]) * rate
