@@ -1,7 +1,7 @@
 # Notes
 
 ## Open questions about the spec
-None.
+- Should there be a way to roll every trial exactly? Rules 1 and 2 rest on the sketches' estimates of their own error, which no known study beats, but which aren't bounds. Rolling every trial would remove that doubt, but takes the large ship 3.5 s in place of 0.8 s, which is past the time that she's allowed.
 
 ## Rules that must always hold
 1. A speed and course is marked calm only if every one of its trials stays under the limits, including those of cargo that isn't shown.
@@ -34,6 +34,7 @@ None.
 - Peaks are judged before they're rounded for printing.
 - Where several speeds or courses share a character of the rose, the worst shows. The rose is coloured only on a terminal, and not if NO_COLOR is set.
 - A number in a study is 0, or from a millionth to a million in size, so that 32-bit lanes can hold what's made from it. A seed is any whole number from 0 up to 2^63 - 1. A trial that needs over 2^24 steps, about a month at sea, is refused as too long to be accurate.
+- A `linear` of 1 or more is refused, and no other slip in a decimal is. A list that also repeats a number, such as `linear=2,2`, is refused for the repeat first.
 - Waves higher than a seventh of their length are refused, as they would break. So are unknown or repeated fields, and cargo names that repeat or have a comma, a quote or a control character.
 - A study is refused before any rolling if a list repeats a number, if it has over 1,000 variants, or if any variant would be refused alone. If it has several of those mistakes, they're reported in that order, and a trial that's too long comes last.
 - Numbers in a list are compared by value, so 0 and -0 are a repeat. `from=0,360` isn't one.
