@@ -1,42 +1,17 @@
 #!/bin/sh
 # Runs the built program, $PROGRAM, on the owner's own cases for --cargo.
 set -eu
+. "$(dirname "$0")/helpers.sh"
 
-# Writes the file `study`, with these roll periods, speeds, course step and count of trials.
-write_study() {
-  cat > study << END
-ship length=262 beam=40 draught=12.3 roll_period=$1 gm_change=0.5
-damping linear=0.025 quadratic=0.25
-righting tilt=10 lever=0.34
-righting tilt=20 lever=0.84
-righting tilt=30 lever=1.26
-righting tilt=40 lever=1.15
-waves height=6 period=13 from=0
-cargo name=top-tier tonnes=12 height=24 offset=18 limit=45
-cargo name=transformer tonnes=180 height=4 limit=900
-cargo name=top tonnes=20 height=15 offset=-12 limit=110
-limits tilt=20
-chart speeds=$2 course_step=$3
-trials count=$4 minutes=20
-END
+# The usual study, with three pieces of cargo. One's name is the start of another's.
+write_laden_study() {
+  write_study "$@"
+  change limit=55 limit=45
+  add_after limit=45 'cargo name=transformer tonnes=180 height=4 limit=900' \
+    'cargo name=top tonnes=20 height=15 offset=-12 limit=110'
 }
 
-# Charts the study with the options given, and compares that with standard input.
-prints() {
-  "$PROGRAM" "$@" < study > printed
-  diff - printed
-}
-
-# With these names, it must exit with this code, and its message must have these words.
-is_refused() {
-  code=0
-  "$PROGRAM" --cargo "$1" < study > printed 2> message || code=$?
-  [ "$code" = "$2" ]
-  [ ! -s printed ]
-  grep -q "$3" message
-}
-
-write_study 24 3,12 45 8
+write_laden_study 'speeds=3,12 course_step=45' 'count=8 minutes=20'
 prints --cargo top-tier << 'END'
 GM is 1.95 m, and she rolls in 24 s. Her righting curve ends at 40.0 degrees.
 Waves of 6 m and 13 s come from 0 degrees.
@@ -121,7 +96,7 @@ course  3 kn   12 kn
    315   P45       .
 END
 
-write_study 24 3 45 8
+write_laden_study 'speeds=3 course_step=45' 'count=8 minutes=20'
 prints --csv --cargo top,top-tier << 'END'
 knots,course,grade,trials,failures,over_limits,turn,turn_grade,turn_crosses_failures,tilt,kn_on_top-tier,kn_on_top
 3,0,failing,8,5,2,90,calm,false,,,
@@ -134,7 +109,8 @@ knots,course,grade,trials,failures,over_limits,turn,turn_grade,turn_crosses_fail
 3,315,failing,8,1,3,-45,calm,false,,,
 END
 
-write_study 24,22 6 45 4
+write_laden_study 'speeds=6 course_step=45' 'count=4 minutes=20'
+change roll_period=24 roll_period=24,22
 prints --csv --cargo top-tier << 'END'
 knots,course,grade,trials,failures,over_limits,turn,turn_grade,turn_crosses_failures,tilt,kn_on_top-tier,best_guess,variants_not_calm
 6,0,failing,8,5,2,90,calm,false,,,failing,2
@@ -147,7 +123,8 @@ knots,course,grade,trials,failures,over_limits,turn,turn_grade,turn_crosses_fail
 6,315,failing,8,1,1,-45,calm,false,,,rough,2
 END
 
-write_study 24,22 6 90 4
+write_laden_study 'speeds=6 course_step=90' 'count=4 minutes=20'
+change roll_period=24 roll_period=24,22
 prints --cargo top,transformer,top-tier << 'END'
 GM is 1.95 m, and she rolls in 24 or 22 s. Her righting curve ends at 40.0 degrees.
 Waves of 6 m and 13 s come from 0 degrees.
@@ -246,11 +223,10 @@ Calm speeds and courses, if one value were known
   roll_period: 3 if 24, 3 if 22
 END
 
-write_study 24 6,12 45 4
-is_refused top-tier,Transformer 2 Transformer
-is_refused top,top-tier,top 2 twice
-is_refused top,,top-tier 2 empty
+write_laden_study 'speeds=6,12 course_step=45' 'count=4 minutes=20'
+is_refused 2 Transformer --cargo top-tier,Transformer
+is_refused 2 twice --cargo top,top-tier,top
+is_refused 2 empty --cargo top,,top-tier
 
-sed 's/limit=900/limit=900 colour=grey/' study > mistaken
-mv mistaken study
-is_refused top-tier 1 colour
+change limit=900 'limit=900 colour=grey'
+is_refused 1 colour --cargo top-tier

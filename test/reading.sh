@@ -1,30 +1,16 @@
 #!/bin/sh
 # Runs the built program, $PROGRAM, on the owner's own cases for how a study is read.
 set -eu
+. "$(dirname "$0")/helpers.sh"
 
-# Writes the file `study`, of the owner's ship and the lines given, whose escapes are expanded.
-write_study() {
-  printf '%b\n' 'ship length=262 beam=40 draught=12.3 roll_period=24 gm_change=0.5' "$@" > study
-}
-
-curve='righting tilt=10 lever=0.34
-righting tilt=20 lever=0.84
-righting tilt=30 lever=1.26
-righting tilt=40 lever=1.15'
-gale='waves height=6 period=13 from=0'
 swell='waves height=3 period=17 from=270 spread=10'
-cargo='cargo name=top-tier tonnes=12 height=24 offset=18 limit=55'
-
-# Charts the study with the options given, and compares that with standard input.
-prints() {
-  "$PROGRAM" "$@" study > printed
-  diff - printed
-}
 
 # Lines end in CR LF, a lone CR and U+2028.
-write_study 'damping linear=0.025 quadratic=0.25\r' "$curve" "# the gale\r$gale" "$swell" \
-  "# on deck\0342\0200\0250$cargo" 'limits tilt=20' 'chart speeds=3 course_step=90' \
-  'trials count=4 minutes=15'
+write_study 'speeds=3 course_step=90' 'count=4 minutes=15'
+add_after "$gale" "$swell"
+change quadratic=0.25 'quadratic=0.25\r'
+change "$gale" "# the gale\r$gale"
+change "$cargo" "# on deck\0342\0200\0250$cargo"
 prints --csv << 'END'
 knots,course,grade,trials,failures,over_limits,turn,turn_grade,turn_crosses_failures,tilt,kn_on_top-tier
 3,0,failing,4,2,1,90,calm,false,,
@@ -35,18 +21,16 @@ END
 
 # Critical damping, and a decimal comma that makes a list of 0 and 25.
 for linear in 1 0,025; do
-  write_study "damping linear=$linear quadratic=0.25" "$curve" "$gale" "$swell" "$cargo" \
-    'limits tilt=20' 'chart speeds=3 course_step=90' 'trials count=4 minutes=15'
-  code=0
-  "$PROGRAM" study > printed 2> message || code=$?
-  [ "$code" = 1 ]
-  [ ! -s printed ]
-  grep -q 'line 2: .*share' message
+  write_study 'speeds=3 course_step=90' 'count=4 minutes=15'
+  add_after "$gale" "$swell"
+  change linear=0.025 "linear=$linear"
+  is_refused 1 'line 2: .*share' study
 done
 
 # A drop in under half a degree ends the curve at its top.
-write_study 'damping linear=0.025 quadratic=0.25' "$curve" 'righting tilt=40.4 lever=0' "$gale" \
-  "$swell" "$cargo" 'limits tilt=20' 'chart speeds=3 course_step=90' 'trials count=4 minutes=15'
+write_study 'speeds=3 course_step=90' 'count=4 minutes=15'
+add_after "$gale" "$swell"
+add_after "$last_point" 'righting tilt=40.4 lever=0'
 prints << 'END'
 GM is 1.95 m, and she rolls in 24 s. Her righting curve ends at 40.0 degrees.
 Waves of 6 m and 13 s come from 0 degrees.
@@ -120,9 +104,9 @@ course  3 kn
 END
 
 # The sheerest takes no longer.
-write_study 'damping linear=0.025 quadratic=0.25' "$curve" 'righting tilt=40.0001 lever=-0.1' \
-  "$gale" "$swell" "$cargo" 'limits tilt=20' 'chart speeds=12,15 course_step=90' \
-  'trials count=1000 minutes=30'
+write_study 'speeds=12,15 course_step=90' 'count=1000 minutes=30'
+add_after "$gale" "$swell"
+add_after "$last_point" 'righting tilt=40.0001 lever=-0.1'
 prints --csv << 'END'
 knots,course,grade,trials,failures,over_limits,turn,turn_grade,turn_crosses_failures,tilt,kn_on_top-tier
 12,0,rough,1000,0,2,90,calm,false,31.574,81.434
@@ -136,9 +120,11 @@ knots,course,grade,trials,failures,over_limits,turn,turn_grade,turn_crosses_fail
 END
 
 # A drop in just half a degree is part of the curve, so she can start on it.
-write_study 'damping linear=0.999' "$curve" 'righting tilt=40.5 lever=0' \
-  'waves height=0 period=13 from=0' 'limits tilt=20' 'chart speeds=3 course_step=180' \
-  'trials count=2 minutes=1 start_tilt=40.2'
+write_study 'speeds=3 course_step=180' 'count=2 minutes=1 start_tilt=40.2'
+change 'linear=0.025 quadratic=0.25' linear=0.999
+change height=6 height=0
+add_after "$last_point" 'righting tilt=40.5 lever=0'
+remove_cargo
 prints --csv << 'END'
 knots,course,grade,trials,failures,over_limits,turn,turn_grade,turn_crosses_failures,tilt
 3,0,rough,2,0,2,,,,40.200

@@ -1,36 +1,12 @@
 #!/bin/sh
 # Runs the built program, $PROGRAM, on the owner's own studies with lists.
 set -eu
-
-# Charts the file `study` with any options given, and compares that with standard input.
-prints() {
-  "$PROGRAM" "$@" study > printed
-  diff - printed
-}
-
-# The study is on standard input, and its message must have these words.
-is_refused() {
-  code=0
-  "$PROGRAM" > printed 2> message || code=$?
-  [ "$code" = 1 ]
-  [ ! -s printed ]
-  grep -q "$1" message
-}
+. "$(dirname "$0")/helpers.sh"
 
 # The best guess alone would call three of these rough courses calm.
-cat > study << 'END'
-ship length=262 beam=40 draught=12.3 roll_period=24,22 gm_change=0.5
-damping linear=0.025 quadratic=0.25
-righting tilt=10 lever=0.34
-righting tilt=20 lever=0.84
-righting tilt=30 lever=1.26
-righting tilt=40 lever=1.15
-waves height=6 period=13,12 from=0
-cargo name=top-tier tonnes=12 height=24 offset=18 limit=55
-limits tilt=20
-chart speeds=6,12 course_step=45
-trials count=4 minutes=20
-END
+write_study 'speeds=6,12 course_step=45' 'count=4 minutes=20'
+change roll_period=24 roll_period=24,22
+change period=13 period=13,12
 prints --csv << 'END'
 knots,course,grade,trials,failures,over_limits,turn,turn_grade,turn_crosses_failures,tilt,kn_on_top-tier,best_guess,variants_not_calm
 6,0,failing,16,8,2,90,calm,false,,,failing,3
@@ -52,20 +28,9 @@ knots,course,grade,trials,failures,over_limits,turn,turn_grade,turn_crosses_fail
 END
 
 # The whole chart, with lists in a second waves line.
-cat > study << 'END'
-ship length=262 beam=40 draught=12.3 roll_period=24,22.0,26 gm_change=0.5
-damping linear=0.025 quadratic=0.25
-righting tilt=10 lever=0.34
-righting tilt=20 lever=0.84
-righting tilt=30 lever=1.26
-righting tilt=40 lever=1.15
-waves height=6 period=13 from=0
-waves from=270,330 period=17 height=3,5 spread=10
-cargo name=top-tier tonnes=12 height=24 offset=18 limit=55
-limits tilt=20
-chart speeds=3,12,21 course_step=45
-trials count=8 minutes=20
-END
+write_study 'speeds=3,12,21 course_step=45' 'count=8 minutes=20'
+change roll_period=24 roll_period=24,22.0,26
+add_after "$gale" 'waves from=270,330 period=17 height=3,5 spread=10'
 prints << 'END'
 GM is 1.95 m, and she rolls in 24 or 22 or 26 s. Her righting curve ends at 40.0 degrees.
 Waves of 6 m and 13 s come from 0 degrees.
@@ -169,18 +134,10 @@ Calm speeds and courses, if one value were known
 END
 
 # There are more trains than are held at once.
-cat > study << 'END'
-ship length=262 beam=40 draught=12.3 roll_period=24 gm_change=0,0.5
-damping quadratic=0.25,0 linear=0.025,0.05
-righting tilt=10 lever=0.34
-righting tilt=20 lever=0.84
-righting tilt=30 lever=1.26
-righting tilt=40 lever=1.15
-waves height=6 period=13 from=0
-limits tilt=20
-chart speeds=3 course_step=90
-trials count=300 minutes=10
-END
+write_study 'speeds=3 course_step=90' 'count=300 minutes=10'
+change gm_change=0.5 gm_change=0,0.5
+change 'linear=0.025 quadratic=0.25' 'quadratic=0.25,0 linear=0.025,0.05'
+remove_cargo
 prints --csv << 'END'
 knots,course,grade,trials,failures,over_limits,turn,turn_grade,turn_crosses_failures,tilt,best_guess,variants_not_calm
 3,0,failing,2400,309,195,90,rough,false,,calm,4
@@ -190,18 +147,10 @@ knots,course,grade,trials,failures,over_limits,turn,turn_grade,turn_crosses_fail
 END
 
 # Exactly 1,000 variants are allowed.
-cat > study << 'END'
-ship length=262 beam=40 draught=12.3 roll_period=20,21,22,23,24,25,26,27,28,29 gm_change=0.5
-damping linear=0.025 quadratic=0.25
-righting tilt=10 lever=0.34
-righting tilt=20 lever=0.84
-righting tilt=30 lever=1.26
-righting tilt=40 lever=1.15
-waves height=0 period=8,9,10,11,12,13,14,15,16,17 from=0,10,20,30,40,50,60,70,80,90
-limits tilt=20
-chart speeds=0 course_step=180
-trials count=2 minutes=0.5 start_tilt=5
-END
+write_study 'speeds=0 course_step=180' 'count=2 minutes=0.5 start_tilt=5'
+change roll_period=24 "roll_period=$(seq -s, 20 29)"
+change "$gale" "waves height=0 period=$(seq -s, 8 17) from=$(seq -s, 0 10 90)"
+remove_cargo
 prints --csv << 'END'
 knots,course,grade,trials,failures,over_limits,turn,turn_grade,turn_crosses_failures,tilt,best_guess,variants_not_calm
 0,0,calm,2000,0,0,,,,5.000,calm,0
@@ -209,61 +158,22 @@ knots,course,grade,trials,failures,over_limits,turn,turn_grade,turn_crosses_fail
 END
 
 # 1,001 aren't.
-is_refused variants << 'END'
-ship length=262 beam=40 draught=12.3 roll_period=20,21,22,23,24,25,26 gm_change=0.5
-damping linear=0.025 quadratic=0.25
-righting tilt=10 lever=0.34
-righting tilt=20 lever=0.84
-righting tilt=30 lever=1.26
-righting tilt=40 lever=1.15
-waves height=0 period=8,9,10,11,12,13,14,15,16,17,18 from=0,10,20,30,40,50,60,70,80,90,100,110,120
-cargo name=top-tier tonnes=12 height=24 offset=18 limit=55
-limits tilt=20
-chart speeds=6,12 course_step=60
-trials count=1 minutes=0.5
-END
+write_study 'speeds=6,12 course_step=60' 'count=1 minutes=0.5'
+change roll_period=24 "roll_period=$(seq -s, 20 26)"
+change "$gale" "waves height=0 period=$(seq -s, 8 18) from=$(seq -s, 0 10 120)"
+is_refused 1 variants
 
 # 24 and 24.0 are the same number.
-is_refused 'line 1: .*twice' << 'END'
-ship length=262 beam=40 draught=12.3 roll_period=24,22,24.0 gm_change=0.5
-damping linear=0.025 quadratic=0.25
-righting tilt=10 lever=0.34
-righting tilt=20 lever=0.84
-righting tilt=30 lever=1.26
-righting tilt=40 lever=1.15
-waves height=6 period=13 from=0
-cargo name=top-tier tonnes=12 height=24 offset=18 limit=55
-limits tilt=20
-chart speeds=6,12 course_step=60
-trials count=4 minutes=15
-END
+write_study 'speeds=6,12 course_step=60' 'count=4 minutes=15'
+change roll_period=24 roll_period=24,22,24.0
+is_refused 1 'line 1: .*twice'
 
 # Only the last variant's waves would break.
-is_refused break << 'END'
-ship length=262 beam=40 draught=12.3 roll_period=24 gm_change=0.5
-damping linear=0.025 quadratic=0.25
-righting tilt=10 lever=0.34
-righting tilt=20 lever=0.84
-righting tilt=30 lever=1.26
-righting tilt=40 lever=1.15
-waves height=3,9 period=13,6 from=0
-cargo name=top-tier tonnes=12 height=24 offset=18 limit=55
-limits tilt=20
-chart speeds=6,12 course_step=60
-trials count=4 minutes=15
-END
+write_study 'speeds=6,12 course_step=60' 'count=4 minutes=15'
+change 'height=6 period=13' 'height=3,9 period=13,6'
+is_refused 1 break
 
 # A cargo's height can't have a list.
-is_refused height << 'END'
-ship length=262 beam=40 draught=12.3 roll_period=24 gm_change=0.5
-damping linear=0.025 quadratic=0.25
-righting tilt=10 lever=0.34
-righting tilt=20 lever=0.84
-righting tilt=30 lever=1.26
-righting tilt=40 lever=1.15
-waves height=6 period=13 from=0
-cargo name=top-tier tonnes=12 height=24,20 limit=55
-limits tilt=20
-chart speeds=6,12 course_step=60
-trials count=4 minutes=15
-END
+write_study 'speeds=6,12 course_step=60' 'count=4 minutes=15'
+change 'height=24 offset=18' height=24,20
+is_refused 1 height

@@ -1,7 +1,9 @@
 #!/bin/sh
 # Checks the sample with lists against the built program's own charts of each variant alone.
 set -eu
-study="$(dirname "$0")/../studies/rough-numbers.txt"
+. "$(dirname "$0")/helpers.sh"
+
+study="$studies/rough-numbers.txt"
 
 # Each row gets its variant's values in front. The best guess comes first.
 for roll in 24 22 26; do
