@@ -230,3 +230,22 @@ is_refused 2 empty --cargo top,,top-tier
 
 change limit=900 'limit=900 colour=grey'
 is_refused 1 colour --cargo top-tier
+
+# An unknown name is reported before a trial that's too long.
+write_study speeds=12 minutes=1000000
+change "$cargo" 'cargo name=top tonnes=12 height=24 limit=55'
+is_refused 2 hold --cargo hold
+
+# A comment may begin inside a name, a name may begin with a dash, and --cargo may be given twice.
+# The mast isn't shown, but still makes two courses rough.
+write_study 'speeds=12 course_step=90' 'count=3 minutes=3'
+change "$cargo" 'cargo tonnes=12 height=24 limit=55 name=bay#3 offset=18'
+add_after offset=18 'cargo name=mast tonnes=2 height=30 limit=2' \
+  'cargo name=-aft tonnes=50 height=2 offset=4 limit=900'
+prints --csv --cargo -aft --cargo bay << 'END'
+knots,course,grade,trials,failures,over_limits,turn,turn_grade,turn_crosses_failures,tilt,kn_on_bay,kn_on_-aft
+12,0,calm,3,0,0,,,,1.263,4.248,14.981
+12,90,rough,3,0,2,90,calm,false,2.752,15.221,55.493
+12,180,calm,3,0,0,,,,1.404,4.026,14.441
+12,270,rough,3,0,3,90,calm,false,2.746,14.192,51.962
+END

@@ -130,3 +130,23 @@ knots,course,grade,trials,failures,over_limits,turn,turn_grade,turn_crosses_fail
 3,0,rough,2,0,2,,,,40.200
 3,180,rough,2,0,2,,,,40.200
 END
+
+# A start that's just at the limit isn't under it, even in still water.
+write_study 'speeds=0 course_step=180' 'count=2 minutes=1 start_tilt=10'
+change height=6 height=0
+change 'limits tilt=20' 'limits tilt=10'
+remove_cargo
+prints --csv << 'END'
+knots,course,grade,trials,failures,over_limits,turn,turn_grade,turn_crosses_failures,tilt
+0,0,rough,2,0,2,,,,10.000
+0,180,rough,2,0,2,,,,10.000
+END
+
+# A trial that would take too many steps is a mistake in the study.
+write_study speeds=12 minutes=1000000
+change "$cargo" 'cargo name=top tonnes=12 height=24 limit=55'
+is_refused 1 steps
+
+# A file that isn't there is refused, even with a good study on standard input.
+change minutes=1000000 minutes=1
+is_refused 2 missing.txt missing.txt
