@@ -9,11 +9,12 @@ import ./lanes { Trial }
 import ./ledger { Entry, sums_up, times_counted }
 import ./outcome { Outcome, worst_of_both }
 import ./rows
-import ./screen { Course, Verdict }
+import ./screen
 import ./sea { Train }
 import ./ship { Run }
 import ./study { Study }
 import ./tally { Grade, Tally, stays_under }
+import ./verdict { Course, Verdict, bears_out }
 
 // No more than these are in memory at once.
 const trains_at_once = 256
@@ -186,15 +187,7 @@ spec fn is_verdict(
   opaque
 
   wave_rows(study.ship, train) returns _
-    and screen.bears_out(
-      evidence,
-      verdict,
-      study,
-      wave_rows(study.ship, train),
-      knots,
-      run,
-      degrees,
-    )
+    and bears_out(evidence, verdict, study, wave_rows(study.ship, train), knots, run, degrees)
 }
 
 // One trial of the whole chart.

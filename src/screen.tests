@@ -1,4 +1,5 @@
 import ./encounter { wave_rows }
+import ./outcome { Peaks }
 import ./samples { box_ship, curve_of, sea_for, small_study }
 import ./tally { Limits }
 
