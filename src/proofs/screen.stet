@@ -1,238 +1,11 @@
-// What a Watch keeps true from one block to the next, and a Sieve from one trial to the next.
+// What a Sieve keeps true from one trial to the next.
 part of screen
-
-spec fn Watch.track(self, k: Int) -> Track { Track { blocks: @blocks, lane: k } }
-
-spec fn Watch.limits(self) -> List<F32> { @gauges.map(gauge => gauge.limit) }
-
-spec fn Watch.is_set_like(self, other: Watch) -> Bool {
-  @gauges.size == other.gauges.size
-    and identical(@limits(), other.limits())
-    and every i, gauge in @gauges { identical(gauge.first_floor, other.gauges[i].first_floor) }
-}
-
-// The blocks go up to `step`. Only the first `noted` gauges have taken in the last of them.
-spec fn Watch.is_true(self, step: Int, noted: Int) -> Bool {
-  (every block in @blocks { 0 <= block.last_step() <= step })
-    and every k in 0..lanes { @is_true_of(k, step, noted) }
-}
-
-spec fn Watch.is_true_of(self, k: Int, step: Int, noted: Int) -> Bool {
-  opaque
-
-  require 0 <= k < lanes
-
-  @has_true_state(k, step) and every i in 0..@gauges.size { @has_true_gauge(i, k, step, i < noted) }
-}
-
-spec fn Watch.has_true_state(self, k: Int, step: Int) -> Bool {
-  require 0 <= k < lanes
-
-  (@out[k] == 0.0) == (@states[k] == :rolling)
-    and @near_limit[k] <= step
-    and (@states[k] != :failed or @track(k).has_failed())
-    and (@states[k] != :rolling
-      or ((every block in @blocks { block.is_short_of_end(k) })
-        and (@over[k] == 0.0
-          or (@over[k] == never_reached and @track(k).is_over_by(@near_limit[k], @limits())))))
-}
-
-spec fn Watch.has_true_gauge(self, i: Int, k: Int, step: Int, is_read: Bool) -> Bool {
-  opaque
-
-  require 0 <= k < lanes, 0 <= i < @gauges.size
-
-  gauge = @gauges[i]
-  gauge.last_step[k] <= step
-    and not gauge.highest[k].is_nan()
-    and (identical(gauge.floor[k], gauge.first_floor[k])
-      or (gauge.floor[k] > gauge.first_floor[k] and @track(k).attains(i, gauge.floor[k])))
-    and (@states[k] != :rolling
-      or (gauge.has_safe_alarm(k, @over[k]) and every b, block in @blocks {
-        (b == @blocks.size - 1 and not is_read)
-          or gauge.has_noted(k, block.band(i, k), block.last_step(), @over[k], @near_limit[k])
-      }))
-}
-
-// Whatever is under the alarm is under the floor, and under the limit if that still matters.
-spec fn Gauge.has_safe_alarm(self, k: Int, over: F32) -> Bool {
-  require 0 <= k < lanes
-
-  not (@alarm[k] > @floor[k])
-    and (over > 0.0 or @alarm[k] <= @limit or not (@alarm[k] > -never_reached))
-}
-
-spec fn Gauge.has_noted(self, k: Int, band: Band, step: Int, over: F32, near_limit: Int) -> Bool {
-  require 0 <= k < lanes
-
-  (over > 0.0 or step <= near_limit or band.is_under(@limit))
-    and (not band.may_reach(@floor[k]) or (band.high <= @highest[k] and step <= @last_step[k]))
-}
-
-// Lane `k` of one gauge has taken in a band.
-spec fn Watch.has_recorded(
-  self,
-  before: Watch,
-  index: Int,
-  k: Int,
-  low: F32,
-  high: F32,
-  step: Int,
-) -> Bool {
-  require 0 <= k < lanes, 0 <= index < @gauges.size, index < before.gauges.size
-
-  (gauge, was) = (@gauges[index], before.gauges[index])
-  is_rolling = @out[k] == 0.0
-  gauge.last_step[k] == (if is_rolling and high >= was.floor[k] { step } else { was.last_step[k] })
-    and identical(
-      gauge.highest[k],
-      if is_rolling and high > was.highest[k] { high } else { was.highest[k] },
-    )
-    and identical(
-      gauge.floor[k],
-      if is_rolling and low > was.floor[k] { low } else { was.floor[k] },
-    )
-    and identical(
-      @over[k],
-      if is_rolling and low > was.limit { never_reached } else { before.over[k] },
-    )
-    and @near_limit[k]
-      == if is_rolling and before.over[k] == 0.0 and (low > was.limit or not (high < was.limit)) {
-        step
-      } else {
-        before.near_limit[k]
-      }
-}
-
-spec fn Watch.differs_in_one_gauge(self, before: Watch, index: Int) -> Bool {
-  0 <= index < @gauges.size
-    and @is_set_like(before)
-    and identical(@blocks, before.blocks)
-    and @states == before.states
-    and identical(@out, before.out)
-    and identical(@gauges[index].alarm, before.gauges[index].alarm)
-    and identical(@gauges[index].limit, before.gauges[index].limit)
-    and every i, gauge in @gauges { i == index or identical(gauge, before.gauges[i]) }
-}
-
-spec fn Watch.is_at(self, block: Block, step: Int) -> Bool {
-  @blocks.size > 0 and identical(@blocks[@blocks.size - 1], block) and block.last_step() == step
-}
-
-proof fn recording_keeps_truth(before: Watch, after: Watch, block: Block, index: Int, step: Int) {
-  require before.is_true(step, index),
-    before.is_at(block, step),
-    after.differs_in_one_gauge(before, index)
-  require every k in 0..lanes {
-    after.has_recorded(before, index, k, block.band(index, k).low, block.band(index, k).high, step)
-  }
-
-  claim after.is_true(step, index + 1)
-
-  prove every k in 0..lanes { after.is_true_of(k, step, index + 1) } by {
-    prove before.is_true_of(k, step, index)
-    prove after.has_recorded(
-      before,
-      index,
-      k,
-      block.band(index, k).low,
-      block.band(index, k).high,
-      step,
-    )
-    prove identical(after.limits()[index], before.gauges[index].limit)
-    prove after.has_true_state(k, step)
-    prove every i in 0..after.gauges.size { after.has_true_gauge(i, k, step, i < index + 1) } by {
-      prove before.has_true_gauge(i, k, step, i < index)
-      cases i == index
-    }
-  }
-}
-
-// A gauge whose alarm isn't raised has nothing to note.
-proof fn quiet_keeps_truth(watch: Watch, block: Block, index: Int, step: Int) {
-  require watch.is_true(step, index), watch.is_at(block, step), 0 <= index < watch.gauges.size
-  require every k in 0..lanes { block.band(index, k).is_under(watch.gauges[index].alarm[k]) }
-
-  claim watch.is_true(step, index + 1)
-}
-
-spec fn Watch.has_retired(self, before: Watch, block: Block, k: Int) -> Bool {
-  require 0 <= k < lanes
-
-  (@out[k] == 0.0) == (@states[k] == :rolling)
-    and (@states[k] != :rolling or (before.states[k] == :rolling and block.is_short_of_end(k)))
-    and (@states[k] != :failed or before.states[k] == :failed or block.is_past_end(k))
-}
-
-proof fn retiring_keeps_truth(before: Watch, after: Watch, block: Block, step: Int) {
-  require before.is_true(step, before.gauges.size), 0 <= step <= block.last_step()
-  require identical(after.blocks, before.blocks + [block]), identical(after.gauges, before.gauges)
-  require identical(after.over, before.over), after.near_limit == before.near_limit
-  require every k in 0..lanes { after.has_retired(before, block, k) }
-
-  claim after.is_true(block.last_step(), 0)
-
-  prove every k in 0..lanes { after.is_true_of(k, block.last_step(), 0) }
-}
-
-spec fn are_prepared(prepared: [Instant], instants: [Instant]) -> Bool {
-  prepared.size == instants.size and every i, now in instants {
-    every k in 0..lanes {
-      identical(prepared[i].lean[k], F32(gravity) * sine(now.lean[k]))
-        and identical(prepared[i].rate[k], now.rate[k] * now.rate[k])
-        and identical(prepared[i].acceleration[k], now.acceleration[k])
-    }
-  }
-}
-
-// It has followed its trials to the end of their run, or until none was rolling.
-spec fn Watch.is_done(self, run: Run) -> Bool {
-  @is_true(run.steps, @gauges.size) and (span(@blocks, run.steps + 1) or not @states.has(:rolling))
-}
-
-spec fn Gauge.is_reset(self, was: Gauge, out: Row, over: Row) -> Bool {
-  identical(self, Gauge { ..was, alarm: @alarm })
-    and every k in 0..lanes { out[k] != 0.0 or @has_safe_alarm(k, over[k]) }
-}
-
-proof fn resetting_keeps_truth(before: Watch, after: Watch, step: Int) {
-  require before.is_true(step, before.gauges.size),
-    identical(after, Watch { ..before, gauges: after.gauges })
-  require after.gauges.size == before.gauges.size
-  require every i, gauge in after.gauges { gauge.is_reset(before.gauges[i], after.out, after.over) }
-
-  claim after.is_true(step, after.gauges.size) and after.is_set_like(before)
-
-  prove identical(after.limits(), before.limits())
-}
-
-proof fn stays_true(watch: Watch, step: Int, later: Int) {
-  require watch.is_true(step, watch.gauges.size), step <= later
-
-  claim watch.is_true(later, watch.gauges.size)
-}
 
 spec fn are_labelled(evidence: [Evidence], trains: [List<WaveRow>], headings: [Heading]) -> Bool {
   headings.size > 0 and every n, seen in evidence {
     identical(trains.get(n / headings.size), seen.waves)
       and identical(headings[n % headings.size], seen.heading)
   }
-}
-
-// Floors only rise.
-spec fn Watch.began_under(self, k: Int, floors: [F32]) -> Bool {
-  0 <= k < lanes and floors.size == @gauges.size and every i, gauge in @gauges {
-    identical(gauge.first_floor[k], floors[i]) or gauge.first_floor[k] < floors[i]
-  }
-}
-
-spec fn Finding.is_shown_by(self, track: Track, limits: [F32], run: Run) -> Bool {
-  track.is_settled_by(@last_step, limits, run.steps)
-    and if @grade is some(grade) { track.shows(grade, limits, run.steps) } else { true }
-}
-
-spec fn Finding.skips_nothing(self, run: Run) -> Bool {
-  @last_step == run.steps and (@grade is none or @grade == :failing)
 }
 
 spec fn Contender.covers(self, track: Track, floor: F32) -> Bool {
@@ -275,16 +48,16 @@ spec fn Sieve.is_true_of(self, n: Int, study: Study, run: Run) -> Bool {
     })
 }
 
-spec fn Watch.gave(self, contender: Contender, k: Int, trial: Int) -> Bool {
+spec fn gave(watch: Watch, contender: Contender, k: Int, trial: Int) -> Bool {
   0 <= k < lanes
     and contender.trial == trial
-    and contender.gauge < @gauges.size
-    and identical(contender.highest, @gauges[contender.gauge].highest[k])
-    and contender.last_step == @gauges[contender.gauge].last_step[k]
+    and contender.gauge < watch.gauges.size
+    and identical(contender.highest, watch.gauges[contender.gauge].highest[k])
+    and contender.last_step == watch.gauges[contender.gauge].last_step[k]
 }
 
-spec fn Watch.has_added(
-  self,
+spec fn has_added(
+  watch: Watch,
   contenders: [Contender],
   before: [Contender],
   k: Int,
@@ -292,11 +65,11 @@ spec fn Watch.has_added(
 ) -> Bool {
   before.size <= contenders.size
     and identical(contenders[..before.size], before)
-    and every i in before.size..contenders.size { @gave(contenders[i], k, trial) }
+    and every i in before.size..contenders.size { gave(watch, contenders[i], k, trial) }
 }
 
-spec fn Watch.has_raised(
-  self,
+spec fn has_raised(
+  watch: Watch,
   floor: F32,
   was: F32,
   contenders: [Contender],
@@ -305,13 +78,16 @@ spec fn Watch.has_raised(
   trial: Int,
 ) -> Bool {
   0 <= k < lanes
-    and 0 <= i < @gauges.size
+    and 0 <= i < watch.gauges.size
     and identical(
       floor,
-      larger(if @states[k] == :failed { never_reached } else { @gauges[i].floor[k] }, was),
+      larger(
+        if watch.states[k] == :failed { never_reached } else { watch.gauges[i].floor[k] },
+        was,
+      ),
     )
-    and (not (@gauges[i].highest[k] >= floor)
-      or any contender in contenders { contender.gauge == i and @gave(contender, k, trial) })
+    and (not (watch.gauges[i].highest[k] >= floor)
+      or any contender in contenders { contender.gauge == i and gave(watch, contender, k, trial) })
 }
 
 spec fn Sieve.has_noted(self, before: Sieve, watch: Watch, k: Int, run: Run) -> Bool {
@@ -323,12 +99,12 @@ spec fn Sieve.has_noted(self, before: Sieve, watch: Watch, k: Int, run: Run) -> 
     and @findings[..trial] == before.findings
     and @findings[trial].is_shown_by(watch.track(k), watch.limits(), run)
     and (watch.states.get(k) == :rolling or @findings[trial].skips_nothing(run))
-    and watch.has_added(@contenders, before.contenders, k, trial)
+    and has_added(watch, @contenders, before.contenders, k, trial)
     and @floors.size == before.floors.size
     and @floors[course].size == before.floors[course].size
     and (every i, floors in @floors { i == course or identical(floors, before.floors[i]) })
     and every i, floor in @floors[course] {
-      watch.has_raised(floor, before.floors[course][i], @contenders, i, k, trial)
+      has_raised(watch, floor, before.floors[course][i], @contenders, i, k, trial)
     }
 }
 
@@ -358,7 +134,7 @@ proof fn starts_contended(
   run: Run,
 ) {
   require watch.is_done(run),
-    watch.has_raised(floor, was, contenders, i, k, trial),
+    has_raised(watch, floor, was, contenders, i, k, trial),
     watch.states[k] == :rolling
   require not watch.gauges[i].floor[k].is_nan() or was.is_nan()
 
@@ -443,21 +219,21 @@ proof fn noting_keeps_trial(
 }
 
 // It's what was found, unless a contender has put it in doubt, or made it longer.
-spec fn Finding.allows_for(
-  self,
+spec fn allows_for(
+  finding: Finding,
   contenders: [Contender],
   was: Finding,
   trial: Int,
   floors: [F32],
 ) -> Bool {
-  (self == was or (@grade is none and @last_step >= was.last_step))
-    and (@last_step == was.last_step
-      or any contender in contenders { contender.last_step == @last_step })
+  (finding == was or (finding.grade is none and finding.last_step >= was.last_step))
+    and (finding.last_step == was.last_step
+      or any contender in contenders { contender.last_step == finding.last_step })
     and every contender in contenders {
       if contender.trial == trial
           and floors.get(contender.gauge) is some(floor)
           and contender.highest >= floor {
-        @grade is none and @last_step >= contender.last_step
+        finding.grade is none and finding.last_step >= contender.last_step
       }
     }
 }
@@ -491,7 +267,13 @@ proof fn doubting_is_enough(
   run: Run,
 ) {
   require sieve.is_true(study, courses, run), 0 <= n < sieve.findings.size
-  require finding.allows_for(sieve.contenders, sieve.findings[n], n, sieve.floors[n % courses.size])
+  require allows_for(
+    finding,
+    sieve.contenders,
+    sieve.findings[n],
+    n,
+    sieve.floors[n % courses.size],
+  )
 
   claim sieve.bears_out(n, finding.verdict(), n % courses.size, study, run)
 

@@ -1,0 +1,387 @@
+// Follows one batch of sketches, with a trial in each lane, and notes what each has shown of its
+// grade and its peaks.
+part proofs/watch
+
+import math { pi }
+import ./evidence { Band, Block, Track, peak_load, span }
+import ./hull { Hull, Place, Water }
+import ./rows { Row, any_lane, lanes, larger, sine, zeros }
+import ./sea { gravity }
+import ./ship { Run }
+import ./sketch { Extremes, Instant, Sketch }
+import ./surface { Passage, Surface, Window, max_block_steps }
+import ./tally { Grade }
+import ./verdict { Verdict, never_reached }
+
+// The error estimate only holds while it's small. Past this share of her tilt, a sketch is lost.
+const most_error: F32 = 0.1
+
+// The grade is none if it's in doubt. Rolling up to `last_step` would show what it is.
+pub data Finding { grade: Grade?, last_step: Size }
+
+pub fn Finding.verdict(self) -> Verdict {
+  if @grade is some(grade) { :sure(grade) } else { :doubtful(@last_step) }
+}
+
+// Watches the tilt, or one cargo's load.
+pub data Gauge {
+  limit: F32,
+  floor: Row = zeros,  // the course's worst peak is surely this high
+  first_floor: ProofOnly<Row>,
+  alarm: Row = [-never_reached; lanes],  // anything below this changes nothing
+  highest: Row = [-1.0; lanes],          // the most that this trial may have reached
+  last_step: [i32; lanes] = [0; lanes],  // when it may last have reached the floor
+}
+
+fn Gauge.new(limit: F32, floor: Row) -> Gauge {
+  Gauge { limit, floor, first_floor: proof_only(floor) }
+}
+
+pub type State = rolling | failed | lost | spare
+
+pub data Watch {
+  gauges: List<Gauge>,
+  states: [State; lanes],
+  out: Row,                                // infinite if the lane isn't rolling, and otherwise 0
+  over: Row = zeros,                       // infinite once it's surely reached a limit
+  near_limit: [i32; lanes] = [-1; lanes],  // the last step up to then that may have reached one
+  peak_tilt: Row = zeros,
+  blocks: ProofOnly<List<Block>> = proof_only([]),
+}
+
+// Lane `k` is for trial `first + k`, and starts from its course's floors.
+pub fn Watch.new(limits: [F32], floors: [List<F32>], first: Size, used: Size) -> Watch {
+  require used <= lanes, floors.size > 0, every course in floors { course.size == limits.size }
+
+  claim result.is_true(0, limits.size)
+    and result.blocks.size == 0
+    and identical(result.limits(), limits)
+  claim every i, gauge in result.gauges {
+    every k in 0..used {
+      identical(gauge.first_floor[k], floors[(first + k) % floors.size][i])
+    }
+  }
+
+  var states = [State.rolling; lanes], out = zeros
+  states[used..].fill(:spare)
+  out[used..].fill(never_reached)
+  var gauges = List<Gauge>()
+  for i, limit in limits {
+    invariant gauges.size == i and every j, gauge in gauges {
+      identical(gauge, Gauge.new(limits[j], gauge.floor)) and every k in 0..used {
+        identical(gauge.floor[k], floors[(first + k) % floors.size][j])
+      }
+    }
+
+    var floor = zeros
+    for k in 0..used { floor[k] = floors[(first + k) % floors.size][i] }
+    gauges.push(Gauge.new(limit, floor))
+  }
+
+  Watch { gauges, states, out }
+}
+
+pub fn Watch.finding(self, k: Size, run: Run) -> Finding {
+  require k < lanes
+  proved require @is_done(run)
+
+  claim if result.grade is some(grade) { @track(k).shows(grade, @limits(), run.steps) }
+  claim @track(k).is_settled_by(result.last_step, @limits(), run.steps)
+
+  prove @is_true_of(k, run.steps, @gauges.size)
+  prove @has_true_state(k, run.steps)
+  last_step = Int(max(@near_limit[k], 0))
+  match @states[k] {
+    :failed => Finding { grade: :failing, last_step: run.steps }
+    :lost | :spare => Finding { grade: none, last_step: run.steps }
+    :rolling if @over[k] > 0.0 => Finding { grade: :rough, last_step }
+    :rolling if @near_limit[k] >= 0 => Finding { grade: none, last_step }
+    :rolling => Finding { grade: :calm, last_step }
+  }
+}
+
+// This isn't a `simd fn`, so that each stage is compiled by itself, for the widest vectors it can
+// use.
+pub fn Watch.follow(
+  edit self,
+  hull: Hull,
+  window: Window,
+  edit surface: Surface,
+  passages: [Passage],
+  run: Run,
+) {
+  proved require @is_true(0, @gauges.size), @blocks.size == 0
+  require @gauges.size == hull.places.size + 1
+
+  claim @is_done(run) and @is_set_like(old self)
+
+  var water = [Water {}; 2 * max_block_steps + 1], instants = [Instant {}; max_block_steps]
+  size = surface.block_steps()
+  surface.read_block(window, passages, 0, edit water)
+  var sketch =
+    Sketch.new(hull, F32(run.start_tilt.to_radians()), F32(run.step_seconds()), surface.accuracy)
+  var first: Size = 0
+  while first <= run.steps {
+    invariant first <= run.steps + 1 and span(@blocks, first)
+    invariant @is_true(max(first - 1, 0), @gauges.size) and @is_set_like(old self)
+
+    if first > 0 {
+      surface.read_block(window, passages, first / size, edit water)
+    }
+
+    count = min(size, run.steps + 1 - first)
+    (extremes, margins) = sketch.advance(hull, water, edit instants[..count])
+    spec before = self
+    @raise_peak_tilt(extremes)
+    spec block = Block {
+      first_step: first,
+      instants: instants[..count],
+      extremes,
+      margins,
+      hull,
+      is_trusted: range_list(0, lanes).map(k => @states[k] == :rolling and @is_close(margins, k)),
+    }
+
+    prove every k in 0..lanes { (@out[k] == 0.0) == (@states[k] == :rolling) } by {
+      prove before.is_true_of(k, max(first - 1, 0), @gauges.size)
+    }
+
+    @blocks = proof_only(@blocks + [block])
+    @retire_lanes(hull, extremes, margins, edit sketch, proof_only(block))
+    proof retiring_keeps_truth(before, self, block, max(first - 1, 0))
+    @read_gauges(
+      hull,
+      extremes,
+      margins,
+      edit instants[..count],
+      i32(first + count - 1),
+      proof_only(block),
+    )
+    first += count
+    if not @states.has(:rolling) { break }
+  }
+
+  proof stays_true(self, max(first - 1, 0), run.steps)
+}
+
+simd fn Watch.raise_peak_tilt(edit self, extremes: Extremes) {
+  for k in 0..lanes { @peak_tilt[k] = larger(@peak_tilt[k], extremes.tilt[k]) }
+}
+
+// Stops watching the trials that have failed, may have failed, or have strayed too far.
+simd fn Watch.retire_lanes(
+  edit self,
+  hull: Hull,
+  extremes: Extremes,
+  margins: Extremes,
+  edit sketch: Sketch,
+  block: ProofOnly<Block>,
+) {
+  proved require identical((block.hull, block.extremes, block.margins), (hull, extremes, margins))
+  proved require every k in 0..lanes {
+    block.is_trusted.get(k) == (@states[k] == :rolling and @is_close(margins, k))
+      and (@out[k] == 0.0) == (@states[k] == :rolling)
+  }
+
+  claim every k in 0..lanes { @has_retired(old self, block, k) }
+
+  prove every k in 0..lanes {
+    identical(block.band(0, k).high, extremes.tilt[k] + margins.tilt[k])
+      and identical(block.band(0, k).low, extremes.tilt[k] - margins.tilt[k])
+  }
+
+  if not any_lane(k => not (@is_close(margins, k) & is_upright(hull, extremes, margins, k))) {
+    return
+  }
+
+  for k in 0..lanes {
+    invariant every j in 0..k { @has_retired(old self, block, j) }
+    invariant every j in k..lanes {
+      @states[j] == (old @states)[j]
+        and identical(@out[j], (old @out)[j])
+        and identical(@peak_tilt[j], (old @peak_tilt)[j])
+    }
+
+    is_close = @is_close(margins, k)
+    if is_close and is_upright(hull, extremes, margins, k) { continue }
+    has_failed = is_close and extremes.tilt[k] - margins.tilt[k] > hull.end
+    if @states[k] is :rolling {
+      @states[k] = if has_failed { :failed } else { :lost }
+    }
+
+    (@out[k], @peak_tilt[k]) = (never_reached, hull.end)
+    sketch.rest(k)
+  }
+}
+
+// This is false if her numbers have overflowed, since the margin then has too.
+inline fn Watch.is_close(self, margins: Extremes, k: Size) -> Bool {
+  margins.tilt[k] - most_error * @peak_tilt[k] <= 0.0
+}
+
+// The lanes' sine is only a sine for half a turn.
+inline fn is_upright(hull: Hull, extremes: Extremes, margins: Extremes, k: Size) -> Bool {
+  (extremes.tilt[k] + margins.tilt[k] < hull.end) & (extremes.lean[k] < F32(pi))
+}
+
+simd fn Watch.read_gauges(
+  edit self,
+  hull: Hull,
+  extremes: Extremes,
+  margins: Extremes,
+  edit instants: [Instant],
+  step: i32,
+  block: ProofOnly<Block>,
+) {
+  proved require identical((block.hull, block.extremes, block.margins), (hull, extremes, margins))
+  proved require identical(block.instants, instants), @gauges.size == hull.places.size + 1
+  proved require @is_at(block, step), @is_true(step, 0)
+
+  claim @is_true(step, @gauges.size) and @is_set_like(old self)
+
+  var is_stale = @record(0, extremes.tilt, margins.tilt, step, block)
+
+  // A load is at most the sum of its three parts at their greatest, which seldom raises an alarm.
+  var downhill = zeros, acceleration = zeros, swing = zeros, has_loads = false
+  for k in 0..lanes {
+    downhill[k] = F32(gravity) * (extremes.lean[k] + margins.lean[k])
+    acceleration[k] = extremes.acceleration[k] + margins.acceleration[k]
+    swing[k] = (extremes.rate[k] + margins.rate[k]) * (extremes.rate[k] + margins.rate[k])
+  }
+
+  for i, place in hull.places {
+    invariant @is_true(step, i + 1) and @is_set_like(old self)
+    invariant if has_loads {
+      are_prepared(instants, block.instants)
+    } else {
+      identical(instants, block.instants)
+    }
+
+    (height, offset) = (place.height.abs(), place.offset.abs())
+    if not any_lane(
+      k => not (offset.mul_add(swing[k], height.mul_add(acceleration[k], downhill[k]))
+        < @gauges[i + 1].alarm[k])
+    ) {
+      proof quiet_keeps_truth(self, block, i + 1, step)
+      continue
+    }
+
+    if not has_loads {
+      prepare_loads(edit instants)
+      has_loads = true
+    }
+
+    var margin = zeros
+    for k in 0..lanes {
+      margin[k] = F32(gravity) * margins.lean[k]
+        + height * margins.acceleration[k]
+        + offset * (swing[k] - extremes.rate[k] * extremes.rate[k])
+    }
+
+    if @record(i + 1, greatest_load(place, instants, block), margin, step, block) {
+      is_stale = true
+    }
+  }
+
+  if is_stale { @reset_alarms(proof_only(step)) }
+}
+
+inline fn Watch.reset_alarms(edit self, step: ProofOnly<i32>) {
+  proved require @is_true(step, @gauges.size)
+
+  claim @is_true(step, @gauges.size) and @is_set_like(old self)
+
+  for i in 0..@gauges.size { @gauges[i].reset_alarm(@out, @over) }
+
+  proof resetting_keeps_truth(old self, self, step)
+}
+
+inline fn Gauge.reset_alarm(edit self, out: Row, over: Row) {
+  claim @is_reset(old self, out, over)
+
+  for k in 0..lanes {
+    limit = if over[k] > 0.0 { never_reached } else { @limit }
+    lower = if @floor[k] < limit { @floor[k] } else { limit }
+    @alarm[k] = if out[k] == 0.0 { lower } else { never_reached }
+  }
+}
+
+// Turns each lean into gravity's part of a load, and each rate into its square.
+inline fn prepare_loads(edit instants: [Instant]) {
+  claim are_prepared(instants, old instants)
+
+  for edit instant in instants {
+    for k in 0..lanes {
+      instant.lean[k] = F32(gravity) * sine(instant.lean[k])
+      instant.rate[k] *= instant.rate[k]
+    }
+  }
+}
+
+inline fn greatest_load(place: Place, instants: [Instant], block: ProofOnly<Block>) -> Row {
+  proved require are_prepared(instants, block.instants)
+
+  claim every k in 0..lanes { identical(result[k], peak_load(place, block.instants, k)) }
+
+  var most = zeros
+  for instant in instants {
+    for k in 0..lanes {
+      most[k] =
+        larger(most[k], place.load(instant.lean[k], instant.acceleration[k], instant.rate[k]))
+    }
+  }
+
+  most
+}
+
+// Notes a block's peak on one gauge, and returns whether it raised the alarm. The comparisons are
+// arranged so that a peak that isn't a number leaves its trial in doubt, and moves no floor.
+inline fn Watch.record(
+  edit self,
+  index: Size,
+  peak: Row,
+  margin: Row,
+  step: i32,
+  block: ProofOnly<Block>,
+) -> Bool {
+  require index < @gauges.size
+  proved require @is_at(block, step), @is_true(step, index)
+  proved require every k in 0..lanes {
+    identical(block.band(index, k).low, peak[k] - margin[k])
+      and identical(block.band(index, k).high, peak[k] + margin[k])
+  }
+
+  claim @is_true(step, index + 1) and @is_set_like(old self)
+
+  if not any_lane(k => not (peak[k] + margin[k] < @gauges[index].alarm[k])) { return false }
+
+  @raise_gauge(index, peak, margin, step)
+  proof recording_keeps_truth(old self, self, block, index, step)
+  true
+}
+
+inline fn Watch.raise_gauge(edit self, index: Size, peak: Row, margin: Row, step: i32) {
+  require index < @gauges.size
+
+  claim @differs_in_one_gauge(old self, index)
+  claim every k in 0..lanes {
+    @has_recorded(old self, index, k, peak[k] - margin[k], peak[k] + margin[k], step)
+  }
+
+  edit gauge = @gauges[index]
+  for k in 0..lanes {
+    (is_rolling, low, high) = (@out[k] == 0.0, peak[k] - margin[k], peak[k] + margin[k])
+    is_over = is_rolling & (low > gauge.limit)
+    is_near = is_over | (is_rolling & (not (high < gauge.limit)))
+    gauge.last_step[k] = if is_rolling & (high >= gauge.floor[k]) {
+      step
+    } else {
+      gauge.last_step[k]
+    }
+
+    gauge.highest[k] = if is_rolling & (high > gauge.highest[k]) { high } else { gauge.highest[k] }
+    gauge.floor[k] = if is_rolling & (low > gauge.floor[k]) { low } else { gauge.floor[k] }
+    @near_limit[k] = if is_near & (@over[k] == 0.0) { step } else { @near_limit[k] }
+    @over[k] = if is_over { never_reached } else { @over[k] }
+  }
+}
