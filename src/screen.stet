@@ -2,18 +2,17 @@
 //
 // The chart only needs each trial's grade, and each course's worst peaks. So a trial is left out if
 // its sketch, with all its margins, settles its grade and shows that it holds none of those peaks.
-part proofs/screen
-
 import ./encounter { Heading, WaveRow }
-import ./evidence { Evidence, Track }
+import ./evidence { Evidence }
 import ./hull { Hull }
 import ./outcome { Peaks }
-import ./rows { lanes, larger }
+import ./rows { lanes }
 import ./ship { Run }
+import ./sieve { Sieve, doubting_is_enough, noting_keeps_truth }
 import ./study { Study }
 import ./surface { Passage, Surface, Window, choose_spacing }
-import ./verdict { Course, Verdict, are_attained, bears_out, gauge_limits, gauged, never_reached }
-import ./watch { Finding, Watch }
+import ./verdict { Course, Verdict, are_attained, bears_out, gauged }
+import ./watch { Watch }
 
 // Each course's verdict on each train. Trial `n` is train `n / courses` on course `n % courses`.
 pub data Screening {
@@ -122,92 +121,9 @@ pub fn screen(
   Screening { verdicts, evidence: sieve.evidence, floors: proof_only(sieve.floors) }
 }
 
-// What the sketches so far have found.
-data Sieve {
-  floors: List<List<F32>>,  // for each course and gauge
-  findings: List<Finding> = [],
-  contenders: List<Contender> = [],
-  evidence: ProofOnly<List<Evidence>> = proof_only([]),
-}
-
-fn Sieve.new(study: Study, courses: [Course]) -> Sieve {
-  claim result.findings.size == 0 and result.contenders.size == 0 and result.evidence.size == 0
-  claim are_attained(result.floors, study, courses, [])
-
-  Sieve { floors: courses.map(course => course.first_floors(study)) }
-}
-
-// Takes in the next trial, from lane `k`.
-fn Sieve.note(edit self, watch: Watch, k: Size, run: Run) {
-  require k < lanes, @floors.size > 0
-  proved require watch.is_done(run), every floors in @floors { floors.size == watch.gauges.size }
-
-  claim @has_noted(old self, watch, k, run)
-
-  trial = @findings.size
-  course = trial % @floors.size
-  @findings.push(watch.finding(k, run))
-  raise_floors(watch, k, trial, edit @floors[course], edit @contenders)
-}
-
-fn raise_floors(
-  watch: Watch,
-  k: Size,
-  trial: Size,
-  edit floors: List<F32>,
-  edit contenders: List<Contender>,
-) {
-  require k < lanes, floors.size == watch.gauges.size
-
-  claim floors.size == old floors.size and has_added(watch, contenders, old contenders, k, trial)
-  claim every i, floor in floors {
-    has_raised(watch, floor, (old floors)[i], contenders, i, k, trial)
-  }
-
-  for i, gauge in watch.gauges {
-    floors[i] =
-      larger(if watch.states[k] is :failed { never_reached } else { gauge.floor[k] }, floors[i])
-    if gauge.highest[k] >= floors[i] {
-      contenders.push(Contender {
-        trial,
-        gauge: i,
-        highest: gauge.highest[k],
-        last_step: Int(gauge.last_step[k]),
-      })
-    }
+spec fn are_labelled(evidence: [Evidence], trains: [List<WaveRow>], headings: [Heading]) -> Bool {
+  headings.size > 0 and every n, seen in evidence {
+    identical(trains.get(n / headings.size), seen.waves)
+      and identical(headings[n % headings.size], seen.heading)
   }
 }
-
-// Puts in doubt each trial that may still hold a worst peak, now that the floors are final.
-fn Sieve.doubt_contenders(edit self) {
-  require @floors.size > 0
-
-  claim @findings.size == old @findings.size
-  claim every n, finding in @findings {
-    allows_for(finding, @contenders, (old @findings)[n], n, @floors[n % @floors.size])
-  }
-
-  for contender in @contenders {
-    if contender.highest >= @floors[contender.trial % @floors.size][contender.gauge] {
-      edit finding = @findings[contender.trial]
-      finding = Finding { grade: none, last_step: max(finding.last_step, contender.last_step) }
-    }
-  }
-}
-
-fn Sieve.verdicts(self, trains: Size) -> List<List<Verdict>> {
-  require @findings.size == trains * @floors.size
-
-  claim result.size == @floors.size and every verdicts in result { verdicts.size == trains }
-  claim every i in 0..@floors.size {
-    every j in 0..trains { result[i][j] == @findings[j * @floors.size + i].verdict() }
-  }
-
-  List.filled_by(
-    @floors.size,
-    course => List.filled_by(trains, train => @findings[train * @floors.size + course].verdict()),
-  )
-}
-
-// A trial that may hold its course's worst peak on one gauge.
-data Contender { trial: Size, gauge: Size, highest: F32, last_step: Size }

@@ -1,12 +1,5 @@
 // What a Sieve keeps true from one trial to the next.
-part of screen
-
-spec fn are_labelled(evidence: [Evidence], trains: [List<WaveRow>], headings: [Heading]) -> Bool {
-  headings.size > 0 and every n, seen in evidence {
-    identical(trains.get(n / headings.size), seen.waves)
-      and identical(headings[n % headings.size], seen.heading)
-  }
-}
+part of sieve
 
 spec fn Contender.covers(self, track: Track, floor: F32) -> Bool {
   every block in track.blocks {
@@ -29,7 +22,7 @@ spec fn is_contended(
   }
 }
 
-spec fn Sieve.is_true(self, study: Study, courses: [Course], run: Run) -> Bool {
+pub spec fn Sieve.is_true(self, study: Study, courses: [Course], run: Run) -> Bool {
   courses.size > 0
     and @evidence.size == @findings.size
     and are_attained(@floors, study, courses, @evidence)
@@ -163,7 +156,7 @@ spec fn Sieve.follows(
     and identical(@evidence[before.evidence.size].track, watch.track(k))
 }
 
-proof fn noting_keeps_truth(
+pub proof fn noting_keeps_truth(
   before: Sieve,
   after: Sieve,
   watch: Watch,
@@ -238,7 +231,7 @@ spec fn allows_for(
     }
 }
 
-spec fn Sieve.bears_out(
+pub spec fn Sieve.bears_out(
   self,
   n: Int,
   verdict: Verdict,
@@ -258,7 +251,7 @@ spec fn Sieve.bears_out(
     }
 }
 
-proof fn doubting_is_enough(
+pub proof fn doubting_is_enough(
   sieve: Sieve,
   finding: Finding,
   n: Int,
