@@ -45,6 +45,24 @@ pub inline fn any_lane(is_true: fn(Size) -> Bool) -> Bool {
   found != 0
 }
 
+// Some of the lanes. Each has a flag as wide as a Row's numbers, for speed: a loop over a row isn't
+// vectorized if it also uses an array of Bools or of a variant.
+pub data LaneSet { flags: [i32; lanes] = [0; lanes] }
+
+pub inline fn LaneSet.has(self, k: Int) -> Bool {
+  require 0 <= k < lanes
+
+  @flags[k] != 0
+}
+
+pub inline fn LaneSet.set(edit self, k: Int, is_in: Bool) {
+  require 0 <= k < lanes
+
+  @flags[k] = if is_in { 1 } else { 0 }
+}
+
+pub inline fn LaneSet.is_empty(self) -> Bool { not any_lane(k => @has(k)) }
+
 // This is one instruction, where `max` takes more to handle NaNs.
 pub inline fn larger(a: F32, b: F32) -> F32 {
   if a > b { a } else { b }

@@ -57,8 +57,7 @@ fn raise_floors(
   }
 
   for i, gauge in watch.gauges {
-    floors[i] =
-      larger(if watch.states[k] is :failed { never_reached } else { gauge.floor[k] }, floors[i])
+    floors[i] = larger(if watch.failed.has(k) { never_reached } else { gauge.floor[k] }, floors[i])
     if gauge.highest[k] >= floors[i] {
       contenders.push(Contender {
         trial,

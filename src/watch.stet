@@ -5,7 +5,7 @@ part proofs/watch
 import math { pi }
 import ./evidence { Band, Block, Track, peak_load, span }
 import ./hull { Hull, Place, Water }
-import ./rows { Row, any_lane, lanes, larger, sine, zeros }
+import ./rows { LaneSet, Row, any_lane, lanes, larger, sine, zeros }
 import ./sea { gravity }
 import ./ship { Run }
 import ./sketch { Extremes, Instant, Sketch }
@@ -37,13 +37,14 @@ fn Gauge.new(limit: F32, floor: Row) -> Gauge {
   Gauge { limit, floor, first_floor: proof_only(floor) }
 }
 
-pub type State = rolling | failed | lost | spare
-
 pub data Watch {
   gauges: List<Gauge>,
-  states: [State; lanes],
-  out: Row,                                // infinite if the lane isn't rolling, and otherwise 0
-  over: Row = zeros,                       // infinite once it's surely reached a limit
+
+  // A lane that's in neither of these is spare, or its sketch was lost.
+  rolling: LaneSet,
+  failed: LaneSet = LaneSet {},
+
+  over_limit: LaneSet = LaneSet {},        // those that have surely reached a limit
   near_limit: [i32; lanes] = [-1; lanes],  // the last step up to then that may have reached one
   peak_tilt: Row = zeros,
   blocks: ProofOnly<List<Block>> = proof_only([]),
@@ -62,9 +63,8 @@ pub fn Watch.new(limits: [F32], floors: [List<F32>], first: Size, used: Size) ->
     }
   }
 
-  var states = [State.rolling; lanes], out = zeros
-  states[used..].fill(:spare)
-  out[used..].fill(never_reached)
+  var rolling = LaneSet {}
+  for k in 0..used { rolling.set(k, true) }
   var gauges = List<Gauge>()
   for i, limit in limits {
     invariant gauges.size == i and every j, gauge in gauges {
@@ -78,7 +78,7 @@ pub fn Watch.new(limits: [F32], floors: [List<F32>], first: Size, used: Size) ->
     gauges.push(Gauge.new(limit, floor))
   }
 
-  Watch { gauges, states, out }
+  Watch { gauges, rolling }
 }
 
 pub fn Watch.finding(self, k: Size, run: Run) -> Finding {
@@ -90,14 +90,12 @@ pub fn Watch.finding(self, k: Size, run: Run) -> Finding {
 
   prove @is_true_of(k, run.steps, @gauges.size)
   prove @has_true_state(k, run.steps)
+  if @failed.has(k) { return Finding { grade: :failing, last_step: run.steps } }
+  if not @rolling.has(k) { return Finding { grade: none, last_step: run.steps } }
+
   last_step = Int(max(@near_limit[k], 0))
-  match @states[k] {
-    :failed => Finding { grade: :failing, last_step: run.steps }
-    :lost | :spare => Finding { grade: none, last_step: run.steps }
-    :rolling if @over[k] > 0.0 => Finding { grade: :rough, last_step }
-    :rolling if @near_limit[k] >= 0 => Finding { grade: none, last_step }
-    :rolling => Finding { grade: :calm, last_step }
-  }
+  if @over_limit.has(k) { return Finding { grade: :rough, last_step } }
+  Finding { grade: if @near_limit[k] >= 0 { none } else { :calm }, last_step }
 }
 
 // This isn't a `simd fn`, so that each stage is compiled by itself, for the widest vectors it can
@@ -139,11 +137,7 @@ pub fn Watch.follow(
       extremes,
       margins,
       hull,
-      is_trusted: range_list(0, lanes).map(k => @states[k] == :rolling and @is_close(margins, k)),
-    }
-
-    prove every k in 0..lanes { (@out[k] == 0.0) == (@states[k] == :rolling) } by {
-      prove before.is_true_of(k, max(first - 1, 0), @gauges.size)
+      is_trusted: range_list(0, lanes).map(k => @rolling.has(k) and @is_close(margins, k)),
     }
 
     @blocks = proof_only(@blocks + [block])
@@ -158,7 +152,7 @@ pub fn Watch.follow(
       proof_only(block),
     )
     first += count
-    if not @states.has(:rolling) { break }
+    if @rolling.is_empty() { break }
   }
 
   proof stays_true(self, max(first - 1, 0), run.steps)
@@ -179,8 +173,7 @@ simd fn Watch.retire_lanes(
 ) {
   proved require identical((block.hull, block.extremes, block.margins), (hull, extremes, margins))
   proved require every k in 0..lanes {
-    block.is_trusted.get(k) == (@states[k] == :rolling and @is_close(margins, k))
-      and (@out[k] == 0.0) == (@states[k] == :rolling)
+    block.is_trusted.get(k) == (@rolling.has(k) and @is_close(margins, k))
   }
 
   claim every k in 0..lanes { @has_retired(old self, block, k) }
@@ -197,19 +190,17 @@ simd fn Watch.retire_lanes(
   for k in 0..lanes {
     invariant every j in 0..k { @has_retired(old self, block, j) }
     invariant every j in k..lanes {
-      @states[j] == (old @states)[j]
-        and identical(@out[j], (old @out)[j])
+      @rolling.has(j) == (old @rolling).has(j)
+        and @failed.has(j) == (old @failed).has(j)
         and identical(@peak_tilt[j], (old @peak_tilt)[j])
     }
 
     is_close = @is_close(margins, k)
     if is_close and is_upright(hull, extremes, margins, k) { continue }
     has_failed = is_close and extremes.tilt[k] - margins.tilt[k] > hull.end
-    if @states[k] is :rolling {
-      @states[k] = if has_failed { :failed } else { :lost }
-    }
-
-    (@out[k], @peak_tilt[k]) = (never_reached, hull.end)
+    if has_failed and @rolling.has(k) { @failed.set(k, true) }
+    @rolling.set(k, false)
+    @peak_tilt[k] = hull.end
     sketch.rest(k)
   }
 }
@@ -291,18 +282,18 @@ inline fn Watch.reset_alarms(edit self, step: ProofOnly<i32>) {
 
   claim @is_true(step, @gauges.size) and @is_set_like(old self)
 
-  for i in 0..@gauges.size { @gauges[i].reset_alarm(@out, @over) }
+  for i in 0..@gauges.size { @gauges[i].reset_alarm(@rolling, @over_limit) }
 
   proof resetting_keeps_truth(old self, self, step)
 }
 
-inline fn Gauge.reset_alarm(edit self, out: Row, over: Row) {
-  claim @is_reset(old self, out, over)
+inline fn Gauge.reset_alarm(edit self, rolling: LaneSet, over_limit: LaneSet) {
+  claim @is_reset(old self, rolling, over_limit)
 
   for k in 0..lanes {
-    limit = if over[k] > 0.0 { never_reached } else { @limit }
+    limit = if over_limit.has(k) { never_reached } else { @limit }
     lower = if @floor[k] < limit { @floor[k] } else { limit }
-    @alarm[k] = if out[k] == 0.0 { lower } else { never_reached }
+    @alarm[k] = if rolling.has(k) { lower } else { never_reached }
   }
 }
 
@@ -370,7 +361,7 @@ inline fn Watch.raise_gauge(edit self, index: Size, peak: Row, margin: Row, step
 
   edit gauge = @gauges[index]
   for k in 0..lanes {
-    (is_rolling, low, high) = (@out[k] == 0.0, peak[k] - margin[k], peak[k] + margin[k])
+    (is_rolling, low, high) = (@rolling.has(k), peak[k] - margin[k], peak[k] + margin[k])
     is_over = is_rolling & (low > gauge.limit)
     is_near = is_over | (is_rolling & (not (high < gauge.limit)))
     gauge.last_step[k] = if is_rolling & (high >= gauge.floor[k]) {
@@ -381,7 +372,7 @@ inline fn Watch.raise_gauge(edit self, index: Size, peak: Row, margin: Row, step
 
     gauge.highest[k] = if is_rolling & (high > gauge.highest[k]) { high } else { gauge.highest[k] }
     gauge.floor[k] = if is_rolling & (low > gauge.floor[k]) { low } else { gauge.floor[k] }
-    @near_limit[k] = if is_near & (@over[k] == 0.0) { step } else { @near_limit[k] }
-    @over[k] = if is_over { never_reached } else { @over[k] }
+    @near_limit[k] = if is_near & (not @over_limit.has(k)) { step } else { @near_limit[k] }
+    @over_limit.set(k, @over_limit.has(k) | is_over)
   }
 }

@@ -74,10 +74,7 @@ spec fn has_raised(
     and 0 <= i < watch.gauges.size
     and identical(
       floor,
-      larger(
-        if watch.states[k] == :failed { never_reached } else { watch.gauges[i].floor[k] },
-        was,
-      ),
+      larger(if watch.failed.has(k) { never_reached } else { watch.gauges[i].floor[k] }, was),
     )
     and (not (watch.gauges[i].highest[k] >= floor)
       or any contender in contenders { contender.gauge == i and gave(watch, contender, k, trial) })
@@ -91,7 +88,7 @@ spec fn Sieve.has_noted(self, before: Sieve, watch: Watch, k: Int, run: Run) -> 
   @findings.size == trial + 1
     and @findings[..trial] == before.findings
     and @findings[trial].is_shown_by(watch.track(k), watch.limits(), run)
-    and (watch.states.get(k) == :rolling or @findings[trial].skips_nothing(run))
+    and ((0 <= k < lanes and watch.rolling.has(k)) or @findings[trial].skips_nothing(run))
     and has_added(watch, @contenders, before.contenders, k, trial)
     and @floors.size == before.floors.size
     and @floors[course].size == before.floors[course].size
@@ -128,7 +125,7 @@ proof fn starts_contended(
 ) {
   require watch.is_done(run),
     has_raised(watch, floor, was, contenders, i, k, trial),
-    watch.states[k] == :rolling
+    watch.rolling.has(k)
   require not watch.gauges[i].floor[k].is_nan() or was.is_nan()
 
   claim is_contended(contenders, trial, i, watch.track(k), floor)

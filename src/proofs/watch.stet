@@ -28,13 +28,11 @@ pub spec fn Watch.is_true_of(self, k: Int, step: Int, noted: Int) -> Bool {
 spec fn Watch.has_true_state(self, k: Int, step: Int) -> Bool {
   require 0 <= k < lanes
 
-  (@out[k] == 0.0) == (@states[k] == :rolling)
-    and @near_limit[k] <= step
-    and (@states[k] != :failed or @track(k).has_failed())
-    and (@states[k] != :rolling
+  @near_limit[k] <= step
+    and (not @failed.has(k) or @track(k).has_failed())
+    and (not @rolling.has(k)
       or ((every block in @blocks { block.is_short_of_end(k) })
-        and (@over[k] == 0.0
-          or (@over[k] == never_reached and @track(k).is_over_by(@near_limit[k], @limits())))))
+        and (not @over_limit.has(k) or @track(k).is_over_by(@near_limit[k], @limits()))))
 }
 
 pub spec fn Watch.has_true_gauge(self, i: Int, k: Int, step: Int, is_read: Bool) -> Bool {
@@ -47,25 +45,38 @@ pub spec fn Watch.has_true_gauge(self, i: Int, k: Int, step: Int, is_read: Bool)
     and not gauge.highest[k].is_nan()
     and (identical(gauge.floor[k], gauge.first_floor[k])
       or (gauge.floor[k] > gauge.first_floor[k] and @track(k).attains(i, gauge.floor[k])))
-    and (@states[k] != :rolling
-      or (gauge.has_safe_alarm(k, @over[k]) and every b, block in @blocks {
+    and (not @rolling.has(k)
+      or (gauge.has_safe_alarm(k, @over_limit.has(k)) and every b, block in @blocks {
         (b == @blocks.size - 1 and not is_read)
-          or gauge.has_noted(k, block.band(i, k), block.last_step(), @over[k], @near_limit[k])
+          or gauge.has_noted(
+            k,
+            block.band(i, k),
+            block.last_step(),
+            @over_limit.has(k),
+            @near_limit[k],
+          )
       }))
 }
 
 // Whatever is under the alarm is under the floor, and under the limit if that still matters.
-spec fn Gauge.has_safe_alarm(self, k: Int, over: F32) -> Bool {
+spec fn Gauge.has_safe_alarm(self, k: Int, is_over: Bool) -> Bool {
   require 0 <= k < lanes
 
   not (@alarm[k] > @floor[k])
-    and (over > 0.0 or @alarm[k] <= @limit or not (@alarm[k] > -never_reached))
+    and (is_over or @alarm[k] <= @limit or not (@alarm[k] > -never_reached))
 }
 
-spec fn Gauge.has_noted(self, k: Int, band: Band, step: Int, over: F32, near_limit: Int) -> Bool {
+spec fn Gauge.has_noted(
+  self,
+  k: Int,
+  band: Band,
+  step: Int,
+  is_over: Bool,
+  near_limit: Int,
+) -> Bool {
   require 0 <= k < lanes
 
-  (over > 0.0 or step <= near_limit or band.is_under(@limit))
+  (is_over or step <= near_limit or band.is_under(@limit))
     and (not band.may_reach(@floor[k]) or (band.high <= @highest[k] and step <= @last_step[k]))
 }
 
@@ -82,7 +93,7 @@ spec fn Watch.has_recorded(
   require 0 <= k < lanes, 0 <= index < @gauges.size, index < before.gauges.size
 
   (gauge, was) = (@gauges[index], before.gauges[index])
-  is_rolling = @out[k] == 0.0
+  is_rolling = @rolling.has(k)
   gauge.last_step[k] == (if is_rolling and high >= was.floor[k] { step } else { was.last_step[k] })
     and identical(
       gauge.highest[k],
@@ -92,24 +103,23 @@ spec fn Watch.has_recorded(
       gauge.floor[k],
       if is_rolling and low > was.floor[k] { low } else { was.floor[k] },
     )
-    and identical(
-      @over[k],
-      if is_rolling and low > was.limit { never_reached } else { before.over[k] },
-    )
+    and @over_limit.has(k) == (before.over_limit.has(k) or (is_rolling and low > was.limit))
     and @near_limit[k]
-      == if is_rolling and before.over[k] == 0.0 and (low > was.limit or not (high < was.limit)) {
-        step
-      } else {
-        before.near_limit[k]
-      }
+      == if is_rolling
+          and not before.over_limit.has(k)
+          and (low > was.limit or not (high < was.limit)) {
+            step
+          } else {
+            before.near_limit[k]
+          }
 }
 
 spec fn Watch.differs_in_one_gauge(self, before: Watch, index: Int) -> Bool {
   0 <= index < @gauges.size
     and @is_set_like(before)
     and identical(@blocks, before.blocks)
-    and @states == before.states
-    and identical(@out, before.out)
+    and @rolling == before.rolling
+    and @failed == before.failed
     and identical(@gauges[index].alarm, before.gauges[index].alarm)
     and identical(@gauges[index].limit, before.gauges[index].limit)
     and every i, gauge in @gauges { i == index or identical(gauge, before.gauges[i]) }
@@ -159,15 +169,14 @@ proof fn quiet_keeps_truth(watch: Watch, block: Block, index: Int, step: Int) {
 spec fn Watch.has_retired(self, before: Watch, block: Block, k: Int) -> Bool {
   require 0 <= k < lanes
 
-  (@out[k] == 0.0) == (@states[k] == :rolling)
-    and (@states[k] != :rolling or (before.states[k] == :rolling and block.is_short_of_end(k)))
-    and (@states[k] != :failed or before.states[k] == :failed or block.is_past_end(k))
+  (not @rolling.has(k) or (before.rolling.has(k) and block.is_short_of_end(k)))
+    and (not @failed.has(k) or before.failed.has(k) or block.is_past_end(k))
 }
 
 proof fn retiring_keeps_truth(before: Watch, after: Watch, block: Block, step: Int) {
   require before.is_true(step, before.gauges.size), 0 <= step <= block.last_step()
   require identical(after.blocks, before.blocks + [block]), identical(after.gauges, before.gauges)
-  require identical(after.over, before.over), after.near_limit == before.near_limit
+  require after.over_limit == before.over_limit, after.near_limit == before.near_limit
   require every k in 0..lanes { after.has_retired(before, block, k) }
 
   claim after.is_true(block.last_step(), 0)
@@ -187,19 +196,21 @@ spec fn are_prepared(prepared: [Instant], instants: [Instant]) -> Bool {
 
 // It has followed its trials to the end of their run, or until none was rolling.
 pub spec fn Watch.is_done(self, run: Run) -> Bool {
-  @is_true(run.steps, @gauges.size) and (span(@blocks, run.steps + 1) or not @states.has(:rolling))
+  @is_true(run.steps, @gauges.size) and (span(@blocks, run.steps + 1) or @rolling.is_empty())
 }
 
-spec fn Gauge.is_reset(self, was: Gauge, out: Row, over: Row) -> Bool {
+spec fn Gauge.is_reset(self, was: Gauge, rolling: LaneSet, over_limit: LaneSet) -> Bool {
   identical(self, Gauge { ..was, alarm: @alarm })
-    and every k in 0..lanes { out[k] != 0.0 or @has_safe_alarm(k, over[k]) }
+    and every k in 0..lanes { not rolling.has(k) or @has_safe_alarm(k, over_limit.has(k)) }
 }
 
 proof fn resetting_keeps_truth(before: Watch, after: Watch, step: Int) {
   require before.is_true(step, before.gauges.size),
     identical(after, Watch { ..before, gauges: after.gauges })
   require after.gauges.size == before.gauges.size
-  require every i, gauge in after.gauges { gauge.is_reset(before.gauges[i], after.out, after.over) }
+  require every i, gauge in after.gauges {
+    gauge.is_reset(before.gauges[i], after.rolling, after.over_limit)
+  }
 
   claim after.is_true(step, after.gauges.size) and after.is_set_like(before)
 
