@@ -1,13 +1,14 @@
 // Measures how much of their margins the sketches' real errors use up.
 import math { pi }
 import /src/encounter { Heading, wave_rows }
-import /src/hull { Hull, Water }
+import /src/hull { Hull }
 import /src/lanes { Trial }
 import /src/rows { Row }
 import /src/sea { Train, gravity }
 import /src/ship { Cargo, Run, Ship }
-import /src/sketch { Extremes, Instant, Sketch }
-import /src/surface { Passage, Surface, Window, choose_spacing }
+import /src/sketch { Extremes, Instant }
+import /src/sketcher { Sketcher }
+import /src/surface { Passage, Surface, choose_spacing }
 
 // A sketch's peak so far, and the range that its margins give the full roll's.
 data Estimate { low: F64 = -F64.infinity(), peak: F64 = 0.0, high: F64 = 0.0 }
@@ -60,43 +61,33 @@ pub fn worst_share(ship: Ship, trains: [Train], knots: F64, course: F64, run: Ru
 fn follow(ship: Ship, trains: [Train], heading: Heading, run: Run, tilts: [Row]) -> List<Followed> {
   (hull, waves) = (Hull.new(ship), trains.map(train => wave_rows(ship, train)))
   passages = List.filled_by(waves.size, k => Passage { waves: waves[k], heading })
-  spacing = choose_spacing(passages[..1], run)
-  window = Window.new(run.steps, spacing)
-  var surface = Surface.new(window, spacing, run)
-  size = surface.block_steps()
-  var water = List.filled(2 * size + 1, Water {}), instants = List.filled(size, Instant {})
-  surface.read_block(window, passages, 0, edit water)
-  var sketch =
-    Sketch.new(hull, F32(run.start_tilt.to_radians()), F32(run.step_seconds()), surface.accuracy)
+  var surface = Surface.new(choose_spacing(passages[..1], run), run)
+  var sketcher = Sketcher.new(hull, passages, edit surface)
   var found =
     List.filled(trains.size, Followed { loads: List.filled(ship.cargo.size, Estimate {}) })
-  for first in 0..run.steps + 1 by size {
-    if first > 0 {
-      surface.read_block(window, passages, first / size, edit water)
-    }
-
-    count = min(size, run.steps + 1 - first)
-    (extremes, margins) = sketch.advance(hull, water, edit instants[..count])
+  while sketcher.next_step <= run.steps {
+    (extremes, margins) = sketcher.advance(edit surface)
+    first = sketcher.first_step
     for k, edit trial in found {
       (tilt, margin) = (F64(extremes.tilt[k]), F64(margins.tilt[k]))
       is_trusted = margin <= 0.1 * max(trial.tilt.peak, tilt)
         and tilt + margin < F64(hull.end)
         and extremes.lean[k] < F32(pi)
       if trial.steps < first or not is_trusted {
-        sketch.rest(k)
+        sketcher.rest(k)
         continue
       }
 
-      trial.steps += count
+      trial.steps = sketcher.next_step
       trial.tilt.raise(tilt, margin)
-      for step, now in instants[..count] {
-        error = now.lean[k] + water[2 * step].slope[k] - tilts[first + step][k]
+      for step, now in sketcher.block_instants() {
+        error = now.lean[k] + sketcher.water[2 * step].slope[k] - tilts[first + step][k]
         trial.strayed = max(trial.strayed, F64(error).abs() / margin)
       }
 
       for i, cargo in ship.cargo {
         trial.loads[i].raise(
-          peak_load(cargo, instants[..count], k),
+          peak_load(cargo, sketcher.block_instants(), k),
           load_margin(cargo, extremes, margins, k),
         )
       }

@@ -10,7 +10,7 @@ import ./rows { lanes }
 import ./ship { Run }
 import ./sieve { Sieve, doubting_is_enough, noting_keeps_truth }
 import ./study { Study }
-import ./surface { Passage, Surface, Window, choose_spacing }
+import ./surface { Passage, Surface, choose_spacing }
 import ./verdict { Course, Verdict, are_attained, bears_out, gauged }
 import ./watch { Watch }
 
@@ -59,9 +59,8 @@ pub fn screen(
   hull = Hull.new(study.ship)
   headings = courses.map(course => Heading.new(study.ship, knots, course.degrees))
   spacing = choose_spacing(headings.map(heading => Passage { waves: trains[0], heading }), run)
-  window = Window.new(run.steps, spacing)
   limits = gauged(study, Peaks { tilt: study.limits.tilt, forces: study.limits.forces })
-  var surface = Surface.new(window, spacing, run), sieve = Sieve.new(study, courses)
+  var surface = Surface.new(spacing, run), sieve = Sieve.new(study, courses)
   count = trains.size * courses.size
   while sieve.findings.size < count {
     invariant sieve.findings.size <= count and sieve.is_true(study, courses, run)
@@ -74,7 +73,7 @@ pub fn screen(
     })
 
     var watch = Watch.new(limits, sieve.floors, first, passages.size)
-    watch.follow(hull, window, edit surface, passages, run)
+    watch.follow(hull, passages, edit surface)
     for k, passage in passages {
       invariant sieve.findings.size == first + k and sieve.is_true(study, courses, run)
       invariant every j in k..passages.size {

@@ -4,7 +4,8 @@ import ./lanes { Trial }
 import ./samples { any_ship, sea_for }
 import ./sea { Train, Wave, gravity }
 import ./ship { Run, Ship, metres_a_second_in_a_knot }
-import ./surface { Passage, Spacing, Surface, Window }
+import ./sketcher { Sketcher }
+import ./surface { Passage, Spacing, Surface }
 import ./study
 
 // Sketches one trial, and checks that the full roll's peaks so far are within its margins after
@@ -19,9 +20,9 @@ fn expect_within_margins(
 ) -> F64 {
   (hull, train) = (Hull.new(ship), sea.train(1, 0))
   run = ship.plan_run(sea, knots, start_tilt, 90.0)
-  (waves, window) = (wave_rows(ship, train), Window.new(run.steps, spacing))
+  waves = wave_rows(ship, train)
   passages = [Passage { waves, heading: Heading.new(ship, knots, course) }]
-  var surface = Surface.new(window, spacing, run)
+  var surface = Surface.new(spacing, run)
   size = surface.block_steps()
   blocks = min(run.steps / size, 32)
   outcomes = lanes.roll(ship, [train], List.filled_by(blocks, block => Trial {
@@ -32,20 +33,16 @@ fn expect_within_margins(
     last_step: (block + 1) * size - 1,
   }))
 
-  var water = List.filled(2 * size + 1, Water {}), instants = List.filled(size, Instant {})
-  surface.read_block(window, passages, 0, edit water)
-  var sketch =
-    Sketch.new(hull, F32(start_tilt.to_radians()), F32(run.step_seconds()), surface.accuracy)
+  var sketcher = Sketcher.new(hull, passages, edit surface)
   var lows = List.filled(1 + ship.cargo.size, 0.0), highs = copy lows
-  for block, outcome in outcomes {
+  for outcome in outcomes {
     :finished(peaks) = outcome else break
-    if block > 0 { surface.read_block(window, passages, block, edit water) }
-    (extremes, margins) = sketch.advance(hull, water, edit instants)
+    (extremes, margins) = sketcher.advance(edit surface)
     var found: List<(F64, F64, F64)> = [
       (F64(extremes.tilt[0]), F64(margins.tilt[0]), peaks.tilt.to_radians()),
     ]
     for i, cargo in ship.cargo {
-      loads = instants.map(
+      loads = sketcher.block_instants().map(
         now => (
           gravity * F64(now.lean[0]).sin()
             - cargo.height * F64(now.acceleration[0])
@@ -109,19 +106,16 @@ test "the full roll stays within the margins on a wave that she nearly keeps pac
     last_step: run.steps,
   })
 
-  full = lanes.tilts(ship, [train], trials, run.steps)
-  (hull, waves, window) = (Hull.new(ship), wave_rows(ship, train), Window.new(run.steps, 8))
+  full = lanes.tilts(ship, [train], trials, run.steps + 1)
+  (hull, waves) = (Hull.new(ship), wave_rows(ship, train))
   passages = trials.map(trial => Passage { waves, heading: Heading.new(ship, trial.knots, 180.0) })
-  var surface = Surface.new(window, 8, run), water = [Water {}; 65], instants = [Instant {}; 32]
-  surface.read_block(window, passages, 0, edit water)
-  var sketch = Sketch.new(hull, F32(5).to_radians(), F32(run.step_seconds()), surface.accuracy)
-  for block in 0..run.steps / 32 {
-    if block > 0 { surface.read_block(window, passages, block, edit water) }
-    margins = sketch.advance(hull, water, edit instants).1
-    for step, now in instants {
+  var surface = Surface.new(8, run), sketcher = Sketcher.new(hull, passages, edit surface)
+  while sketcher.next_step <= run.steps {
+    margins = sketcher.advance(edit surface).1
+    for step, now in sketcher.block_instants() {
       for k in 0..rows.lanes {
-        tilt = now.lean[k] + water[2 * step].slope[k]
-        expect tilt.is_near(full[32 * block + step][k], margins.tilt[k])
+        tilt = now.lean[k] + sketcher.water[2 * step].slope[k]
+        expect tilt.is_near(full[sketcher.first_step + step][k], margins.tilt[k])
       }
     }
   }
@@ -159,18 +153,15 @@ test "a violent roll's margins grow before its sketch goes wrong" {
   )
   (ship, hull) = (entered.ship, Hull.new(entered.ship))
   run = ship.plan_run(entered.sea, 11.0, 1.0, 1800.0)
-  (waves, window) = (wave_rows(ship, entered.sea.train(5, 19)), Window.new(run.steps, 8))
+  waves = wave_rows(ship, entered.sea.train(5, 19))
   passages = [Passage { waves, heading: Heading.new(ship, 11.0, 345.0) }]
-  var surface = Surface.new(window, 8, run), peak = F32(0)
-  var water = [Water {}; 65], instants = [Instant {}; 32]
-  surface.read_block(window, passages, 0, edit water)
-  var sketch = Sketch.new(hull, F32(1).to_radians(), F32(run.step_seconds()), surface.accuracy)
-  for block in 1..=run.steps / 32 {
-    (extremes, margins) = sketch.advance(hull, water, edit instants)
+  var surface = Surface.new(8, run), peak = F32(0)
+  var sketcher = Sketcher.new(hull, passages, edit surface)
+  for _ in 0..run.steps / surface.block_steps() {
+    (extremes, margins) = sketcher.advance(edit surface)
     peak = max(peak, extremes.tilt[0])
     expect peak < hull.end
     if margins.tilt[0] > 0.1 * peak { return }
-    surface.read_block(window, passages, block, edit water)
   }
 
   panic("the margins stayed narrow")

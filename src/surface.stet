@@ -34,13 +34,13 @@ fn wander(run: Run, frequency: F64) -> F64 {
 }
 
 // What all transforms of one size have in common.
-pub data Window {
+data Window {
   circle: List<Phasor>,
   samples: List<Sample>,  // the usable ones, in order of time
 }
 
 // Where a sample is in the transform's output, and the factor that undoes the kernel's taper.
-pub data Sample { slot: u16, is_odd: Bool, scale: F32 }
+data Sample { slot: u16, is_odd: Bool, scale: F32 }
 
 // Returns the smallest transform that lasts for a run, or the largest that suits the cache.
 fn window_size(steps: Int, spacing: Spacing) -> Size {
@@ -52,7 +52,7 @@ fn window_count(steps: Int, spacing: Spacing, size: Size) -> Int {
   (steps + 1).ceil_div(blocks * block_spacings[spacing] * spacing)
 }
 
-pub fn Window.new(steps: Int, spacing: Spacing) -> Window {
+fn Window.new(steps: Int, spacing: Spacing) -> Window {
   size = window_size(steps, spacing)
   samples = List.filled_by(2 * (size / 3), i => {
     time = i - size / 3
@@ -114,17 +114,19 @@ pub data Accuracy {
 }
 
 pub type Surface {
-  pub readonly accuracy: Accuracy,
+  pub readonly run: Run,
+  pub readonly accuracy: Accuracy,  // of the latest window, so it isn't set until a block is read
   spacing: Spacing,
-  run: Run,
+  window: Window,
   slots: List<Slot>,
   first: Int,  // the number of the window's first sample
 }
 
-pub fn Surface.new(window: Window, spacing: Spacing, run: Run) -> Surface {
+pub fn Surface.new(spacing: Spacing, run: Run) -> Surface {
+  window = Window.new(run.steps, spacing)
   accuracy = Accuracy { blur_time: F32(F64(spacing) * run.step_seconds() / (tau * most_turns)) }
   slots = List.filled(margin + window.circle.size / 2, empty_slot)
-  Surface { accuracy, spacing, run, slots, first: 0 }
+  Surface { run, accuracy, spacing, window, slots, first: 0 }
 }
 
 pub fn Surface.block_steps(self) -> Size {
@@ -134,24 +136,18 @@ pub fn Surface.block_steps(self) -> Size {
 }
 
 // Writes the water at each half step of a block, including both its ends. A run has to ask for its
-// blocks in order, from 0.
-pub fn Surface.read_block(
-  edit self,
-  window: Window,
-  passages: [Passage],
-  block: Int,
-  edit water: [Water],
-) {
+// blocks in order, from 0. This also fills in `accuracy`.
+pub fn Surface.read_block(edit self, passages: [Passage], block: Int, edit water: [Water]) {
   require water.size > 2 * @block_steps()
 
   // The spline reads one sample before each spacing, and one after it.
   count = block_spacings[@spacing]
   first = block * count - 1
-  if block == 0 or first + count + 3 > @first + window.samples.size {
-    @fill_window(window, passages, first)
+  if block == 0 or first + count + 3 > @first + @window.samples.size {
+    @fill_window(passages, first)
   }
 
-  @interpolate(window.samples[first - @first..][..count + 3], edit water)
+  @interpolate(@window.samples[first - @first..][..count + 3], edit water)
 }
 
 simd fn Surface.interpolate(self, samples: [Sample], edit water: [Water]) {
@@ -216,17 +212,17 @@ fn all_spline_weights() -> [[[F32; 4]; 2 * max_spacing]; max_spacing + 1] {
 }
 
 // Makes the samples from number `first` on.
-fn Surface.fill_window(edit self, window: Window, passages: [Passage], first: Int) {
+fn Surface.fill_window(edit self, passages: [Passage], first: Int) {
   require passages.size <= lanes
 
   @first = first
   clear(edit @slots)
 
   sampling = Sampling {
-    size: F64(window.circle.size),
+    size: F64(@window.circle.size),
     spacing: F64(@spacing),
     dt: @run.step_seconds(),
-    middle: F64(first + window.samples.size / 2),
+    middle: F64(first + @window.samples.size / 2),
   }
 
   time_unit = F32(sampling.spacing * sampling.dt / tau)
@@ -249,8 +245,8 @@ fn Surface.fill_window(edit self, window: Window, passages: [Passage], first: In
   }
 
   @reflect_margin()
-  split_by_parity(edit @slots[margin..], window.circle)
-  fourier.transform(edit @slots[margin..], window.circle)
+  split_by_parity(edit @slots[margin..], @window.circle)
+  fourier.transform(edit @slots[margin..], @window.circle)
 }
 
 simd fn clear(edit slots: [Slot]) {

@@ -14,7 +14,7 @@ fn expect_true_water(
   steps: Int,
   blocks: Int,
 ) -> Accuracy {
-  (rows, window, dt) = (wave_rows(ship, train), Window.new(steps, spacing), 0.2)
+  (rows, dt) = (wave_rows(ship, train), 0.2)
   passages = [
     Passage { waves: rows, heading: Heading.new(ship, 3.0, 10.0) },
     Passage { waves: rows, heading: Heading.new(ship, knots, course) },
@@ -26,11 +26,10 @@ fn expect_true_water(
     Push { ..push, frequency: 4.0 / dt * F64(F32((push.frequency * dt / 4.0).sin())).asin() }
   })
 
-  var surface =
-    Surface.new(window, spacing, Run { start_tilt: 0.0, seconds: dt * F64(steps), steps })
+  var surface = Surface.new(spacing, Run { start_tilt: 0.0, seconds: dt * F64(steps), steps })
   var water = List.filled(2 * surface.block_steps() + 1, Water {})
   for block in 0..blocks {
-    surface.read_block(window, passages, block, edit water)
+    surface.read_block(passages, block, edit water)
     Accuracy { deviation, share, blur, .. } = surface.accuracy
     for half in [0, 1, water.size / 2 + 1, water.size - 1] {
       time = dt * (F64(block * surface.block_steps()) + F64(half) / 2.0)

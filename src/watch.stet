@@ -4,12 +4,13 @@ part proofs/watch
 
 import math { pi }
 import ./evidence { Band, Block, Track, peak_load, span }
-import ./hull { Hull, Place, Water }
+import ./hull { Hull, Place }
 import ./rows { LaneSet, Row, any_lane, lanes, larger, sine, zeros }
 import ./sea { gravity }
 import ./ship { Run }
-import ./sketch { Extremes, Instant, Sketch }
-import ./surface { Passage, Surface, Window, max_block_steps }
+import ./sketch { Extremes, Instant }
+import ./sketcher { Sketcher }
+import ./surface { Passage, Surface }
 import ./tally { Grade }
 import ./verdict { Verdict, never_reached }
 
@@ -100,40 +101,23 @@ pub fn Watch.finding(self, k: Size, run: Run) -> Finding {
 
 // This isn't a `simd fn`, so that each stage is compiled by itself, for the widest vectors it can
 // use.
-pub fn Watch.follow(
-  edit self,
-  hull: Hull,
-  window: Window,
-  edit surface: Surface,
-  passages: [Passage],
-  run: Run,
-) {
+pub fn Watch.follow(edit self, hull: Hull, passages: [Passage], edit surface: Surface) {
   proved require @is_true(0, @gauges.size), @blocks.size == 0
   require @gauges.size == hull.places.size + 1
 
-  claim @is_done(run) and @is_set_like(old self)
+  claim @is_done(surface.run) and @is_set_like(old self) and identical(surface.run, old surface.run)
 
-  var water = [Water {}; 2 * max_block_steps + 1], instants = [Instant {}; max_block_steps]
-  size = surface.block_steps()
-  surface.read_block(window, passages, 0, edit water)
-  var sketch =
-    Sketch.new(hull, F32(run.start_tilt.to_radians()), F32(run.step_seconds()), surface.accuracy)
-  var first: Size = 0
-  while first <= run.steps {
-    invariant first <= run.steps + 1 and span(@blocks, first)
-    invariant @is_true(max(first - 1, 0), @gauges.size) and @is_set_like(old self)
+  var sketcher = Sketcher.new(hull, passages, edit surface)
+  while sketcher.next_step <= surface.run.steps {
+    invariant sketcher.next_step <= surface.run.steps + 1 and span(@blocks, sketcher.next_step)
+    invariant @is_true(max(sketcher.next_step - 1, 0), @gauges.size) and @is_set_like(old self)
 
-    if first > 0 {
-      surface.read_block(window, passages, first / size, edit water)
-    }
-
-    count = min(size, run.steps + 1 - first)
-    (extremes, margins) = sketch.advance(hull, water, edit instants[..count])
+    (extremes, margins) = sketcher.advance(edit surface)
     spec before = self
     @raise_peak_tilt(extremes)
     spec block = Block {
-      first_step: first,
-      instants: instants[..count],
+      first_step: sketcher.first_step,
+      instants: sketcher.block_instants(),
       extremes,
       margins,
       hull,
@@ -141,21 +125,20 @@ pub fn Watch.follow(
     }
 
     @blocks = proof_only(@blocks + [block])
-    @retire_lanes(hull, extremes, margins, edit sketch, proof_only(block))
-    proof retiring_keeps_truth(before, self, block, max(first - 1, 0))
+    @retire_lanes(hull, extremes, margins, edit sketcher, proof_only(block))
+    proof retiring_keeps_truth(before, self, block, max(sketcher.first_step - 1, 0))
     @read_gauges(
       hull,
       extremes,
       margins,
-      edit instants[..count],
-      i32(first + count - 1),
+      edit sketcher.block_instants(),
+      i32(sketcher.next_step - 1),
       proof_only(block),
     )
-    first += count
     if @rolling.is_empty() { break }
   }
 
-  proof stays_true(self, max(first - 1, 0), run.steps)
+  proof stays_true(self, max(sketcher.next_step - 1, 0), surface.run.steps)
 }
 
 simd fn Watch.raise_peak_tilt(edit self, extremes: Extremes) {
@@ -168,7 +151,7 @@ simd fn Watch.retire_lanes(
   hull: Hull,
   extremes: Extremes,
   margins: Extremes,
-  edit sketch: Sketch,
+  edit sketcher: Sketcher,
   block: ProofOnly<Block>,
 ) {
   proved require identical((block.hull, block.extremes, block.margins), (hull, extremes, margins))
@@ -201,7 +184,7 @@ simd fn Watch.retire_lanes(
     if has_failed and @rolling.has(k) { @failed.set(k, true) }
     @rolling.set(k, false)
     @peak_tilt[k] = hull.end
-    sketch.rest(k)
+    sketcher.rest(k)
   }
 }
 
