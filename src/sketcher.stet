@@ -48,7 +48,7 @@ pub fn Sketcher.advance(edit self, edit surface: Surface) -> (Extremes, Extremes
 }
 
 // One for each step of the latest block.
-pub fn Sketcher.block_instants(self) -> edit [Instant] { @instants[..@next_step - @first_step] }
+pub fn Sketcher.block_instants(self) -> [Instant] { @instants[..@next_step - @first_step] }
 
 // Call this for a lane that's no longer followed, so that its numbers can't run away.
 pub fn Sketcher.rest(edit self, k: Size) {

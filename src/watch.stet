@@ -10,7 +10,7 @@ import ./sea { gravity }
 import ./ship { Run }
 import ./sketch { Extremes, Instant }
 import ./sketcher { Sketcher }
-import ./surface { Passage, Surface }
+import ./surface { Passage, Surface, max_block_steps }
 import ./tally { Grade }
 import ./verdict { Verdict, never_reached }
 
@@ -108,6 +108,7 @@ pub fn Watch.follow(edit self, hull: Hull, passages: [Passage], edit surface: Su
   claim @is_done(surface.run) and @is_set_like(old self) and identical(surface.run, old surface.run)
 
   var sketcher = Sketcher.new(hull, passages, edit surface)
+  var parts = [LoadParts {}; max_block_steps]
   while sketcher.next_step <= surface.run.steps {
     invariant sketcher.next_step <= surface.run.steps + 1 and span(@blocks, sketcher.next_step)
     invariant @is_true(max(sketcher.next_step - 1, 0), @gauges.size) and @is_set_like(old self)
@@ -131,7 +132,8 @@ pub fn Watch.follow(edit self, hull: Hull, passages: [Passage], edit surface: Su
       hull,
       extremes,
       margins,
-      edit sketcher.block_instants(),
+      sketcher.block_instants(),
+      edit parts[..sketcher.next_step - sketcher.first_step],
       i32(sketcher.next_step - 1),
       proof_only(block),
     )
@@ -203,7 +205,8 @@ simd fn Watch.read_gauges(
   hull: Hull,
   extremes: Extremes,
   margins: Extremes,
-  edit instants: [Instant],
+  instants: [Instant],
+  edit parts: [LoadParts],
   step: i32,
   block: ProofOnly<Block>,
 ) {
@@ -216,7 +219,7 @@ simd fn Watch.read_gauges(
   var is_stale = @record(0, extremes.tilt, margins.tilt, step, block)
 
   // A load is at most the sum of its three parts at their greatest, which seldom raises an alarm.
-  var downhill = zeros, acceleration = zeros, swing = zeros, has_loads = false
+  var downhill = zeros, acceleration = zeros, swing = zeros, has_parts = false
   for k in 0..lanes {
     downhill[k] = F32(gravity) * (extremes.lean[k] + margins.lean[k])
     acceleration[k] = extremes.acceleration[k] + margins.acceleration[k]
@@ -225,11 +228,7 @@ simd fn Watch.read_gauges(
 
   for i, place in hull.places {
     invariant @is_true(step, i + 1) and @is_set_like(old self)
-    invariant if has_loads {
-      are_prepared(instants, block.instants)
-    } else {
-      identical(instants, block.instants)
-    }
+    invariant if has_parts { are_parts_of(parts, instants) }
 
     (height, offset) = (place.height.abs(), place.offset.abs())
     if not any_lane(
@@ -240,9 +239,9 @@ simd fn Watch.read_gauges(
       continue
     }
 
-    if not has_loads {
-      prepare_loads(edit instants)
-      has_loads = true
+    if not has_parts {
+      find_load_parts(instants, edit parts)
+      has_parts = true
     }
 
     var margin = zeros
@@ -252,7 +251,7 @@ simd fn Watch.read_gauges(
         + offset * (swing[k] - extremes.rate[k] * extremes.rate[k])
     }
 
-    if @record(i + 1, greatest_load(place, instants, block), margin, step, block) {
+    if @record(i + 1, greatest_load(place, instants, parts), margin, step, block) {
       is_stale = true
     }
   }
@@ -280,28 +279,33 @@ inline fn Gauge.reset_alarm(edit self, rolling: LaneSet, over_limit: LaneSet) {
   }
 }
 
-// Turns each lean into gravity's part of a load, and each rate into its square.
-inline fn prepare_loads(edit instants: [Instant]) {
-  claim are_prepared(instants, old instants)
+// What a step adds to the load on every piece of cargo, wherever it's stowed.
+data LoadParts { downhill: Row = zeros, swing: Row = zeros }
 
-  for edit instant in instants {
+inline fn find_load_parts(instants: [Instant], edit parts: [LoadParts]) {
+  require parts.size == instants.size
+
+  claim are_parts_of(parts, instants)
+
+  for i, edit part in parts {
     for k in 0..lanes {
-      instant.lean[k] = F32(gravity) * sine(instant.lean[k])
-      instant.rate[k] *= instant.rate[k]
+      part.downhill[k] = F32(gravity) * sine(instants[i].lean[k])
+      part.swing[k] = instants[i].rate[k] * instants[i].rate[k]
     }
   }
 }
 
-inline fn greatest_load(place: Place, instants: [Instant], block: ProofOnly<Block>) -> Row {
-  proved require are_prepared(instants, block.instants)
+inline fn greatest_load(place: Place, instants: [Instant], parts: [LoadParts]) -> Row {
+  proved require are_parts_of(parts, instants)
 
-  claim every k in 0..lanes { identical(result[k], peak_load(place, block.instants, k)) }
+  claim every k in 0..lanes { identical(result[k], peak_load(place, instants, k)) }
 
   var most = zeros
-  for instant in instants {
+  for i, instant in instants {
+    part = parts[i]
     for k in 0..lanes {
       most[k] =
-        larger(most[k], place.load(instant.lean[k], instant.acceleration[k], instant.rate[k]))
+        larger(most[k], place.load(part.downhill[k], instant.acceleration[k], part.swing[k]))
     }
   }
 

@@ -184,12 +184,11 @@ proof fn retiring_keeps_truth(before: Watch, after: Watch, block: Block, step: I
   prove every k in 0..lanes { after.is_true_of(k, block.last_step(), 0) }
 }
 
-spec fn are_prepared(prepared: [Instant], instants: [Instant]) -> Bool {
-  prepared.size == instants.size and every i, now in instants {
+spec fn are_parts_of(parts: [LoadParts], instants: [Instant]) -> Bool {
+  parts.size == instants.size and every i, now in instants {
     every k in 0..lanes {
-      identical(prepared[i].lean[k], F32(gravity) * sine(now.lean[k]))
-        and identical(prepared[i].rate[k], now.rate[k] * now.rate[k])
-        and identical(prepared[i].acceleration[k], now.acceleration[k])
+      identical(parts[i].downhill[k], F32(gravity) * sine(now.lean[k]))
+        and identical(parts[i].swing[k], now.rate[k] * now.rate[k])
     }
   }
 }
