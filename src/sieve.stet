@@ -57,6 +57,7 @@ fn raise_floors(
   }
 
   for i, gauge in watch.gauges {
+    // A course with a failure shows no peaks, so none of them is worth finding.
     floors[i] = larger(if watch.failed.has(k) { never_reached } else { gauge.floor[k] }, floors[i])
     if gauge.highest[k] >= floors[i] {
       contenders.push(Contender {

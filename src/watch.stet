@@ -1,5 +1,9 @@
 // Follows one batch of sketches, with a trial in each lane, and notes what each has shown of its
 // grade and its peaks.
+//
+// Most blocks change nothing, so for speed each stage first asks whether any lane needs it. Loops
+// over lanes use `&` and `|`, and choose between values, since a branch would keep them from being
+// vectorized. `not (a < b)` is also true if either isn't a number, which `a >= b` isn't.
 part proofs/watch
 
 import math { pi }
@@ -29,8 +33,12 @@ pub data Gauge {
   limit: F32,
   floor: Row = zeros,  // the course's worst peak is surely this high
   first_floor: ProofOnly<Row>,
-  alarm: Row = [-never_reached; lanes],  // anything below this changes nothing
-  highest: Row = [-1.0; lanes],          // the most that this trial may have reached
+
+  // A peak below this changes nothing, so one comparison lets most blocks be skipped. It starts
+  // below everything, so that the first block is noted and sets it.
+  alarm: Row = [-never_reached; lanes],
+
+  highest: Row = [-1.0; lanes],  // the most that this trial may have reached, or -1 before any
   last_step: [i32; lanes] = [0; lanes],  // when it may last have reached the floor
 }
 
@@ -46,8 +54,8 @@ pub data Watch {
   failed: LaneSet = LaneSet {},
 
   over_limit: LaneSet = LaneSet {},        // those that have surely reached a limit
-  near_limit: [i32; lanes] = [-1; lanes],  // the last step up to then that may have reached one
-  peak_tilt: Row = zeros,
+  near_limit: [i32; lanes] = [-1; lanes],  // the last step up to then that may have, or else -1
+  peak_tilt: Row = zeros,                  // what a lane's error is measured against
   blocks: ProofOnly<List<Block>> = proof_only([]),
 }
 
@@ -185,6 +193,9 @@ simd fn Watch.retire_lanes(
     has_failed = is_close and extremes.tilt[k] - margins.tilt[k] > hull.end
     if has_failed and @rolling.has(k) { @failed.set(k, true) }
     @rolling.set(k, false)
+
+    // The lane is still computed. With a high peak and a fresh start it seldom fails the quick test
+    // above, which would send every later block through this slower loop.
     @peak_tilt[k] = hull.end
     sketcher.rest(k)
   }
@@ -200,6 +211,8 @@ inline fn is_upright(hull: Hull, extremes: Extremes, margins: Extremes, k: Size)
   (extremes.tilt[k] + margins.tilt[k] < hull.end) & (extremes.lean[k] < F32(pi))
 }
 
+// Notes a block that ends at `step` on every gauge. `parts` is only room to work in, which is
+// passed so that it isn't cleared for each block.
 simd fn Watch.read_gauges(
   edit self,
   hull: Hull,
@@ -219,6 +232,7 @@ simd fn Watch.read_gauges(
   var is_stale = @record(0, extremes.tilt, margins.tilt, step, block)
 
   // A load is at most the sum of its three parts at their greatest, which seldom raises an alarm.
+  // Only when it does is the load worked out step by step, which takes a sine for each.
   var downhill = zeros, acceleration = zeros, swing = zeros, has_parts = false
   for k in 0..lanes {
     downhill[k] = F32(gravity) * (extremes.lean[k] + margins.lean[k])
@@ -269,6 +283,7 @@ inline fn Watch.reset_alarms(edit self, step: ProofOnly<i32>) {
   proof resetting_keeps_truth(old self, self, step)
 }
 
+// The alarm is the lower of the floor and the limit, while each still matters to the lane.
 inline fn Gauge.reset_alarm(edit self, rolling: LaneSet, over_limit: LaneSet) {
   claim @is_reset(old self, rolling, over_limit)
 
