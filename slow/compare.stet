@@ -5,7 +5,7 @@ import cli
 import parallel
 import ./drawn
 import ./margins
-import /src/chart { Ring }
+import /src/survey { Sweep }
 import /src/lanes { Trial }
 import /src/sea { Train }
 import /src/study { Study }
@@ -19,13 +19,13 @@ data Options {
 
 Options is cli.Cli
 
-fn roll_course(entered: Study, trains: [Train], ring: Ring, course: F64) -> Tally {
+fn roll_course(entered: Study, trains: [Train], sweep: Sweep, course: F64) -> Tally {
   trials = List.filled_by(trains.size, train => Trial {
     train,
-    knots: ring.knots,
+    knots: sweep.knots,
     course,
-    run: ring.run,
-    last_step: ring.run.steps,
+    run: sweep.run,
+    last_step: sweep.run.steps,
   })
 
   Tally.of(lanes.roll(entered.ship, trains, trials), entered.limits)
@@ -43,28 +43,28 @@ fn main() -> u8 {
   for (seed, text) in texts {
     entered = study.parse(text)
     trains = List.filled_by(entered.trials, number => entered.sea.train(entered.seed, number))
-    for ring in chart.survey(entered) {
-      found = parallel.filled_by(ring.tallies.size, i => {
+    for sweep in survey.run_trials(entered) {
+      found = parallel.filled_by(sweep.tallies.size, i => {
         course = F64(entered.course(i))
         (
-          roll_course(entered, trains, ring, course),
-          margins.worst_share(entered.ship, trains, ring.knots, course, ring.run),
+          roll_course(entered, trains, sweep, course),
+          margins.worst_share(entered.ship, trains, sweep.knots, course, sweep.run),
         )
       })
 
       for i, (tally, share) in found {
         (trials, worst_share) = (trials + tally.trials, max(worst_share, share))
         grades.push(tally.grade())
-        if ring.tallies[i] == tally and share <= 1.0 { continue }
+        if sweep.tallies[i] == tally and share <= 1.0 { continue }
         wrong += 1
-        problem = if ring.tallies[i] == tally {
+        problem = if sweep.tallies[i] == tally {
           "an error is {share} of its margin"
         } else {
           "the tally differs"
         }
 
         Console.print(
-          "# Study {seed}, {ring.knots} knots, course {entered.course(i)}: {problem}\n{text}"
+          "# Study {seed}, {sweep.knots} knots, course {entered.course(i)}: {problem}\n{text}"
         )
       }
     }

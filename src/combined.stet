@@ -1,10 +1,11 @@
 // Surveys each variant as a study alone, and puts all their trials into one chart.
-import ./chart
+import ./survey
 import ./outcome { Outcome, is_worst_of }
 import ./tally { Grade, Tally }
 import ./variants { Variants }
 
-// One speed's results. Tally number `i` is for the course `i * course_step`.
+// One speed's results, which are a ring of the rose and a column of each table. Tally number `i` is
+// for the course `i * course_step`.
 pub type Ring {
   pub readonly knots: F64,
   pub readonly tallies: List<Tally>,  // of all the variants' trials together
@@ -109,7 +110,7 @@ pub fn Ring.courses_calm_in(self, numbers: [Size]) -> Int {
 }
 
 // Returns a ring for each of the study's speeds.
-pub fn survey(variants: Variants) -> List<Ring> {
+pub fn survey_variants(variants: Variants) -> List<Ring> {
   // Each ring is made of just what each variant's own survey gives.
   claim if succeeds {
     result.size == variants.best_guess.speeds.size and every i, ring in result {
@@ -125,7 +126,7 @@ pub fn survey(variants: Variants) -> List<Ring> {
   // Nobody is told that a speed and course is calm when any variant, run alone, says that it isn't.
   claim if succeeds {
     every number in 0..variants.count() {
-      chart.survey(variants.study(number)) returns own and every i, ring in result {
+      survey.run_trials(variants.study(number)) returns own and every i, ring in result {
         every course, tally in ring.tallies {
           if tally.grade() == :calm { own[i].tallies[course].grade() == :calm }
         }
@@ -135,31 +136,32 @@ pub fn survey(variants: Variants) -> List<Ring> {
 
   // A variant whose trials are too long is refused before any work. The best guess is planned by
   // its own survey, which comes first.
-  for number in 1..variants.count() { _ = chart.plan_rings(variants.study(number)) }
+  for number in 1..variants.count() { _ = survey.plan_sweeps(variants.study(number)) }
 
-  var rings = chart.survey(variants.study(0)).map(ring => Ring.new(ring.knots, ring.tallies))
+  var rings =
+    survey.run_trials(variants.study(0)).map(sweep => Ring.new(sweep.knots, sweep.tallies))
   for number in 1..variants.count() {
     invariant every ring in rings { ring.by_variant.size == number }
     invariant every done in 0..number { have_surveyed(rings, variants, done) }
 
-    add_survey(edit rings, chart.survey(variants.study(number)))
+    add_survey(edit rings, survey.run_trials(variants.study(number)))
   }
 
   rings
 }
 
-fn add_survey(edit rings: List<Ring>, own: [chart.Ring]) {
+fn add_survey(edit rings: List<Ring>, own: [survey.Sweep]) {
   require own.size == rings.size
 
   claim rings.size == own.size
     and every i, ring in rings { ring.has_added(own[i].tallies, (old rings)[i]) }
 
-  for i, ring in own { rings[i].add_variant(ring.tallies) }
+  for i, sweep in own { rings[i].add_variant(sweep.tallies) }
 }
 
 spec fn have_surveyed(rings: [Ring], variants: Variants, number: Size) -> Bool {
   variants.study(number) returns _
-    and chart.survey(variants.study(number)) returns own
+    and survey.run_trials(variants.study(number)) returns own
     and own.size == rings.size
     and every i, ring in rings { ring.has_variant(number, own[i].tallies) }
 }

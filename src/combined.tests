@@ -28,7 +28,7 @@ test "the chart is that of rolling every trial of every variant, and tallying th
   rng.shuffle(edit periods)
   rng.shuffle(edit heights)
   entered = variants.parse(short_study(periods[..2].join(","), heights[..2].join(",")))
-  rings = survey(entered)
+  rings = survey_variants(entered)
   expect rings.map(ring => ring.knots) == [0.0, 12.0]
   for ring in rings {
     expect ring.tallies.size == 2
@@ -51,8 +51,8 @@ test "the chart is that of rolling every trial of every variant, and tallying th
 
 test "adding a value anywhere in a list never makes a speed and course calmer" {
   set_time_limit(120s)
-  fewer = survey(variants.parse(short_study("12", "4,0")))
-  more = survey(variants.parse(short_study("12", each("1,4,0", "4,9,0", "4,0,5"))))
+  fewer = survey_variants(variants.parse(short_study("12", "4,0")))
+  more = survey_variants(variants.parse(short_study("12", each("1,4,0", "4,9,0", "4,0,5"))))
   for i, ring in more {
     for course, after in ring.tallies {
       before = fewer[i].tallies[course]
@@ -68,7 +68,7 @@ test "adding a value anywhere in a list never makes a speed and course calmer" {
 test "a variant that's too long is refused before the best guess is rolled" {
   // Rolling the best guess would take far longer than a test may.
   endless = small_study.replace("count=3 minutes=1", "count=1000000 minutes=1000")
-  expect survey(
+  expect survey_variants(
     variants.parse(endless.replace("quadratic=0.2", "quadratic=0.2,1,1e6"))
   ) fails ship.TooManySteps {}
 }

@@ -35,26 +35,26 @@ type Format = csv | chart(in_colour: Bool)
 
 fn render(input: [u8], names: Set<Text>?, format: Format) -> Text {
   // Whatever is named, the whole study is surveyed, and those very results are printed.
-  claim before combined.survey(surveyed) {
+  claim before combined.survey_variants(surveyed) {
     last variants.parse returned whole and identical(surveyed, whole)
   }
 
   claim before spreadsheet.csv(_, printed, _) {
-    last combined.survey returned found and identical(printed, found)
+    last combined.survey_variants returned found and identical(printed, found)
   }
 
   claim before sections(_, printed, _, _) {
-    last combined.survey returned found and identical(printed, found)
+    last combined.survey_variants returned found and identical(printed, found)
   }
 
   // A wrong name costs no rolling.
-  claim if fails BadName(_) { combined.survey never called }
+  claim if fails BadName(_) { combined.survey_variants never called }
 
   text = input.utf8() else fail Invalid { line: none, message: "the study isn't UTF-8 text" }
   entered = variants.parse(text)
   cargo = entered.best_guess.ship.cargo
   shown = if names is some(asked) { Selection.named(cargo, asked) } else { Selection.all(cargo) }
-  rings = combined.survey(entered) catch ship.TooManySteps(_) {
+  rings = combined.survey_variants(entered) catch ship.TooManySteps(_) {
     fail Invalid {
       line: none,
       message: "a trial would take over {ship.max_steps.with_commas()} steps, which is too many to be accurate. Give it fewer minutes",

@@ -7,17 +7,17 @@ test "the chart agrees with rolling every trial plainly, and judging it by hand"
   set_max_claim_steps(1_000_000_000)
   set_time_limit(120s)
   entered = study.parse(small_study)
-  rings = survey(entered)
-  expect rings.map(ring => ring.knots) == [0.0, 12.0]
-  expect Grade.all.all(grade => rings.any(ring => ring.grades().has(grade)))
-  for ring in rings {
-    expect ring.run.seconds == 60.0 and ring.run.start_tilt == 1.0
-    expect ring.tallies.size == 8
-    for i, tally in ring.tallies {
+  sweeps = run_trials(entered)
+  expect sweeps.map(sweep => sweep.knots) == [0.0, 12.0]
+  expect Grade.all.all(grade => sweeps.any(sweep => sweep.grades().has(grade)))
+  for sweep in sweeps {
+    expect sweep.run.seconds == 60.0 and sweep.run.start_tilt == 1.0
+    expect sweep.tallies.size == 8
+    for i, tally in sweep.tallies {
       var failures = 0, tilt = 0.0, force = 0.0
       for number in 0..3 {
         train = entered.sea.train(5, number)
-        match roll_plainly(entered.ship, train, ring.knots, F64(45 * i), ring.run) {
+        match roll_plainly(entered.ship, train, sweep.knots, F64(45 * i), sweep.run) {
           :failed => failures += 1
           :finished(peaks) => (tilt, force) = (max(tilt, peaks.tilt), max(force, peaks.forces[0]))
         }
@@ -35,10 +35,10 @@ test "the chart agrees with rolling every trial plainly, and judging it by hand"
 
 fn expect_reference_tallies(entered: Study) {
   trains = List.filled_by(entered.trials, number => entered.sea.train(entered.seed, number))
-  for ring in survey(entered) {
-    for i, tally in ring.tallies {
+  for sweep in run_trials(entered) {
+    for i, tally in sweep.tallies {
       outcomes =
-        roll_for_reference(entered.ship, trains, ring.knots, F64(entered.course(i)), ring.run)
+        roll_for_reference(entered.ship, trains, sweep.knots, F64(entered.course(i)), sweep.run)
       expect tally == Tally.of(outcomes, entered.limits)
     }
   }
@@ -84,7 +84,7 @@ test "later trains are measured against their own course's earlier peaks" {
 test "a limit that a peak just reaches, or just misses, is judged by the full roll" {
   set_time_limit(120s)
   entered = Study { ..quick_study(), course_step: 360, trials: 8, minutes: 0.5 }
-  worst = survey(entered)[0].tallies[0].peaks else panic("no trial fails")
+  worst = run_trials(entered)[0].tallies[0].peaks else panic("no trial fails")
   (tilt, force, over_limits) = each(
     (worst.tilt, 1e6, 1),
     (worst.tilt + 1e-9, 1e6, 0),
@@ -93,7 +93,7 @@ test "a limit that a peak just reaches, or just misses, is judged by the full ro
   )
 
   limited = Study { ..entered, limits: tally.Limits { tilt, forces: [force] } }
-  expect survey(limited)[0].tallies[0].over_limits == over_limits
+  expect run_trials(limited)[0].tallies[0].over_limits == over_limits
 }
 
 fn quick_study() -> Study {
@@ -102,7 +102,7 @@ fn quick_study() -> Study {
 
 test "when every trial fails, there are as many failures as trials, whatever lanes are spare" {
   trials = each(1, 15, 16, 17, 31, 32, 33)
-  for tally in survey(Study { ..quick_study(), trials, start_tilt: 31.0 })[0].tallies {
+  for tally in run_trials(Study { ..quick_study(), trials, start_tilt: 31.0 })[0].tallies {
     expect (tally.trials, tally.failures, tally.over_limits) == (trials, trials, 0)
     expect tally.peaks is none
   }
@@ -110,15 +110,16 @@ test "when every trial fails, there are as many failures as trials, whatever lan
 
 test "a study gives the same chart each time, and another seed gives another" {
   entered = Study { ..quick_study(), minutes: 0.1 }
-  expect survey(entered)[0].tallies == survey(entered)[0].tallies
-  expect survey(entered)[0].run == survey(entered)[0].run
-  expect survey(entered)[0].tallies != survey(Study { ..entered, seed: 6 })[0].tallies
+  expect run_trials(entered)[0].tallies == run_trials(entered)[0].tallies
+  expect run_trials(entered)[0].run == run_trials(entered)[0].run
+  expect run_trials(entered)[0].tallies != run_trials(Study { ..entered, seed: 6 })[0].tallies
 }
 
 test "a ship that starts at the limit isn't calm, even in still water" {
   still = small_study.replace("height=4", "height=0").replace("limit=60", "limit=1000")
   at_limit = study.parse(still.replace("limits tilt=12", "limits tilt=10") + " start_tilt=10")
-  tally = survey(Study { ..at_limit, speeds: [0.0], course_step: 360, minutes: 0.1 })[0].tallies[0]
+  tally =
+    run_trials(Study { ..at_limit, speeds: [0.0], course_step: 360, minutes: 0.1 })[0].tallies[0]
   expect (tally.grade(), tally.over_limits) == (:rough, 3)
 }
 
@@ -135,7 +136,7 @@ test "no peak is under the tilt that she starts at, and no limit up to it is kep
     minutes: 0.1,
   }
 
-  found = survey(entered)[0].tallies[0]
+  found = run_trials(entered)[0].tallies[0]
   expect found.failures + found.over_limits == entered.trials
   if found.peaks is some(peaks) { expect peaks.tilt >= entered.start_tilt }
 }

@@ -1,5 +1,5 @@
 // The terms in which a survey's stages tell each other what they've counted.
-part of chart
+part of survey
 
 // These are the study's trains, from number `first` on.
 spec fn are_trains(trains: [Train], study: Study, first: Int) -> Bool {
@@ -7,28 +7,28 @@ spec fn are_trains(trains: [Train], study: Study, first: Int) -> Bool {
     and every i, train in trains { is_train(train, study, first + i) }
 }
 
-proof fn all_are_complete(rings: [Ring], study: Study) {
-  require are_sound(rings, study), have_counted(rings, study, study.trials)
+proof fn all_are_complete(sweeps: [Sweep], study: Study) {
+  require are_sound(sweeps, study), have_counted(sweeps, study, study.trials)
 
-  claim every ring in rings {
-    every tally in ring.tallies { tally.trials == study.trials }
+  claim every sweep in sweeps {
+    every tally in sweep.tallies { tally.trials == study.trials }
   }
 
-  prove every i in 0..rings.size {
-    every course in 0..rings[i].tallies.size { rings[i].tallies[course].trials == study.trials }
+  prove every i in 0..sweeps.size {
+    every course in 0..sweeps[i].tallies.size { sweeps[i].tallies[course].trials == study.trials }
   } by {
     prove every number in 0..study.trials {
-      times_counted(rings[i].ledgers[course], number) == 1
+      times_counted(sweeps[i].ledgers[course], number) == 1
     } by {
-      prove counted(rings, Slot { ring: i, course, number }) == 1
+      prove counted(sweeps, Slot { sweep: i, course, number }) == 1
     }
 
-    ledger.size_of_complete(rings[i].ledgers[course], study.trials)
+    ledger.size_of_complete(sweeps[i].ledgers[course], study.trials)
   }
 }
 
 spec fn Sector.has(self, slot: Slot) -> Bool {
-  slot.ring == @ring and @first <= slot.course < @first + @count
+  slot.sweep == @sweep and @first <= slot.course < @first + @count
 }
 
 spec fn covering(sectors: [Sector], slot: Slot) -> Int { sectors.count(sector => sector.has(slot)) }
@@ -36,21 +36,21 @@ spec fn covering(sectors: [Sector], slot: Slot) -> Int { sectors.count(sector =>
 // How many of the doubts are about this trial. `first` is the number of their train 0.
 spec fn doubted(doubts: [Doubt], first: Int, slot: Slot) -> Int {
   doubts.count(
-    doubt => doubt.ring == slot.ring
+    doubt => doubt.sweep == slot.sweep
       and doubt.course == slot.course
       and first + doubt.train == slot.number
   )
 }
 
-// What the rings say of themselves, apart from their results.
+// What the sweeps say of themselves, apart from their results.
 spec data Plan { knots: F64, run: Run }
 
-spec fn plans(rings: [Ring]) -> List<Plan> {
-  rings.map(ring => Plan { knots: ring.knots, run: ring.run })
+spec fn plans(sweeps: [Sweep]) -> List<Plan> {
+  sweeps.map(sweep => Plan { knots: sweep.knots, run: sweep.run })
 }
 
 spec fn Doubt.is_genuine(self, study: Study, trains: [Train], planned: [Plan]) -> Bool {
-  @ring < planned.size
+  @sweep < planned.size
     and @train < trains.size
     and @course < study.course_count()
     and is_verdict(
@@ -58,8 +58,8 @@ spec fn Doubt.is_genuine(self, study: Study, trains: [Train], planned: [Plan]) -
       :doubtful(@last_step),
       study,
       trains[@train],
-      planned[@ring].knots,
-      planned[@ring].run,
+      planned[@sweep].knots,
+      planned[@sweep].run,
       F64(study.course(@course)),
     )
 }
@@ -68,10 +68,10 @@ spec fn Doubt.is_from(
   self,
   verdicts: [Verdict],
   evidence: [Evidence],
-  ring: Int,
+  sweep: Int,
   course: Int,
 ) -> Bool {
-  @ring == ring
+  @sweep == sweep
     and @course == course
     and @train < verdicts.size
     and identical(evidence.get(@train), @evidence)
@@ -85,21 +85,21 @@ spec fn Doubt.ends_in(
   trains: [Train],
   planned: [Plan],
 ) -> Bool {
-  @ring < planned.size
+  @sweep < planned.size
     and @train < trains.size
     and lanes.is_outcome_of(
       outcome,
       study.ship,
       trains[@train],
-      planned[@ring].knots,
+      planned[@sweep].knots,
       F64(study.course(@course)),
-      planned[@ring].run,
+      planned[@sweep].run,
       @last_step,
     )
 }
 
 spec fn is_sure(grades: [List<Grade?>], sector: Sector, first: Int, slot: Slot) -> Bool {
-  slot.ring == sector.ring
+  slot.sweep == sector.sweep
     and 0 <= slot.course - sector.first < grades.size
     and 0 <= slot.number - first < grades[slot.course - sector.first].size
     and grades[slot.course - sector.first][slot.number - first] is not none
@@ -116,12 +116,12 @@ spec fn Sketched.is_of(
 ) -> Bool {
   opaque
 
-  sector.ring < planned.size
+  sector.sweep < planned.size
     and sector.first + sector.count <= study.course_count()
     and @grades.size == sector.count
     and @evidence.size == sector.count
     and (every i, grades in @grades {
-      are_verdicts(grades, @evidence[i], study, trains, planned[sector.ring], sector.first + i)
+      are_verdicts(grades, @evidence[i], study, trains, planned[sector.sweep], sector.first + i)
     })
     and (every doubt in @doubts { doubt.is_genuine(study, trains, planned) })
     and every slot: Slot {
@@ -156,9 +156,9 @@ spec fn are_verdicts(
     }
 }
 
-// The rings have counted one more trial, and are otherwise as they were.
-spec fn have_added(rings: [Ring], before: [Ring], added: Slot) -> Bool {
-  identical(plans(rings), plans(before)) and every slot: Slot {
-    counted(rings, slot) == counted(before, slot) + Int(slot == added)
+// The sweeps have counted one more trial, and are otherwise as they were.
+spec fn have_added(sweeps: [Sweep], before: [Sweep], added: Slot) -> Bool {
+  identical(plans(sweeps), plans(before)) and every slot: Slot {
+    counted(sweeps, slot) == counted(before, slot) + Int(slot == added)
   }
 }

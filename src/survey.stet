@@ -1,6 +1,6 @@
-// Runs a study's trials at every speed and course. All are sketched, and those that the chart
-// depends on are then rolled in full.
-part proofs/chart
+// Runs one study's trials at every speed and course. All are sketched, and those that the chart
+// depends on are then rolled in full. combined.stet does this for each variant.
+part proofs/survey
 
 import parallel
 import ./encounter { WaveRow, wave_rows }
@@ -23,21 +23,22 @@ const outcomes_at_once = 2048
 // A core sketches about this many trials at a time.
 const sector_trials = 800
 
-// One speed's results. Tally number `i` is for the course `i * course_step`, and so is ledger `i`.
-pub data Ring {
+// One speed's results, all round the compass. Tally number `i` is for the course `i * course_step`,
+// and so is ledger `i`.
+pub data Sweep {
   knots: F64,
   run: Run,
   tallies: List<Tally>,
   ledgers: ProofOnly<List<List<Entry>>> = proof_only([]),
 }
 
-pub fn Ring.grades(self) -> List<Grade> { @tallies.map(tally => tally.grade()) }
+pub fn Sweep.grades(self) -> List<Grade> { @tallies.map(tally => tally.grade()) }
 
-// Returns a ring for each of the study's speeds.
-pub fn survey(study: Study) -> List<Ring> {
+// Returns a sweep for each of the study's speeds.
+pub fn run_trials(study: Study) -> List<Sweep> {
   claim if succeeds {
-    result.size == study.speeds.size and every i, ring in result {
-      identical(ring.knots, study.speeds[i]) and ring.tallies.size == study.course_count()
+    result.size == study.speeds.size and every i, sweep in result {
+      identical(sweep.knots, study.speeds[i]) and sweep.tallies.size == study.course_count()
     }
   }
 
@@ -45,62 +46,62 @@ pub fn survey(study: Study) -> List<Ring> {
   claim if succeeds { are_sound(result, study) }
   claim if succeeds { have_counted(result, study, study.trials) }
   claim if succeeds {
-    every ring in result {
-      every tally in ring.tallies { tally.trials == study.trials }
+    every sweep in result {
+      every tally in sweep.tallies { tally.trials == study.trials }
     }
   }
 
   // This one rests on the sketches' margins, which are estimates.
   tested claim if succeeds {
-    every ring in result { is_faithful(ring, study) }
+    every sweep in result { is_faithful(sweep, study) }
   }
 
   // All the runs are planned first, so one that's too long is refused before any work.
-  var rings = plan_rings(study), first: Size = 0
+  var sweeps = plan_sweeps(study), first: Size = 0
 
   // Every speed and course meets the same trains, so that luck doesn't favour one over its
   // neighbour.
   while first < study.trials {
     // No doubt is left over from one round of trains to the next.
     invariant first <= study.trials
-      and are_sound(rings, study)
-      and have_counted(rings, study, first)
+      and are_sound(sweeps, study)
+      and have_counted(sweeps, study, first)
 
     trains = parallel.filled_by(
       min(trains_at_once, study.trials - first),
       i => study.sea.train(study.seed, first + i),
     )
-    doubts = sketch_all(study, first, trains, edit rings)
-    settle(study, first, trains, doubts, edit rings)
+    doubts = sketch_all(study, first, trains, edit sweeps)
+    settle(study, first, trains, doubts, edit sweeps)
     first += trains.size
   }
 
-  proof all_are_complete(rings, study)
-  rings
+  proof all_are_complete(sweeps, study)
+  sweeps
 }
 
-pub fn plan_rings(study: Study) -> List<Ring> {
+pub fn plan_sweeps(study: Study) -> List<Sweep> {
   claim if succeeds { are_sound(result, study) and have_counted(result, study, 0) }
 
-  var rings = List<Ring>()
+  var sweeps = List<Sweep>()
   for i, knots in study.speeds {
-    invariant rings.size == i and every j, ring in rings {
-      identical(ring.knots, study.speeds[j]) and ring.is_sound(study)
+    invariant sweeps.size == i and every j, sweep in sweeps {
+      identical(sweep.knots, study.speeds[j]) and sweep.is_sound(study)
     }
 
     run = study.ship.plan_run(study.sea, knots, study.start_tilt, 60.0 * study.minutes)
-    rings.push(Ring.new(study, knots, run))
+    sweeps.push(Sweep.new(study, knots, run))
   }
 
-  rings
+  sweeps
 }
 
-fn Ring.new(study: Study, knots: F64, run: Run) -> Ring {
+fn Sweep.new(study: Study, knots: F64, run: Run) -> Sweep {
   claim identical(result.knots, knots) and result.is_sound(study)
   claim every entries in result.ledgers { entries.size == 0 }
 
   empty = Tally.of([], study.limits)
-  Ring {
+  Sweep {
     knots,
     run,
     tallies: List.filled(study.course_count(), empty),
@@ -108,15 +109,15 @@ fn Ring.new(study: Study, knots: F64, run: Run) -> Ring {
   }
 }
 
-// There's a sound ring for each speed.
-spec fn are_sound(rings: [Ring], study: Study) -> Bool {
-  rings.size == study.speeds.size and every i, ring in rings {
-    identical(ring.knots, study.speeds[i]) and ring.is_sound(study)
+// There's a sound sweep for each speed.
+spec fn are_sound(sweeps: [Sweep], study: Study) -> Bool {
+  sweeps.size == study.speeds.size and every i, sweep in sweeps {
+    identical(sweep.knots, study.speeds[i]) and sweep.is_sound(study)
   }
 }
 
 // Each course's tally sums up its ledger, and nothing there is made up or belongs elsewhere.
-spec fn Ring.is_sound(self, study: Study) -> Bool {
+spec fn Sweep.is_sound(self, study: Study) -> Bool {
   @tallies.size == study.course_count()
     and @ledgers.size == @tallies.size
     and every course in 0..@tallies.size {
@@ -191,37 +192,37 @@ spec fn is_verdict(
 }
 
 // One trial of the whole chart.
-spec data Slot { ring: Int, course: Int, number: Int }
+spec data Slot { sweep: Int, course: Int, number: Int }
 
 spec fn Slot.is_on(self, study: Study) -> Bool {
-  0 <= @ring < study.speeds.size and 0 <= @course < study.course_count()
+  0 <= @sweep < study.speeds.size and 0 <= @course < study.course_count()
 }
 
-spec fn counted(rings: [Ring], slot: Slot) -> Int {
-  if 0 <= slot.ring < rings.size and 0 <= slot.course < rings[slot.ring].ledgers.size {
-    times_counted(rings[slot.ring].ledgers[slot.course], slot.number)
+spec fn counted(sweeps: [Sweep], slot: Slot) -> Int {
+  if 0 <= slot.sweep < sweeps.size and 0 <= slot.course < sweeps[slot.sweep].ledgers.size {
+    times_counted(sweeps[slot.sweep].ledgers[slot.course], slot.number)
   } else {
     0
   }
 }
 
 // Every speed and course has counted each of the first trains once, and no other.
-spec fn have_counted(rings: [Ring], study: Study, trains: Int) -> Bool {
+spec fn have_counted(sweeps: [Sweep], study: Study, trains: Int) -> Bool {
   every slot: Slot {
-    if slot.is_on(study) { counted(rings, slot) == Int(0 <= slot.number < trains) }
+    if slot.is_on(study) { counted(sweeps, slot) == Int(0 <= slot.number < trains) }
   }
 }
 
 // Every course has a tally, and each says just what rolling all its trials in full would.
-spec fn is_faithful(ring: Ring, study: Study) -> Bool {
+spec fn is_faithful(sweep: Sweep, study: Study) -> Bool {
   trains = List.filled_by(study.trials, number => study.sea.train(study.seed, number))
-  ring.tallies.size == study.course_count() and every i, tally in ring.tallies {
+  sweep.tallies.size == study.course_count() and every i, tally in sweep.tallies {
     trials = List.filled_by(study.trials, train => Trial {
       train,
-      knots: ring.knots,
+      knots: sweep.knots,
       course: F64(study.course(i)),
-      run: ring.run,
-      last_step: ring.run.steps,
+      run: sweep.run,
+      last_step: sweep.run.steps,
     })
 
     outcomes = lanes.roll(study.ship, trains, trials)
@@ -233,10 +234,10 @@ spec fn is_faithful(ring: Ring, study: Study) -> Bool {
 }
 
 // Neighbouring courses at one speed.
-data Sector { ring: Size, first: Size, count: Size }
+data Sector { sweep: Size, first: Size, count: Size }
 
 // A trial that has to be rolled in full.
-data Doubt { ring: u32, course: u16, train: u16, last_step: u32, evidence: ProofOnly<Evidence> }
+data Doubt { sweep: u32, course: u16, train: u16, last_step: u32, evidence: ProofOnly<Evidence> }
 
 // For each of a sector's courses, each train's grade, or none if it's among the doubts.
 data Sketched {
@@ -246,28 +247,29 @@ data Sketched {
 }
 
 // Counts the trials that their sketches settle, and returns the rest.
-fn sketch_all(study: Study, first: Size, trains: [Train], edit rings: List<Ring>) -> List<Doubt> {
-  proved require are_sound(rings, study), are_trains(trains, study, first)
+fn sketch_all(study: Study, first: Size, trains: [Train], edit sweeps: List<Sweep>) -> List<Doubt> {
+  proved require are_sound(sweeps, study), are_trains(trains, study, first)
 
-  claim are_sound(rings, study)
-  claim every doubt in result { doubt.is_genuine(study, trains, plans(rings)) }
+  claim are_sound(sweeps, study)
+  claim every doubt in result { doubt.is_genuine(study, trains, plans(sweeps)) }
   claim every slot: Slot {
-    counted(rings, slot) + doubted(result, first, slot)
-      == counted(old rings, slot)
+    counted(sweeps, slot) + doubted(result, first, slot)
+      == counted(old sweeps, slot)
         + Int(slot.is_on(study) and first <= slot.number < first + trains.size)
   }
 
   waves = parallel.map(trains, train => wave_rows(study.ship, train))
   sectors = list_sectors(study, sector_trials.ceil_div(trains.size))
-  found = parallel.map(sectors, sector => sketch_sector(study, waves, rings, sector, first, trains))
+  found =
+    parallel.map(sectors, sector => sketch_sector(study, waves, sweeps, sector, first, trains))
   var doubts = List<Doubt>()
   for i, sector in sectors {
     invariant every slot: Slot {
-      counted(rings, slot) + doubted(doubts, first, slot) - counted(old rings, slot)
+      counted(sweeps, slot) + doubted(doubts, first, slot) - counted(old sweeps, slot)
         == if first <= slot.number < first + trains.size { covering(sectors[..i], slot) } else { 0 }
     }
 
-    count_sector(study, first, trains, sector, found[i], edit rings, edit doubts)
+    count_sector(study, first, trains, sector, found[i], edit sweeps, edit doubts)
   }
 
   doubts
@@ -280,17 +282,18 @@ fn list_sectors(study: Study, width: Size) -> List<Sector> {
   claim every slot: Slot { covering(result, slot) == Int(slot.is_on(study)) }
 
   var sectors = List<Sector>()
-  for ring in reverse 0..study.speeds.size {
+  for sweep in reverse 0..study.speeds.size {
     var first: Size = 0
     while first < study.course_count() {
       invariant every slot: Slot {
         covering(sectors, slot) == Int(
-          slot.is_on(study) and (slot.ring > ring or (slot.ring == ring and slot.course < first))
+          slot.is_on(study)
+            and (slot.sweep > sweep or (slot.sweep == sweep and slot.course < first))
         )
       }
 
       count = min(width, study.course_count() - first)
-      sectors.push(Sector { ring, first, count })
+      sectors.push(Sector { sweep, first, count })
       first += count
     }
   }
@@ -301,7 +304,7 @@ fn list_sectors(study: Study, width: Size) -> List<Sector> {
 fn sketch_sector(
   study: Study,
   waves: [List<WaveRow>],
-  rings: [Ring],
+  sweeps: [Sweep],
   sector: Sector,
   first: Size,
   trains: [Train],
@@ -312,15 +315,15 @@ fn sketch_sector(
       wave_rows(study.ship, train) returns _ and identical(wave_rows(study.ship, train), waves[i])
     }
 
-  claim result.is_of(sector, study, first, trains, plans(rings))
+  claim result.is_of(sector, study, first, trains, plans(sweeps))
 
-  ring = rings[sector.ring]
+  sweep = sweeps[sector.sweep]
   courses = List.filled_by(sector.count, i => Course {
     degrees: F64(study.course(sector.first + i)),
-    worst: ring.tallies[sector.first + i].peaks,
+    worst: sweep.tallies[sector.first + i].peaks,
   })
 
-  screening = screen.screen(study, waves, ring.knots, ring.run, courses)
+  screening = screen.screen(study, waves, sweep.knots, sweep.run, courses)
   var sketched = Sketched { grades: [], doubts: [], evidence: proof_only([]) }
   for i, verdicts in screening.verdicts {
     invariant sketched.grades.size == i and sketched.evidence.size == i
@@ -340,7 +343,7 @@ fn sketch_sector(
     grades = sort_verdicts(
       verdicts,
       proof_only(evidence),
-      u32(sector.ring),
+      u32(sector.sweep),
       u16(sector.first + i),
       first,
       edit sketched.doubts,
@@ -356,7 +359,7 @@ fn sketch_sector(
 fn sort_verdicts(
   verdicts: [Verdict],
   evidence: ProofOnly<List<Evidence>>,
-  ring: u32,
+  sweep: u32,
   course: u16,
   first: Size,
   edit doubts: List<Doubt>,
@@ -369,13 +372,13 @@ fn sort_verdicts(
   }
 
   claim every doubt in doubts {
-    (old doubts).count_of(doubt) > 0 or doubt.is_from(verdicts, evidence, ring, course)
+    (old doubts).count_of(doubt) > 0 or doubt.is_from(verdicts, evidence, sweep, course)
   }
 
   claim every slot: Slot {
     doubted(doubts, first, slot)
       == doubted(old doubts, first, slot) + Int(
-        slot.ring == ring
+        slot.sweep == sweep
           and slot.course == course
           and 0 <= slot.number - first < result.size
           and result[slot.number - first] is none
@@ -391,7 +394,7 @@ fn sort_verdicts(
       :doubtful(last_step) => {
         grades.push(none)
         doubts.push(Doubt {
-          ring,
+          sweep,
           course,
           train: u16(train),
           last_step: u32(last_step),
@@ -410,18 +413,18 @@ fn count_sector(
   trains: [Train],
   sector: Sector,
   sketched: Sketched,
-  edit rings: List<Ring>,
+  edit sweeps: List<Sweep>,
   edit doubts: List<Doubt>,
 ) {
-  proved require are_sound(rings, study), are_trains(trains, study, first)
-  proved require sketched.is_of(sector, study, first, trains, plans(rings))
-  proved require every doubt in doubts { doubt.is_genuine(study, trains, plans(rings)) }
+  proved require are_sound(sweeps, study), are_trains(trains, study, first)
+  proved require sketched.is_of(sector, study, first, trains, plans(sweeps))
+  proved require every doubt in doubts { doubt.is_genuine(study, trains, plans(sweeps)) }
 
-  claim are_sound(rings, study) and identical(plans(rings), plans(old rings))
-  claim every doubt in doubts { doubt.is_genuine(study, trains, plans(old rings)) }
+  claim are_sound(sweeps, study) and identical(plans(sweeps), plans(old sweeps))
+  claim every doubt in doubts { doubt.is_genuine(study, trains, plans(old sweeps)) }
   claim every slot: Slot {
-    counted(rings, slot) + doubted(doubts, first, slot)
-      == counted(old rings, slot)
+    counted(sweeps, slot) + doubted(doubts, first, slot)
+      == counted(old sweeps, slot)
         + doubted(old doubts, first, slot)
         + Int(sector.has(slot) and first <= slot.number < first + trains.size)
   }
@@ -433,13 +436,13 @@ fn count_sector(
       sketched.evidence[i],
       study,
       trains,
-      plans(old rings)[sector.ring],
+      plans(old sweeps)[sector.sweep],
       course,
     )
     for train, found in grades {
       invariant every slot: Slot {
-        counted(rings, slot)
-          == counted(old rings, slot) + Int(
+        counted(sweeps, slot)
+          == counted(old sweeps, slot) + Int(
             is_sure(sketched.grades, sector, first, slot)
               and (slot.course < course or (slot.course == course and slot.number < first + train))
           )
@@ -448,7 +451,7 @@ fn count_sector(
       grade = found else continue
       count_sure(
         study,
-        sector.ring,
+        sector.sweep,
         course,
         grade,
         proof_only(
@@ -458,7 +461,7 @@ fn count_sector(
             evidence: sketched.evidence[i][train],
           }
         ),
-        edit rings,
+        edit sweeps,
       )
     }
   }
@@ -468,57 +471,57 @@ fn count_sector(
 
 fn count_sure(
   study: Study,
-  ring: Size,
+  sweep: Size,
   course: Size,
   grade: Grade,
   entry: ProofOnly<Entry>,
-  edit rings: List<Ring>,
+  edit sweeps: List<Sweep>,
 ) {
-  proved require are_sound(rings, study),
-    ring < rings.size,
+  proved require are_sound(sweeps, study),
+    sweep < sweeps.size,
     course < study.course_count(),
     0 <= entry.number < study.trials
   proved require identical(entry.ending, :sketched(grade)),
-    is_genuine(entry, study, rings[ring].knots, rings[ring].run, course)
+    is_genuine(entry, study, sweeps[sweep].knots, sweeps[sweep].run, course)
 
-  claim are_sound(rings, study)
-    and have_added(rings, old rings, Slot { ring, course, number: entry.number })
+  claim are_sound(sweeps, study)
+    and have_added(sweeps, old sweeps, Slot { sweep, course, number: entry.number })
 
-  spec before = rings[ring]
-  rings[ring].tallies[course].add_grade(grade)
+  spec before = sweeps[sweep]
+  sweeps[sweep].tallies[course].add_grade(grade)
   proof ledger.sums_up_sketched(
     before.tallies[course],
-    rings[ring].tallies[course],
+    sweeps[sweep].tallies[course],
     before.ledgers[course],
     entry,
     study.limits,
   )
-  rings[ring].ledgers =
+  sweeps[sweep].ledgers =
     proof_only(before.ledgers.with_item_at(course, before.ledgers[course] + [entry]))
 }
 
 fn count_rolled(
   study: Study,
-  ring: Size,
+  sweep: Size,
   course: Size,
   outcome: Outcome,
   entry: ProofOnly<Entry>,
-  edit rings: List<Ring>,
+  edit sweeps: List<Sweep>,
 ) {
-  proved require are_sound(rings, study),
-    ring < rings.size,
+  proved require are_sound(sweeps, study),
+    sweep < sweeps.size,
     course < study.course_count(),
     0 <= entry.number < study.trials
   proved require identical(entry.ending, :rolled(outcome)),
-    is_genuine(entry, study, rings[ring].knots, rings[ring].run, course)
+    is_genuine(entry, study, sweeps[sweep].knots, sweeps[sweep].run, course)
 
-  claim are_sound(rings, study)
-    and have_added(rings, old rings, Slot { ring, course, number: entry.number })
+  claim are_sound(sweeps, study)
+    and have_added(sweeps, old sweeps, Slot { sweep, course, number: entry.number })
 
-  spec before = rings[ring]
+  spec before = sweeps[sweep]
   added = Tally.of([outcome], study.limits)
-  rings[ring].tallies[course].add(added)
-  spec after = rings[ring].tallies[course]
+  sweeps[sweep].tallies[course].add(added)
+  spec after = sweeps[sweep].tallies[course]
   proof {
     if after.peaks is some(worse)
         and before.tallies[course].peaks is some(a)
@@ -535,7 +538,7 @@ fn count_rolled(
     outcome,
     study.limits,
   )
-  rings[ring].ledgers =
+  sweeps[sweep].ledgers =
     proof_only(before.ledgers.with_item_at(course, before.ledgers[course] + [entry]))
 }
 
@@ -545,33 +548,33 @@ fn settle(
   first: Size,
   trains: [Train],
   take doubts: List<Doubt>,
-  edit rings: List<Ring>,
+  edit sweeps: List<Sweep>,
 ) {
-  proved require are_sound(rings, study), are_trains(trains, study, first)
-  proved require every doubt in doubts { doubt.is_genuine(study, trains, plans(rings)) }
+  proved require are_sound(sweeps, study), are_trains(trains, study, first)
+  proved require every doubt in doubts { doubt.is_genuine(study, trains, plans(sweeps)) }
 
-  claim are_sound(rings, study)
+  claim are_sound(sweeps, study)
   claim every slot: Slot {
-    counted(rings, slot) == counted(old rings, slot) + doubted(old doubts, first, slot)
+    counted(sweeps, slot) == counted(old sweeps, slot) + doubted(old doubts, first, slot)
   }
 
-  spec planned = plans(rings)
+  spec planned = plans(sweeps)
   doubts.sort_by_int(doubt => -Int(doubt.last_step))
 
   var done: Size = 0
   while done < doubts.size {
     end = min(done + outcomes_at_once, doubts.size)
-    outcomes = roll_doubts(study, trains, doubts[done..end], rings)
+    outcomes = roll_doubts(study, trains, doubts[done..end], sweeps)
     for i in done..end {
-      invariant are_sound(rings, study) and identical(plans(rings), planned)
+      invariant are_sound(sweeps, study) and identical(plans(sweeps), planned)
       invariant every slot: Slot {
-        counted(rings, slot) == counted(old rings, slot) + doubted(doubts[..i], first, slot)
+        counted(sweeps, slot) == counted(old sweeps, slot) + doubted(doubts[..i], first, slot)
       }
 
       doubt = doubts[i]
       count_rolled(
         study,
-        doubt.ring,
+        doubt.sweep,
         doubt.course,
         outcomes[i - done],
         proof_only(
@@ -581,7 +584,7 @@ fn settle(
             evidence: doubt.evidence,
           }
         ),
-        edit rings,
+        edit sweeps,
       )
     }
 
@@ -589,19 +592,24 @@ fn settle(
   }
 }
 
-fn roll_doubts(study: Study, trains: [Train], doubts: [Doubt], rings: [Ring]) -> List<Outcome> {
+fn roll_doubts(study: Study, trains: [Train], doubts: [Doubt], sweeps: [Sweep]) -> List<Outcome> {
   claim result.size == doubts.size
-    and every i, doubt in doubts { doubt.ends_in(result[i], study, trains, plans(rings)) }
+    and every i, doubt in doubts { doubt.ends_in(result[i], study, trains, plans(sweeps)) }
 
   found = parallel.filled_by(doubts.size.ceil_div(rows.lanes), i => {
-    roll_batch(study, trains, doubts[i * rows.lanes..min((i + 1) * rows.lanes, doubts.size)], rings)
+    roll_batch(
+      study,
+      trains,
+      doubts[i * rows.lanes..min((i + 1) * rows.lanes, doubts.size)],
+      sweeps,
+    )
   })
 
   var outcomes = List<Outcome>()
   for i, batch in take found {
     invariant outcomes.size == min(i * rows.lanes, doubts.size)
     invariant every j, outcome in outcomes {
-      doubts[j].ends_in(outcome, study, trains, plans(rings))
+      doubts[j].ends_in(outcome, study, trains, plans(sweeps))
     }
 
     outcomes.append(batch)
@@ -610,15 +618,15 @@ fn roll_doubts(study: Study, trains: [Train], doubts: [Doubt], rings: [Ring]) ->
   outcomes
 }
 
-fn roll_batch(study: Study, trains: [Train], batch: [Doubt], rings: [Ring]) -> List<Outcome> {
+fn roll_batch(study: Study, trains: [Train], batch: [Doubt], sweeps: [Sweep]) -> List<Outcome> {
   claim result.size == batch.size
-    and every i, doubt in batch { doubt.ends_in(result[i], study, trains, plans(rings)) }
+    and every i, doubt in batch { doubt.ends_in(result[i], study, trains, plans(sweeps)) }
 
   lanes.roll(study.ship, trains, batch.map(doubt => Trial {
     train: doubt.train,
-    knots: rings[doubt.ring].knots,
+    knots: sweeps[doubt.sweep].knots,
     course: F64(study.course(doubt.course)),
-    run: rings[doubt.ring].run,
+    run: sweeps[doubt.sweep].run,
     last_step: doubt.last_step,
   }))
 }
