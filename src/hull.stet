@@ -149,21 +149,21 @@ pub inline fn Hull.righting(self, tilt: Row) -> Row {
   found
 }
 
-// The righting acceleration on one piece of the curve, to one side.
-pub data Line { intercept: Row, slope: Row }
+// The straight line that the righting acceleration follows at each lane's tilt, to that side.
+pub data Tangent { intercept: Row, slope: Row }
 
-pub inline fn Hull.line_at(self, tilt: Row) -> Line {
+pub inline fn Hull.tangent_at(self, tilt: Row) -> Tangent {
   (intercept, slope) = @pieces_at(tilt)
-  Line.on_side_of(tilt, intercept, slope)
+  Tangent.on_side_of(tilt, intercept, slope)
 }
 
-inline fn Line.on_side_of(tilt: Row, to_starboard: Row, slope: Row) -> Line {
+inline fn Tangent.on_side_of(tilt: Row, to_starboard: Row, slope: Row) -> Tangent {
   var intercept = zeros
   for k in 0..lanes {
     intercept[k] = if tilt[k] < 0.0 { -to_starboard[k] } else { to_starboard[k] }
   }
 
-  Line { intercept, slope }
+  Tangent { intercept, slope }
 }
 
 // Most curves are entered at multiples of some angle. Then each cell of that width has one piece,
@@ -197,7 +197,7 @@ fn Grid.of(pieces: [Piece]) -> Grid? {
 
 fn is_whole(number: F32) -> Bool { number.is_near(number.round(), 1e-6 * number) }
 
-pub inline fn Grid.line_at(self, tilt: Row) -> Line {
+pub inline fn Grid.tangent_at(self, tilt: Row) -> Tangent {
   (intercepts, slopes) = (@intercepts, @slopes)
   var intercept = zeros, slope = zeros
   for k in 0..lanes {
@@ -205,10 +205,10 @@ pub inline fn Grid.line_at(self, tilt: Row) -> Line {
     (intercept[k], slope[k]) = (intercepts[cell], slopes[cell])
   }
 
-  Line.on_side_of(tilt, intercept, slope)
+  Tangent.on_side_of(tilt, intercept, slope)
 }
 
-pub inline fn Line.at(self, tilt: Row) -> Row { moved(@intercept, @slope, tilt) }
+pub inline fn Tangent.at(self, tilt: Row) -> Row { moved(@intercept, @slope, tilt) }
 
 // How much more the damping slows her for each bit more of this rate.
 pub inline fn Hull.damping_slope(self, rate: F32) -> F32 {

@@ -38,8 +38,8 @@ test "a curve at multiples of one angle gets a grid, which agrees with the full 
       tilt[k] = F32(0.13 + 0.25 * F64(first * lanes + k)).to_radians()
     }
 
-    expect grid.line_at(tilt) == hull.line_at(tilt)
-    expect hull.line_at(tilt).at(tilt) == hull.righting(tilt)
+    expect grid.tangent_at(tilt) == hull.tangent_at(tilt)
+    expect hull.tangent_at(tilt).at(tilt) == hull.righting(tilt)
   }
 }
 

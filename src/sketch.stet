@@ -9,7 +9,7 @@
 // varied ships. Smaller ones are quicker, but can change a chart, so run slow/compare.sh after any
 // edit here.
 import math { tau }
-import ./hull { Hull, Line, Water }
+import ./hull { Hull, Tangent, Water }
 import ./rows { Row, lanes, larger, loaded, moved, zeros }
 import ./surface { Accuracy }
 
@@ -60,7 +60,7 @@ data Greatest { variance: Row = zeros, strength: Row = zeros, righting: Row = ze
 pub simd fn Sketch.new(hull: Hull, start_tilt: F32, dt: F32, accuracy: Accuracy) -> Sketch {
   Accuracy { deviation, share, blur, impulse, blur_time } = accuracy
   tilt = [start_tilt; lanes]
-  start = hull.line_at(tilt)
+  start = hull.tangent_at(tilt)
   righting = start.at(tilt)
   var sketch = Sketch { dt, accuracy, tilt }
 
@@ -105,16 +105,16 @@ pub simd fn Sketch.advance(
   require water.size > 2 * instants.size
 
   if hull.grid is some(grid) {
-    @advance_by(hull, tilt => grid.line_at(tilt), water, edit instants)
+    @advance_by(hull, tilt => grid.tangent_at(tilt), water, edit instants)
   } else {
-    @advance_by(hull, tilt => hull.line_at(tilt), water, edit instants)
+    @advance_by(hull, tilt => hull.tangent_at(tilt), water, edit instants)
   }
 }
 
 inline fn Sketch.advance_by(
   edit self,
   hull: Hull,
-  line_at: fn(Row) -> Line,
+  tangent_at: fn(Row) -> Tangent,
   water: [Water],
   edit instants: [Instant],
 ) -> (Extremes, Extremes) {
@@ -126,26 +126,26 @@ inline fn Sketch.advance_by(
   for step, edit instant in instants {
     (start, middle, end) = (water[2 * step], water[2 * step + 1], water[2 * step + 2])
     tilt2 = moved(tilt, rate, half_dt)
-    (line1, line2) = (line_at(tilt), line_at(tilt2))
-    righting = line1.at(tilt)
+    (tangent1, tangent2) = (tangent_at(tilt), tangent_at(tilt2))
+    righting = tangent1.at(tilt)
     a1 = hull.acceleration(start, righting, rate)
     rate2 = moved(rate, a1, half_dt)
-    a2 = hull.acceleration(middle, line2.at(tilt2), rate2)
+    a2 = hull.acceleration(middle, tangent2.at(tilt2), rate2)
     rate3 = moved(rate, a2, half_dt)
     (tilt3, tilt4) = (moved(tilt, rate2, half_dt), moved(tilt, rate3, dt))
-    (line3, line4) = (line_at(tilt3), line_at(tilt4))
-    a3 = hull.acceleration(middle, line3.at(tilt3), rate3)
+    (tangent3, tangent4) = (tangent_at(tilt3), tangent_at(tilt4))
+    a3 = hull.acceleration(middle, tangent3.at(tilt3), rate3)
     rate4 = moved(rate, a3, dt)
-    a4 = hull.acceleration(end, line4.at(tilt4), rate4)
+    a4 = hull.acceleration(end, tangent4.at(tilt4), rate4)
     for k in 0..lanes { instant.lean[k] = tilt[k] - start.slope[k] }
     for k in 0..lanes { instant.acceleration[k] = a1[k] }
     for k in 0..lanes { instant.rate[k] = rate[k] }
     for k in 0..lanes {
       stages = [
-        Stage.new(hull, start.weakening[k], line1.slope[k], rate[k]),
-        Stage.new(hull, middle.weakening[k], line2.slope[k], rate2[k]),
-        Stage.new(hull, middle.weakening[k], line3.slope[k], rate3[k]),
-        Stage.new(hull, end.weakening[k], line4.slope[k], rate4[k]),
+        Stage.new(hull, start.weakening[k], tangent1.slope[k], rate[k]),
+        Stage.new(hull, middle.weakening[k], tangent2.slope[k], rate2[k]),
+        Stage.new(hull, middle.weakening[k], tangent3.slope[k], rate3[k]),
+        Stage.new(hull, end.weakening[k], tangent4.slope[k], rate4[k]),
       ]
 
       most_tilt[k] = larger(most_tilt[k], tilt[k].abs())
@@ -153,7 +153,8 @@ inline fn Sketch.advance_by(
       greatest.strength[k] = larger(greatest.strength[k], (start.weakening[k] - 1.0).abs())
       greatest.righting[k] = larger(greatest.righting[k], righting[k].abs())
 
-      corners = (line2.slope[k] - line1.slope[k]).abs() + (line4.slope[k] - line2.slope[k]).abs()
+      corners = (tangent2.slope[k] - tangent1.slope[k]).abs()
+        + (tangent4.slope[k] - tangent2.slope[k]).abs()
       @errors.advance(k, stages, @dt, @noise(k, stages[1].pull, corners, righting[k], rate[k]))
     }
 

@@ -12,8 +12,9 @@ const taps = 8
 const kernel_shape = 16.6
 pub const wave_error = 5e-6
 
-// A list of bins begins this far below a frequency of 0, since a slow wave reaches past it.
-pub const margin = taps / 2
+// A wave is spread this many bins to either side. So a list of bins begins this far below a
+// frequency of 0, since a slow wave reaches past it.
+pub const reach = taps / 2
 
 // A wave with this many turns between samples is too short for them, and is left out.
 pub const most_turns = 0.45
@@ -31,9 +32,10 @@ pub data Spread {
   amplitudes: [F32; 4 * lanes] = [0.0; 4 * lanes],
 }
 
-// For each place in a row, sums over the waves that have been there. `impulse` is the integral of
-// the blur at the run's start, with time measured so that one spacing is 2 pi.
-pub data Totals {
+// For each place in a row, what's known of the waves that have been there. All but `slowest` are
+// sums. `impulse` is the integral of the blur at the run's start, with time measured so that one
+// spacing is 2 pi.
+pub data WaveSummary {
   squares: Water = Water {},
   blur: Water = Water {},
   impulse: Water = Water {},
@@ -46,7 +48,7 @@ pub simd fn Spread.set(
   waves: WaveRow,
   heading: Heading,
   sampling: Sampling,
-  edit totals: Totals,
+  edit summary: WaveSummary,
 ) {
   Sampling { size, spacing, dt, middle } = sampling
   var forward = zeros, backward = zeros, cos = zeros, sin = zeros, offset = zeros
@@ -57,18 +59,18 @@ pub simd fn Spread.set(
     kept_turns = if is_kept { turns.abs() } else { 0.0 }
     (gain, images, image_time) = spline_effect(F32(kept_turns))
     (half, blur) = (if is_kept { gain / 2.0 } else { 0.0 }, if is_kept { images } else { 1.0 })
-    totals.squares.slope[k] += slope * slope
-    totals.squares.weakening[k] += weakening * weakening
-    totals.blur.slope[k] += slope.abs() * blur
-    totals.blur.weakening[k] += weakening.abs() * blur
-    is_slowest = (waves.amplitude[k] > 0.0) & (F32(frequency).abs() < totals.slowest[k])
-    totals.slowest[k] = if is_slowest { F32(frequency).abs() } else { totals.slowest[k] }
+    summary.squares.slope[k] += slope * slope
+    summary.squares.weakening[k] += weakening * weakening
+    summary.blur.slope[k] += slope.abs() * blur
+    summary.blur.weakening[k] += weakening.abs() * blur
+    is_slowest = (waves.amplitude[k] > 0.0) & (F32(frequency).abs() < summary.slowest[k])
+    summary.slowest[k] = if is_slowest { F32(frequency).abs() } else { summary.slowest[k] }
 
     // A wave that she overtakes is the same as one of the opposite frequency, phase and slope.
     sign: F32 = if turns < 0.0 { -1.0 } else { 1.0 }
     time = if is_kept { sign * image_time } else { -1.0 / F32(turns) }
-    totals.impulse.slope[k] -= slope * time * waves.phase_cos[k]
-    totals.impulse.weakening[k] += weakening * time * waves.phase_sin[k]
+    summary.impulse.slope[k] -= slope * time * waves.phase_cos[k]
+    summary.impulse.weakening[k] += weakening * time * waves.phase_sin[k]
     phase = fraction(turns.mul_add(middle, F64(waves.phase[k])))
     (cos[k], sin[k]) = (sine_of_turns(phase + 0.25), sine_of_turns(sign * phase))
     (forward[k], backward[k]) =
@@ -165,9 +167,9 @@ inline fn kernel(tap: Size, offset: F32) -> F32 {
   sum
 }
 
-// The Bessel function I0 of `kernel_shape * sqrt(1 - (bins_away / margin)²)`.
+// The Bessel function I0 of `kernel_shape * sqrt(1 - (bins_away / reach)²)`.
 fn exact_kernel(bins_away: F64) -> F64 {
-  quarter_square = kernel_shape.powi(2) / 4.0 * (1.0 - (bins_away / F64(margin)).powi(2))
+  quarter_square = kernel_shape.powi(2) / 4.0 * (1.0 - (bins_away / F64(reach)).powi(2))
   var sum = 0.0, term = 1.0
   for n in 1..40 {
     sum += term
@@ -185,7 +187,7 @@ fn fit_kernel() -> [[F32; kernel_terms]; taps] {
     var sum = [0.0; kernel_terms]
     for point in points {
       var basis = [0.0; kernel_terms]
-      basis[0] = exact_kernel(F64(tap - margin) + 0.5 - point)
+      basis[0] = exact_kernel(F64(tap - reach) + 0.5 - point)
       for other in points.filter(other => other != point) {
         for power in reverse 0..kernel_terms {
           lower = if power > 0 { basis[power - 1] } else { 0.0 }

@@ -8,12 +8,12 @@ import ./fourier { Complex, Part, Phasor, Slot, empty_slot }
 import ./hull { Water }
 import ./rows { Row, lanes, zeros }
 import ./ship { Run }
-import ./spread { Sampling, Spread, Totals, margin, most_turns, wave_error }
+import ./spread { Sampling, Spread, WaveSummary, most_turns, reach, wave_error }
 
 const max_spacing = 8
 
 // The water is given out in blocks that fit the fastest cache. This is how many spacings each has,
-// by the spacing, which always comes to a multiple of 4 steps.
+// by the spacing. None comes to more than `max_block_steps`.
 const block_spacings = [0, 0, 16, 12, 8, 8, 6, 4, 4]
 pub const max_block_steps = 40
 
@@ -58,7 +58,7 @@ fn Window.new(steps: Int, spacing: Spacing) -> Window {
     time = i - size / 3
     n = time.floor_mod(size)
     Sample {
-      slot: u16(margin + fourier.place_of(n / 2, size / 2)),
+      slot: u16(reach + fourier.place_of(n / 2, size / 2)),
       is_odd: n % 2 == 1,
       scale: F32(spread.untapering(F64(time) / F64(size))),
     }
@@ -92,14 +92,14 @@ pub fn choose_spacing(passages: [Passage], run: Run) -> Spacing {
 
 fn blur_share(passages: [Passage], spacing: Spacing, run: Run) -> F32 {
   sampling = Sampling { size: 1.0, spacing: F64(spacing), dt: run.step_seconds(), middle: 0.0 }
-  var spread_row = Spread {}, totals = Totals {}
+  var spread_row = Spread {}, summary = WaveSummary {}
   for passage in passages {
     for waves in passage.waves {
-      spread_row.set(waves, passage.heading, sampling, edit totals)
+      spread_row.set(waves, passage.heading, sampling, edit summary)
     }
   }
 
-  Totals { squares, blur, .. } = totals
+  WaveSummary { squares, blur, .. } = summary
   variance = (total(squares.slope) + usual_tilt * usual_tilt * total(squares.weakening)) / 2.0
   (total(blur.slope) + usual_tilt * total(blur.weakening)) / (variance * F32(passages.size)).sqrt()
 }
@@ -125,7 +125,7 @@ pub type Surface {
 pub fn Surface.new(spacing: Spacing, run: Run) -> Surface {
   window = Window.new(run.steps, spacing)
   accuracy = Accuracy { blur_time: F32(F64(spacing) * run.step_seconds() / (tau * most_turns)) }
-  slots = List.filled(margin + window.circle.size / 2, empty_slot)
+  slots = List.filled(reach + window.circle.size / 2, empty_slot)
   Surface { run, accuracy, spacing, window, slots, first: 0 }
 }
 
@@ -228,25 +228,25 @@ fn Surface.fill_window(edit self, passages: [Passage], first: Int) {
   time_unit = F32(sampling.spacing * sampling.dt / tau)
   var spread_row = Spread {}
   for lane, passage in passages {
-    var totals = Totals {}
+    var summary = WaveSummary {}
     for waves in passage.waves {
-      spread_row.set(waves, passage.heading, sampling, edit totals)
+      spread_row.set(waves, passage.heading, sampling, edit summary)
       spread_row.add_to(edit @slots, lane)
     }
 
-    slowest = totals.slowest.min() else panic("a row has lanes")
+    slowest = summary.slowest.min() else panic("a row has lanes")
     @accuracy.share[lane] = F32(wave_error + wander(@run, F64(slowest)))
-    @accuracy.deviation.slope[lane] = (total(totals.squares.slope) / 2.0).sqrt()
-    @accuracy.deviation.weakening[lane] = (total(totals.squares.weakening) / 2.0).sqrt()
-    @accuracy.blur.slope[lane] = total(totals.blur.slope)
-    @accuracy.blur.weakening[lane] = total(totals.blur.weakening)
-    @accuracy.impulse.slope[lane] = time_unit * total(totals.impulse.slope)
-    @accuracy.impulse.weakening[lane] = time_unit * total(totals.impulse.weakening)
+    @accuracy.deviation.slope[lane] = (total(summary.squares.slope) / 2.0).sqrt()
+    @accuracy.deviation.weakening[lane] = (total(summary.squares.weakening) / 2.0).sqrt()
+    @accuracy.blur.slope[lane] = total(summary.blur.slope)
+    @accuracy.blur.weakening[lane] = total(summary.blur.weakening)
+    @accuracy.impulse.slope[lane] = time_unit * total(summary.impulse.slope)
+    @accuracy.impulse.weakening[lane] = time_unit * total(summary.impulse.weakening)
   }
 
-  @reflect_margin()
-  split_by_parity(edit @slots[margin..], @window.circle)
-  fourier.transform(edit @slots[margin..], @window.circle)
+  @reflect_negative_bins()
+  split_by_parity(edit @slots[reach..], @window.circle)
+  fourier.transform(edit @slots[reach..], @window.circle)
 }
 
 simd fn clear(edit slots: [Slot]) {
@@ -267,14 +267,14 @@ inline fn total(row: Row) -> F32 {
 }
 
 // To turn forward at a negative frequency is to turn backward at the positive one.
-fn Surface.reflect_margin(edit self) {
-  for bin in 0..margin {
+fn Surface.reflect_negative_bins(edit self) {
+  for bin in 0..reach {
     for lane in 0..lanes {
       for j in 0..2 {
         (forward, backward) = (4 * lane + j, 4 * lane + 2 + j)
-        @slots[margin + bin][forward] += replace(edit @slots[margin - bin][backward], 0.0)
+        @slots[reach + bin][forward] += replace(edit @slots[reach - bin][backward], 0.0)
         if bin > 0 {
-          @slots[margin + bin][backward] += @slots[margin - bin][forward]
+          @slots[reach + bin][backward] += @slots[reach - bin][forward]
         }
       }
     }

@@ -191,16 +191,16 @@ spec fn is_verdict(
     and bears_out(evidence, verdict, study, wave_rows(study.ship, train), knots, run, degrees)
 }
 
-// One trial of the whole chart.
-spec data Slot { sweep: Int, course: Int, number: Int }
+// Picks out one trial of the whole chart. `number` is that of its wave train.
+spec data TrialId { sweep: Int, course: Int, number: Int }
 
-spec fn Slot.is_on(self, study: Study) -> Bool {
+spec fn TrialId.is_on(self, study: Study) -> Bool {
   0 <= @sweep < study.speeds.size and 0 <= @course < study.course_count()
 }
 
-spec fn counted(sweeps: [Sweep], slot: Slot) -> Int {
-  if 0 <= slot.sweep < sweeps.size and 0 <= slot.course < sweeps[slot.sweep].ledgers.size {
-    times_counted(sweeps[slot.sweep].ledgers[slot.course], slot.number)
+spec fn counted(sweeps: [Sweep], trial: TrialId) -> Int {
+  if 0 <= trial.sweep < sweeps.size and 0 <= trial.course < sweeps[trial.sweep].ledgers.size {
+    times_counted(sweeps[trial.sweep].ledgers[trial.course], trial.number)
   } else {
     0
   }
@@ -208,8 +208,8 @@ spec fn counted(sweeps: [Sweep], slot: Slot) -> Int {
 
 // Every speed and course has counted each of the first trains once, and no other.
 spec fn have_counted(sweeps: [Sweep], study: Study, trains: Int) -> Bool {
-  every slot: Slot {
-    if slot.is_on(study) { counted(sweeps, slot) == Int(0 <= slot.number < trains) }
+  every trial: TrialId {
+    if trial.is_on(study) { counted(sweeps, trial) == Int(0 <= trial.number < trains) }
   }
 }
 
@@ -252,10 +252,10 @@ fn sketch_all(study: Study, first: Size, trains: [Train], edit sweeps: List<Swee
 
   claim are_sound(sweeps, study)
   claim every doubt in result { doubt.is_genuine(study, trains, plans(sweeps)) }
-  claim every slot: Slot {
-    counted(sweeps, slot) + doubted(result, first, slot)
-      == counted(old sweeps, slot)
-        + Int(slot.is_on(study) and first <= slot.number < first + trains.size)
+  claim every trial: TrialId {
+    counted(sweeps, trial) + doubted(result, first, trial)
+      == counted(old sweeps, trial)
+        + Int(trial.is_on(study) and first <= trial.number < first + trains.size)
   }
 
   waves = parallel.map(trains, train => wave_rows(study.ship, train))
@@ -264,9 +264,13 @@ fn sketch_all(study: Study, first: Size, trains: [Train], edit sweeps: List<Swee
     parallel.map(sectors, sector => sketch_sector(study, waves, sweeps, sector, first, trains))
   var doubts = List<Doubt>()
   for i, sector in sectors {
-    invariant every slot: Slot {
-      counted(sweeps, slot) + doubted(doubts, first, slot) - counted(old sweeps, slot)
-        == if first <= slot.number < first + trains.size { covering(sectors[..i], slot) } else { 0 }
+    invariant every trial: TrialId {
+      counted(sweeps, trial) + doubted(doubts, first, trial) - counted(old sweeps, trial)
+        == if first <= trial.number < first + trains.size {
+          covering(sectors[..i], trial)
+        } else {
+          0
+        }
     }
 
     count_sector(study, first, trains, sector, found[i], edit sweeps, edit doubts)
@@ -279,16 +283,16 @@ fn sketch_all(study: Study, first: Size, trains: [Train], edit sweeps: List<Swee
 fn list_sectors(study: Study, width: Size) -> List<Sector> {
   require width > 0
 
-  claim every slot: Slot { covering(result, slot) == Int(slot.is_on(study)) }
+  claim every trial: TrialId { covering(result, trial) == Int(trial.is_on(study)) }
 
   var sectors = List<Sector>()
   for sweep in reverse 0..study.speeds.size {
     var first: Size = 0
     while first < study.course_count() {
-      invariant every slot: Slot {
-        covering(sectors, slot) == Int(
-          slot.is_on(study)
-            and (slot.sweep > sweep or (slot.sweep == sweep and slot.course < first))
+      invariant every trial: TrialId {
+        covering(sectors, trial) == Int(
+          trial.is_on(study)
+            and (trial.sweep > sweep or (trial.sweep == sweep and trial.course < first))
         )
       }
 
@@ -328,12 +332,12 @@ fn sketch_sector(
   for i, verdicts in screening.verdicts {
     invariant sketched.grades.size == i and sketched.evidence.size == i
 
-    invariant every slot: Slot {
-      Int(is_sure(sketched.grades, sector, first, slot)) + doubted(sketched.doubts, first, slot)
+    invariant every trial: TrialId {
+      Int(is_sure(sketched.grades, sector, first, trial)) + doubted(sketched.doubts, first, trial)
         == Int(
-          sector.has(slot)
-            and slot.course < sector.first + i
-            and first <= slot.number < first + trains.size
+          sector.has(trial)
+            and trial.course < sector.first + i
+            and first <= trial.number < first + trains.size
         )
     }
 
@@ -375,13 +379,13 @@ fn sort_verdicts(
     (old doubts).count_of(doubt) > 0 or doubt.is_from(verdicts, evidence, sweep, course)
   }
 
-  claim every slot: Slot {
-    doubted(doubts, first, slot)
-      == doubted(old doubts, first, slot) + Int(
-        slot.sweep == sweep
-          and slot.course == course
-          and 0 <= slot.number - first < result.size
-          and result[slot.number - first] is none
+  claim every trial: TrialId {
+    doubted(doubts, first, trial)
+      == doubted(old doubts, first, trial) + Int(
+        trial.sweep == sweep
+          and trial.course == course
+          and 0 <= trial.number - first < result.size
+          and result[trial.number - first] is none
       )
   }
 
@@ -422,11 +426,11 @@ fn count_sector(
 
   claim are_sound(sweeps, study) and identical(plans(sweeps), plans(old sweeps))
   claim every doubt in doubts { doubt.is_genuine(study, trains, plans(old sweeps)) }
-  claim every slot: Slot {
-    counted(sweeps, slot) + doubted(doubts, first, slot)
-      == counted(old sweeps, slot)
-        + doubted(old doubts, first, slot)
-        + Int(sector.has(slot) and first <= slot.number < first + trains.size)
+  claim every trial: TrialId {
+    counted(sweeps, trial) + doubted(doubts, first, trial)
+      == counted(old sweeps, trial)
+        + doubted(old doubts, first, trial)
+        + Int(sector.has(trial) and first <= trial.number < first + trains.size)
   }
 
   for i, grades in sketched.grades {
@@ -440,11 +444,12 @@ fn count_sector(
       course,
     )
     for train, found in grades {
-      invariant every slot: Slot {
-        counted(sweeps, slot)
-          == counted(old sweeps, slot) + Int(
-            is_sure(sketched.grades, sector, first, slot)
-              and (slot.course < course or (slot.course == course and slot.number < first + train))
+      invariant every trial: TrialId {
+        counted(sweeps, trial)
+          == counted(old sweeps, trial) + Int(
+            is_sure(sketched.grades, sector, first, trial)
+              and (trial.course < course
+                or (trial.course == course and trial.number < first + train))
           )
       }
 
@@ -485,7 +490,7 @@ fn count_sure(
     is_genuine(entry, study, sweeps[sweep].knots, sweeps[sweep].run, course)
 
   claim are_sound(sweeps, study)
-    and have_added(sweeps, old sweeps, Slot { sweep, course, number: entry.number })
+    and have_added(sweeps, old sweeps, TrialId { sweep, course, number: entry.number })
 
   spec before = sweeps[sweep]
   sweeps[sweep].tallies[course].add_grade(grade)
@@ -516,7 +521,7 @@ fn count_rolled(
     is_genuine(entry, study, sweeps[sweep].knots, sweeps[sweep].run, course)
 
   claim are_sound(sweeps, study)
-    and have_added(sweeps, old sweeps, Slot { sweep, course, number: entry.number })
+    and have_added(sweeps, old sweeps, TrialId { sweep, course, number: entry.number })
 
   spec before = sweeps[sweep]
   added = Tally.of([outcome], study.limits)
@@ -554,8 +559,8 @@ fn settle(
   proved require every doubt in doubts { doubt.is_genuine(study, trains, plans(sweeps)) }
 
   claim are_sound(sweeps, study)
-  claim every slot: Slot {
-    counted(sweeps, slot) == counted(old sweeps, slot) + doubted(old doubts, first, slot)
+  claim every trial: TrialId {
+    counted(sweeps, trial) == counted(old sweeps, trial) + doubted(old doubts, first, trial)
   }
 
   spec planned = plans(sweeps)
@@ -567,8 +572,8 @@ fn settle(
     outcomes = roll_doubts(study, trains, doubts[done..end], sweeps)
     for i in done..end {
       invariant are_sound(sweeps, study) and identical(plans(sweeps), planned)
-      invariant every slot: Slot {
-        counted(sweeps, slot) == counted(old sweeps, slot) + doubted(doubts[..i], first, slot)
+      invariant every trial: TrialId {
+        counted(sweeps, trial) == counted(old sweeps, trial) + doubted(doubts[..i], first, trial)
       }
 
       doubt = doubts[i]

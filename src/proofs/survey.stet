@@ -20,25 +20,27 @@ proof fn all_are_complete(sweeps: [Sweep], study: Study) {
     prove every number in 0..study.trials {
       times_counted(sweeps[i].ledgers[course], number) == 1
     } by {
-      prove counted(sweeps, Slot { sweep: i, course, number }) == 1
+      prove counted(sweeps, TrialId { sweep: i, course, number }) == 1
     }
 
     ledger.size_of_complete(sweeps[i].ledgers[course], study.trials)
   }
 }
 
-spec fn Sector.has(self, slot: Slot) -> Bool {
-  slot.sweep == @sweep and @first <= slot.course < @first + @count
+spec fn Sector.has(self, trial: TrialId) -> Bool {
+  trial.sweep == @sweep and @first <= trial.course < @first + @count
 }
 
-spec fn covering(sectors: [Sector], slot: Slot) -> Int { sectors.count(sector => sector.has(slot)) }
+spec fn covering(sectors: [Sector], trial: TrialId) -> Int {
+  sectors.count(sector => sector.has(trial))
+}
 
 // How many of the doubts are about this trial. `first` is the number of their train 0.
-spec fn doubted(doubts: [Doubt], first: Int, slot: Slot) -> Int {
+spec fn doubted(doubts: [Doubt], first: Int, trial: TrialId) -> Int {
   doubts.count(
-    doubt => doubt.sweep == slot.sweep
-      and doubt.course == slot.course
-      and first + doubt.train == slot.number
+    doubt => doubt.sweep == trial.sweep
+      and doubt.course == trial.course
+      and first + doubt.train == trial.number
   )
 }
 
@@ -98,11 +100,11 @@ spec fn Doubt.ends_in(
     )
 }
 
-spec fn is_sure(grades: [List<Grade?>], sector: Sector, first: Int, slot: Slot) -> Bool {
-  slot.sweep == sector.sweep
-    and 0 <= slot.course - sector.first < grades.size
-    and 0 <= slot.number - first < grades[slot.course - sector.first].size
-    and grades[slot.course - sector.first][slot.number - first] is not none
+spec fn is_sure(grades: [List<Grade?>], sector: Sector, first: Int, trial: TrialId) -> Bool {
+  trial.sweep == sector.sweep
+    and 0 <= trial.course - sector.first < grades.size
+    and 0 <= trial.number - first < grades[trial.course - sector.first].size
+    and grades[trial.course - sector.first][trial.number - first] is not none
 }
 
 // Each of the sector's trials is sure or in doubt, and never both, just as `screen` says.
@@ -124,9 +126,9 @@ spec fn Sketched.is_of(
       are_verdicts(grades, @evidence[i], study, trains, planned[sector.sweep], sector.first + i)
     })
     and (every doubt in @doubts { doubt.is_genuine(study, trains, planned) })
-    and every slot: Slot {
-      Int(is_sure(@grades, sector, first, slot)) + doubted(@doubts, first, slot)
-        == Int(sector.has(slot) and first <= slot.number < first + trains.size)
+    and every trial: TrialId {
+      Int(is_sure(@grades, sector, first, trial)) + doubted(@doubts, first, trial)
+        == Int(sector.has(trial) and first <= trial.number < first + trains.size)
     }
 }
 
@@ -157,8 +159,8 @@ spec fn are_verdicts(
 }
 
 // The sweeps have counted one more trial, and are otherwise as they were.
-spec fn have_added(sweeps: [Sweep], before: [Sweep], added: Slot) -> Bool {
-  identical(plans(sweeps), plans(before)) and every slot: Slot {
-    counted(sweeps, slot) == counted(before, slot) + Int(slot == added)
+spec fn have_added(sweeps: [Sweep], before: [Sweep], added: TrialId) -> Bool {
+  identical(plans(sweeps), plans(before)) and every trial: TrialId {
+    counted(sweeps, trial) == counted(before, trial) + Int(trial == added)
   }
 }
