@@ -1,5 +1,5 @@
-// Compares sketches with full rolls, on drawn studies of half-hour trials. It fails if a chart
-// isn't the one that rolling every trial gives, or if a full roll ever leaves its sketch's
+// Compares sketches with exact rolls, on drawn studies of half-hour trials. It fails if a chart
+// isn't the one that rolling every trial gives, or if an exact roll ever leaves its sketch's
 // margins. test/compare.sh tries a few studies, and slow/compare.sh a great many.
 import cli
 import parallel
@@ -11,7 +11,7 @@ import /src/sea { Train }
 import /src/study { Study }
 import /src/tally { Grade, Tally }
 
-// Compares sketches with full rolls.
+// Compares sketches with exact rolls.
 data Options {
   first: Size = 0,     // the seed of the first study
   studies: Size = 12,  // how many of each kind to draw

@@ -10,15 +10,15 @@ import /src/sketch { Extremes, Instant }
 import /src/sketcher { Sketcher }
 import /src/surface { Passage, Surface, choose_spacing }
 
-// A sketch's peak so far, and the range that its margins give the full roll's.
+// A sketch's peak so far, and the range that its margins give the exact roll's.
 data Estimate { low: F64 = -F64.infinity(), peak: F64 = 0.0, high: F64 = 0.0 }
 
 fn Estimate.raise(edit self, peak: F64, margin: F64) {
   (@low, @peak, @high) = (max(@low, peak - margin), max(@peak, peak), max(@high, peak + margin))
 }
 
-fn Estimate.share_used(self, full: F64) -> F64 {
-  (full - @peak) / (if full > @peak { @high - @peak } else { @low - @peak })
+fn Estimate.share_used(self, exact: F64) -> F64 {
+  (exact - @peak) / (if exact > @peak { @high - @peak } else { @low - @peak })
 }
 
 // A trial's sketch, for as long as it was close and short of the curve's end.
@@ -57,7 +57,7 @@ pub fn worst_share(ship: Ship, trains: [Train], knots: F64, course: F64, run: Ru
   worst
 }
 
-// `tilts` are the full rolls', at each step.
+// `tilts` are the exact rolls', at each step.
 fn follow(ship: Ship, trains: [Train], heading: Heading, run: Run, tilts: [Row]) -> List<Followed> {
   (hull, waves) = (Hull.new(ship), trains.map(train => wave_rows(ship, train)))
   passages = List.filled_by(waves.size, k => Passage { waves: waves[k], heading })

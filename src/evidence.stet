@@ -18,8 +18,8 @@ pub spec data Block {
 
 pub spec fn Block.last_step(self) -> Int { @first_step + @instants.size - 1 }
 
-// If the margins hold, the full roll's peak over a block is from `low` to `high`. It's also no more
-// than `ceiling`, which is looser but cheaper.
+// If the margins hold, the exact roll's peak over a block is from `low` to `high`. It's also no
+// more than `ceiling`, which is looser but cheaper.
 pub spec data Band { low: F32, high: F32, ceiling: F32 }
 
 pub spec fn Band.is_under(self, level: F32) -> Bool { @high < level or @ceiling < level }

@@ -1,4 +1,4 @@
-// Sketches every trial, to find the few that have to be rolled in full.
+// Sketches every trial, to find the few that have to be rolled exactly, and how far.
 //
 // The chart only needs each trial's grade, and each course's worst peaks. So a trial is left out if
 // its sketch, with all its margins, settles its grade and shows that it holds none of those peaks.

@@ -33,7 +33,7 @@ test "none are, if earlier trials were worse or failed" {
   expect verdicts(beam_sea_study(), worst) == List.filled(20, Verdict.sure(:calm))
 }
 
-test "a trial that's well past a limit, or the curve's end, needs no full roll" {
+test "a trial that's well past a limit, or the curve's end, needs no exact roll" {
   entered = beam_sea_study()
   limits = each(Limits { tilt: 0.5, forces: [1e3, 1e3] }, Limits { tilt: 50.0, forces: [1e3, 1.0] })
   expect verdicts(Study { ..entered, limits }, high_peaks) == List.filled(20, Verdict.sure(:rough))

@@ -250,7 +250,7 @@ inline fn Sketch.margins(self, hull: Hull, extremes: Extremes, greatest: Greates
     tilt = strayed + 2.0 * push * blur_time * blur_time
     margins.tilt[k] = tilt + wrong_slope
 
-    // The full roll may be on a steep piece of the curve that the sketch stepped over.
+    // The exact roll may be on a steep piece of the curve that the sketch stepped over.
     steepest = hull.steepest_within(extremes.tilt[k] + margins.tilt[k])
     stiffness = hull.stiffness + 1.5 * greatest.strength[k] * steepest
     rate = strayed * stiffness.sqrt() + push * blur_time

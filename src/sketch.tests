@@ -8,7 +8,7 @@ import ./sketcher { Sketcher }
 import ./surface { Passage, Spacing, Surface }
 import ./study
 
-// Sketches one trial, and checks that the full roll's peaks so far are within its margins after
+// Sketches one trial, and checks that the exact roll's peaks so far are within its margins after
 // every block. Returns the widest margin on the tilt, as a share of the peak.
 fn expect_within_margins(
   ship: Ship,
@@ -56,16 +56,16 @@ fn expect_within_margins(
       found.push((loads.max() else 0.0, margin, peaks.forces[i] / cargo.tonnes))
     }
 
-    for i, (peak, margin, full) in found {
+    for i, (peak, margin, exact) in found {
       (lows[i], highs[i]) = (max(lows[i], peak - margin), max(highs[i], peak + margin))
-      expect lows[i] <= full <= highs[i]
+      expect lows[i] <= exact <= highs[i]
     }
   }
 
   highs[0] / lows[0] - 1.0
 }
 
-test "the full roll stays within a sketch's margins" (seed: u32) {
+test "the exact roll stays within a sketch's margins" (seed: u32) {
   set_time_limit(120s)
   var rng = random.new(seed)
   ship = any_ship(edit rng)
@@ -89,8 +89,8 @@ test "an ordinary ship's margins are narrow" {
 }
 
 // Each lane is nearer to the wave's own speed than the one before, from a hundredth out to under a
-// billionth. Somewhere between, the full roll's wave moves so little in a step that it's rounded.
-test "the full roll stays within the margins on a wave that she nearly keeps pace with" {
+// billionth. Somewhere between, the exact roll's wave moves so little in a step that it's rounded.
+test "the exact roll stays within the margins on a wave that she nearly keeps pace with" {
   set_time_limit(120s)
   ship = Ship { ..samples.box_ship(), linear_damping: 0.0, quadratic_damping: 0.0, cargo: [] }
   train = Train {
@@ -106,7 +106,7 @@ test "the full roll stays within the margins on a wave that she nearly keeps pac
     last_step: run.steps,
   })
 
-  full = lanes.tilts(ship, [train], trials, run.steps + 1)
+  exact = lanes.tilts(ship, [train], trials, run.steps + 1)
   (hull, waves) = (Hull.new(ship), wave_rows(ship, train))
   passages = trials.map(trial => Passage { waves, heading: Heading.new(ship, trial.knots, 180.0) })
   var surface = Surface.new(8, run), sketcher = Sketcher.new(hull, passages, edit surface)
@@ -115,13 +115,13 @@ test "the full roll stays within the margins on a wave that she nearly keeps pac
     for step, now in sketcher.block_instants() {
       for k in 0..rows.lanes {
         tilt = now.lean[k] + sketcher.water[2 * step].slope[k]
-        expect tilt.is_near(full[sketcher.first_step + step][k], margins.tilt[k])
+        expect tilt.is_near(exact[sketcher.first_step + step][k], margins.tilt[k])
       }
     }
   }
 }
 
-// The forces on cargo depend on her acceleration, and the full roll may be on a piece of the curve
+// The forces on cargo depend on her acceleration, and the exact roll may be on a piece of the curve
 // that the sketch has just missed.
 test "any tilt within its margin has an acceleration within its margin" (seed: u32) {
   var rng = random.new(seed)
@@ -142,7 +142,7 @@ test "any tilt within its margin has an acceleration within its margin" (seed: u
 
 const large_ship: [u8] = embed "../studies/large-ship.txt"
 
-// This trial's sketch passes the end of the curve, though the full roll never does. Its margins
+// This trial's sketch passes the end of the curve, though the exact roll never does. Its margins
 // once missed that, because they left out the blur at the curve's corners.
 test "a violent roll's margins grow before its sketch goes wrong" {
   set_time_limit(120s)

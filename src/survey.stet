@@ -1,5 +1,5 @@
 // Runs one study's trials at every speed and course. All are sketched, and those that the chart
-// depends on are then rolled in full. combined.stet does this for each variant.
+// depends on are then rolled exactly. combined.stet does this for each variant.
 part proofs/survey
 
 import parallel
@@ -213,7 +213,7 @@ spec fn have_counted(sweeps: [Sweep], study: Study, trains: Int) -> Bool {
   }
 }
 
-// Every course has a tally, and each says just what rolling all its trials in full would.
+// Every course has a tally, and each says just what rolling all its trials to the end would.
 spec fn is_faithful(sweep: Sweep, study: Study) -> Bool {
   trains = List.filled_by(study.trials, number => study.sea.train(study.seed, number))
   sweep.tallies.size == study.course_count() and every i, tally in sweep.tallies {
@@ -236,7 +236,7 @@ spec fn is_faithful(sweep: Sweep, study: Study) -> Bool {
 // Neighbouring courses at one speed.
 data Sector { sweep: Size, first: Size, count: Size }
 
-// A trial that has to be rolled in full.
+// A trial that has to be rolled exactly, as far as `last_step`. That may cut it short.
 data Doubt { sweep: u32, course: u16, train: u16, last_step: u32, evidence: ProofOnly<Evidence> }
 
 // For each of a sector's courses, each train's grade, or none if it's among the doubts.

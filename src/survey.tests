@@ -44,7 +44,7 @@ fn expect_reference_tallies(entered: Study) {
   }
 }
 
-test "every tally is the same as from rolling every trial in full" (seed: u32) {
+test "every tally is the same as from rolling every trial to its end" (seed: u32) {
   set_time_limit(120s)
   var rng = random.new(seed)
   expect_reference_tallies(any_study(edit rng))
@@ -81,7 +81,7 @@ test "later trains are measured against their own course's earlier peaks" {
   })
 }
 
-test "a limit that a peak just reaches, or just misses, is judged by the full roll" {
+test "a limit that a peak just reaches, or just misses, is judged by the exact roll" {
   set_time_limit(120s)
   entered = Study { ..quick_study(), course_step: 360, trials: 8, minutes: 0.5 }
   worst = run_trials(entered)[0].tallies[0].peaks else panic("no trial fails")

@@ -73,7 +73,7 @@ spec fn Course.reached(self, study: Study, gauge: Int) -> F32 {
   on_gauges(study, worst.tilt, worst.forces).get(gauge) else never_reached
 }
 
-// Whether a step that won't be rolled in full may reach the level, in a trial that may finish.
+// Whether a step that won't be rolled exactly may reach the level, in a trial that may finish.
 pub spec fn Verdict.skips(self, track: Track, gauge: Int, level: F32, run: Run) -> Bool {
   match self {
     :sure(grade) => grade != :failing and track.may_reach_after(-1, gauge, level)

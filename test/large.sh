@@ -24,7 +24,7 @@ grep -q "^Variants that aren't calm, of 1,000$" chart
 "$PROGRAM" "$studies/large-ship.txt" > chart
 grep -q 'Calm: 976 of 1,872 speeds and courses. Failed: 2,082 of 93,600 trials' chart
 
-# The checksums are of the CSV that comes of rolling every trial in full, as reference.tests does.
+# The checksums are of the CSV that comes of rolling every trial to its end, as reference.tests does.
 "$PROGRAM" --csv "$studies/large-ship.txt" > rows
 [ "$(cksum < rows)" = '1791650824 291892' ]
 

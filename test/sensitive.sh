@@ -1,6 +1,6 @@
 #!/bin/sh
 # Runs the built program, $PROGRAM, on a ship whose roll makes much of the smallest error. Each
-# answer is the one that comes of rolling every trial in full.
+# answer is the one that comes of rolling every trial to its end.
 set -eu
 . "$(dirname "$0")/helpers.sh"
 
