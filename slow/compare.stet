@@ -5,6 +5,7 @@ import cli
 import parallel
 import ./drawn
 import ./margins
+import /checks/inputs { read_study }
 import /src/survey { Sweep }
 import /src/lanes { Trial }
 import /src/sea { Train }
@@ -41,7 +42,7 @@ fn main() -> u8 {
   }
 
   for (seed, text) in texts {
-    entered = study.parse(text)
+    entered = read_study(text)
     trains = List.filled_by(entered.trials, number => entered.sea.train(entered.seed, number))
     for sweep in survey.run_trials(entered) {
       found = parallel.filled_by(sweep.tallies.size, i => {

@@ -1,4 +1,5 @@
 import random
+import /checks/inputs { read_study }
 import ./outcome { Outcome }
 import ./reference { roll_for_reference }
 import ./samples { small_study }
@@ -36,7 +37,7 @@ test "the chart is that of rolling every trial of every variant, and tallying th
       var all = List<Outcome>(), grades = List<Grade>()
       for period in periods[..2] {
         for height in heights[..2] {
-          alone = study.parse(short_study(period, height))
+          alone = read_study(short_study(period, height))
           outcomes = roll_every_trial(alone, ring.knots, 180 * i)
           grades.push(Tally.of(outcomes, alone.limits).grade())
           all.append(outcomes)

@@ -1,3 +1,4 @@
+import /checks/inputs { read_study }
 import ./encounter { wave_rows }
 import ./outcome { Peaks }
 import ./samples { box_ship, curve_of, sea_for, small_study }
@@ -6,7 +7,7 @@ import ./tally { Limits }
 fn beam_sea_study() -> Study {
   ship = box_ship()
   Study {
-    ..study.parse(small_study),
+    ..read_study(small_study),
     sea: sea_for(ship, 6.0),
     limits: Limits { tilt: 50.0, forces: [1e3, 1e3] },
     ship,

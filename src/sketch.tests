@@ -1,4 +1,5 @@
 import random
+import /checks/inputs { read_study }
 import ./encounter { Heading, wave_rows }
 import ./lanes { Trial }
 import ./samples { any_ship, sea_for }
@@ -6,7 +7,6 @@ import ./sea { Train, Wave, gravity }
 import ./ship { Run, Ship, metres_a_second_in_a_knot }
 import ./sketcher { Sketcher }
 import ./surface { Passage, Spacing, Surface }
-import ./study
 
 // Sketches one trial, and checks that the exact roll's peaks so far are within its margins after
 // every block. Returns the widest margin on the tilt, as a share of the peak.
@@ -146,7 +146,7 @@ const large_ship: [u8] = embed "../studies/large-ship.txt"
 // once missed that, because they left out the blur at the curve's corners.
 test "a violent roll's margins grow before its sketch goes wrong" {
   set_time_limit(120s)
-  entered = study.parse(
+  entered = read_study(
     large_ship.utf8_lossy()
       .replace("height=6 period=13", "height=7 period=14")
       .replace("height=3 period=17", "height=3.5 period=18")

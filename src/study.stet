@@ -31,9 +31,7 @@ pub fn Study.course_count(self) -> Size { 360 / @course_step }
 // In compass degrees.
 pub fn Study.course(self, index: Int) -> Int { index * @course_step }
 
-// Reads a study that has one value for each field. One with lists is for `variants.parse`.
-pub fn parse(text: Str) -> Study { from_lines(lines.parse(text)) }
-
+// Reads one variant, which has one value for each field. The way in is `variants.parse`.
 pub fn from_lines(all: [Line]) -> Study {
   claim if succeeds { can_roll(result.ship) }
 

@@ -1,3 +1,4 @@
+import /checks/inputs { read_study }
 import ./samples { curve_of, small_study }
 
 test "every field reaches its place" {
@@ -14,7 +15,7 @@ test "every field reaches its place" {
   }
 
   waves = WaveSystem { height: 4.0, period: 11.0, from: 90.0, spread: 10.0, peakedness: 3.3 }
-  expect parse(small_study) == Study {
+  expect read_study(small_study) == Study {
     ship,
     sea: Sea { systems: [waves], resonance: tau / 12.0 },
     limits: Limits { tilt: 12.0, forces: [60.0] },
@@ -28,17 +29,18 @@ test "every field reaches its place" {
 }
 
 test "waves and cargo may be repeated, and cargo may be left out" {
-  more =
-    parse(small_study + "\nwaves height=1 period=9 from=0\ncargo name=b tonnes=1 height=0 limit=7")
+  more = read_study(
+    small_study + "\nwaves height=1 period=9 from=0\ncargo name=b tonnes=1 height=0 limit=7"
+  )
   expect more.sea.systems.map(system => system.spread) == [10.0, 20.0]
   expect more.limits.forces == [60.0, 7.0]
-  expect parse(small_study.replace("cargo", "#")).ship.cargo.is_empty()
+  expect read_study(small_study.replace("cargo", "#")).ship.cargo.is_empty()
 }
 
 const large_ship: [u8] = embed "../studies/large-ship.txt"
 
 fn steps_a_trial(text: Str) -> Int {
-  entered = parse(text)
+  entered = read_study(text)
   entered.ship.plan_run(entered.sea, 10.0, 1.0, 1800.0).steps
 }
 
@@ -60,11 +62,11 @@ test "a drop within half a degree leaves the study as it was, and a wider one en
   (edge, gap) = (each(drawn_edge, 318_000, 636_000, 1_277_000), each(drawn_gap, 4999, 5000))
   (lever, share) = each(("0", 1.0), ("-0.4", 0.5))
   without = "{small_study}\nrighting tilt={edge}e-4 lever=0.4"
-  entered = parse(
+  entered = read_study(
     "{without}\nrighting tilt={edge + gap}e-4 lever={lever}{each("", "\nrighting tilt=179 lever=1")}"
   )
   if gap < 5000 {
-    expect entered == parse(without)
+    expect entered == read_study(without)
   } else {
     expect entered.ship.curve.end().is_near((F64(edge) + share * F64(gap)) / 1e4, 1e-9)
   }
@@ -72,7 +74,10 @@ test "a drop within half a degree leaves the study as it was, and a wider one en
 
 // What's wrong with the small study after one replacement.
 fn problem(before: Str, after: Str) -> Text {
-  _ = parse(small_study.replace(before, after)) catch e { return "{e.line else 0}: {e.message}" }
+  _ = read_study(small_study.replace(before, after)) catch e {
+    return "{e.line else 0}: {e.message}"
+  }
+
   "nothing"
 }
 

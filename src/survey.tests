@@ -1,4 +1,5 @@
 import random
+import /checks/inputs { read_study }
 import ./plain { roll_plainly }
 import ./reference { roll_for_reference }
 import ./samples { any_sea, any_study, small_study }
@@ -6,7 +7,7 @@ import ./samples { any_sea, any_study, small_study }
 test "the chart agrees with rolling every trial plainly, and judging it by hand" {
   set_max_claim_steps(1_000_000_000)
   set_time_limit(120s)
-  entered = study.parse(small_study)
+  entered = read_study(small_study)
   sweeps = run_trials(entered)
   expect sweeps.map(sweep => sweep.knots) == [0.0, 12.0]
   expect Grade.all.all(grade => sweeps.any(sweep => sweep.grades().has(grade)))
@@ -97,7 +98,7 @@ test "a limit that a peak just reaches, or just misses, is judged by the exact r
 }
 
 fn quick_study() -> Study {
-  Study { ..study.parse(small_study), speeds: [0.0], course_step: 180 }
+  Study { ..read_study(small_study), speeds: [0.0], course_step: 180 }
 }
 
 test "when every trial fails, there are as many failures as trials, whatever lanes are spare" {
@@ -117,7 +118,7 @@ test "a study gives the same chart each time, and another seed gives another" {
 
 test "a ship that starts at the limit isn't calm, even in still water" {
   still = small_study.replace("height=4", "height=0").replace("limit=60", "limit=1000")
-  at_limit = study.parse(still.replace("limits tilt=12", "limits tilt=10") + " start_tilt=10")
+  at_limit = read_study(still.replace("limits tilt=12", "limits tilt=10") + " start_tilt=10")
   tally =
     run_trials(Study { ..at_limit, speeds: [0.0], course_step: 360, minutes: 0.1 })[0].tallies[0]
   expect (tally.grade(), tally.over_limits) == (:rough, 3)

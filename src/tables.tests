@@ -1,6 +1,7 @@
+import /checks/inputs { read_study }
 import ./samples { ring_of_variants, small_cargo, small_ring, small_study }
 
-fn quarters() -> Study { Study { ..study.parse(small_study), course_step: 90 } }
+fn quarters() -> Study { Study { ..read_study(small_study), course_step: 90 } }
 
 test "the summary adds up the tallies" {
   rings = [small_ring(0.0, ".#X#"), small_ring(7.5, "X.X.")]
@@ -90,7 +91,7 @@ test "each kind of advice has its mark" {
 }
 
 test "a turn out of one patch of failures is warned of the next" {
-  eighths = study.parse(small_study)
+  eighths = read_study(small_study)
   expect turns(eighths, [small_ring(0.0, "X#X.XXXX")]).contains("000  S135!\n")
 }
 

@@ -1,3 +1,4 @@
+import /checks/inputs { read_study }
 import ./samples { small_study }
 
 // Its lines and fields aren't in the chart's order.
@@ -22,7 +23,7 @@ test "every combination is a variant, once, and is the study that it would be al
   expect studies.size == 256
   for bits in 0..256 {
     values = List.filled_by(8, i => pairs[i].split(',').list()[(bits >> i) & 1])
-    alone = study.parse(study_with(values))
+    alone = read_study(study_with(values))
     expect studies.count(variant => variant == alone) == 1
     if bits == 0 { expect found.best_guess == alone and studies[0] == alone }
   }
@@ -47,7 +48,7 @@ test "lists are in the order of their fields, and keep the order of their values
 test "a study with no list is its own only variant" {
   found = parse(small_study)
   expect found.count() == 1 and not found.has_lists()
-  expect found.best_guess == study.parse(small_study) and found.study(0) == found.best_guess
+  expect found.best_guess == read_study(small_study) and found.study(0) == found.best_guess
 }
 
 fn problem(text: Str) -> Text {
@@ -87,7 +88,7 @@ test "a bad value gets the message that it would get alone, wherever it's listed
   )
 
   (before, bad) = (" {field}={good}", each("", "x", "-1", "nan", "1e-7", "2e6"))
-  _ = study.parse(small_study.replace(before, " {field}={bad}")) catch alone {
+  _ = read_study(small_study.replace(before, " {field}={bad}")) catch alone {
     listed = small_study.replace(before, " {field}={each("{bad},{good}", "{good},{bad}")}")
     expect problem(listed) == "{alone.line else 0}: {alone.message}"
     return
