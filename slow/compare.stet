@@ -5,9 +5,9 @@ import cli
 import parallel
 import ./drawn
 import ./margins
-import /checks/inputs { read_study }
+import /checks/inputs { read_study, study_trains, whole_trials }
 import /src/survey { Sweep }
-import /src/lanes { Trial }
+import /src/lanes
 import /src/sea { Train }
 import /src/study { Study }
 import /src/tally { Grade, Tally }
@@ -21,14 +21,7 @@ data Options {
 Options is cli.Cli
 
 fn roll_course(entered: Study, trains: [Train], sweep: Sweep, course: F64) -> Tally {
-  trials = List.filled_by(trains.size, train => Trial {
-    train,
-    knots: sweep.knots,
-    course,
-    run: sweep.run,
-    last_step: sweep.run.steps,
-  })
-
+  trials = whole_trials(trains.size, sweep.knots, course, sweep.run)
   Tally.of(lanes.roll(entered.ship, trains, trials), entered.limits)
 }
 
@@ -43,7 +36,7 @@ fn main() -> u8 {
 
   for (seed, text) in texts {
     entered = read_study(text)
-    trains = List.filled_by(entered.trials, number => entered.sea.train(entered.seed, number))
+    trains = study_trains(entered)
     for sweep in survey.run_trials(entered) {
       found = parallel.filled_by(sweep.tallies.size, i => {
         course = F64(entered.course(i))

@@ -1,5 +1,6 @@
 // Measures how much of their margins the sketches' real errors use up.
 import math { pi }
+import /checks/inputs { whole_trials }
 import /src/encounter { Heading, wave_rows }
 import /src/hull { Hull }
 import /src/lanes { Trial }
@@ -31,14 +32,7 @@ data Followed {
 
 // Returns the worst error in any tilt or peak of one batch of the trains, as a share of its margin.
 pub fn worst_share(ship: Ship, trains: [Train], knots: F64, course: F64, run: Run) -> F64 {
-  whole = List.filled_by(min(trains.size, rows.lanes), train => Trial {
-    train,
-    knots,
-    course,
-    run,
-    last_step: run.steps,
-  })
-
+  whole = whole_trials(min(trains.size, rows.lanes), knots, course, run)
   tilts = lanes.tilts(ship, trains, whole, run.steps + 1)
   sketches = follow(ship, trains[..whole.size], Heading.new(ship, knots, course), run, tilts)
   trials = whole.map(trial => Trial { ..trial, last_step: max(sketches[trial.train].steps - 1, 0) })

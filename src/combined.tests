@@ -1,5 +1,5 @@
 import random
-import /checks/inputs { read_study }
+import /checks/inputs { read_study, study_trains }
 import ./outcome { Outcome }
 import ./reference { roll_for_reference }
 import ./samples { small_study }
@@ -17,9 +17,8 @@ fn short_study(roll_period: Str, height: Str) -> Text {
 }
 
 fn roll_every_trial(alone: Study, knots: F64, course: Int) -> List<Outcome> {
-  trains = List.filled_by(alone.trials, number => alone.sea.train(alone.seed, number))
   run = alone.ship.plan_run(alone.sea, knots, alone.start_tilt, 60.0 * alone.minutes)
-  roll_for_reference(alone.ship, trains, knots, F64(course), run)
+  roll_for_reference(alone.ship, study_trains(alone), knots, F64(course), run)
 }
 
 test "the chart is that of rolling every trial of every variant, and tallying them" (seed: u32) {

@@ -1,5 +1,6 @@
 import math { tau }
 import random
+import /checks/inputs { first_trains, whole_trial, whole_trials }
 import ./plain { roll_plainly }
 import ./reference { roll_for_reference }
 import ./samples { any_sea, any_ship, box_ship, curve_of, sea_for }
@@ -7,18 +8,8 @@ import ./sea { Wave }
 
 const still_water = Train { waves: [] }
 
-fn trains_of(sea: sea.Sea, seed: Int, count: Int) -> List<Train> {
-  List.filled_by(count, number => sea.train(seed, number))
-}
-
 fn roll_all(ship: Ship, trains: [Train], knots: F64, course: F64, run: Run) -> List<Outcome> {
-  roll(ship, trains, List.filled_by(trains.size, train => Trial {
-    train,
-    knots,
-    course,
-    run,
-    last_step: run.steps,
-  }))
+  roll(ship, trains, whole_trials(trains.size, knots, course, run))
 }
 
 fn expect_close(found: Outcome, expected: Outcome, tolerance: F64) {
@@ -60,12 +51,12 @@ test "so do those of any ship in crossing seas, in a batch of unlike trials" (se
   var rng = random.new(seed)
   ship = any_ship(edit rng)
   sea = any_sea(ship, 10.0, edit rng)
-  trains = trains_of(sea, seed, 3)
+  trains = first_trains(sea, seed, 3)
   var trials = List<Trial>()
   for _ in 0..2 + rng.below(lanes - 1) {
     (train, knots, course) = (rng.below(3), 25.0 * rng.float(), 360.0 * rng.float())
     run = ship.plan_run(sea, knots, 0.5 * ship.curve.end() * rng.float().powi(3), 120.0)
-    trials.push(Trial { train, knots, course, run, last_step: run.steps })
+    trials.push(whole_trial(train, knots, course, run))
   }
 
   // The plain integrator is slow, so it follows just two of them.
@@ -85,14 +76,14 @@ test "the lanes give the reference's answers to the last bit" (seed: u32) {
   sea = sea_for(ship, 14.0 * rng.float(), 8.0 + 8.0 * rng.float())
   (knots, course) = (25.0 * rng.float(), 360.0 * rng.float())
   run = ship.plan_run(sea, knots, ship.curve.end() * rng.float(), 1.0 + 20.0 * rng.float())
-  trains = trains_of(sea, seed, 1 + rng.below(3))
+  trains = first_trains(sea, seed, 1 + rng.below(3))
   expect roll_all(ship, trains, knots, course, run)
     == roll_for_reference(ship, trains, knots, course, run)
 }
 
 test "trials in one batch may differ in speed, course and length, and may be cut short" {
   ship = box_ship()
-  trains = trains_of(sea_for(ship, 6.0), 1, 2)
+  trains = first_trains(sea_for(ship, 6.0), 1, 2)
   run = Run { start_tilt: 1.0, seconds: 25.0, steps: 100 }
   brief = Run { start_tilt: 0.5, seconds: 16.0, steps: 32 }
   found = roll(ship, trains, [
@@ -146,7 +137,7 @@ test "each lane of each batch matches the plain integrator, failures included" {
   }
 
   sea = sea_for(ship, 8.0)
-  trains = trains_of(sea, 7, 35)
+  trains = first_trains(sea, 7, 35)
   run = ship.plan_run(sea, 8.0, 1.0, 60.0)
   outcomes = roll_all(ship, trains, 8.0, 80.0, run)
   expect 5 <= outcomes.count(outcome => outcome is :failed) <= 30

@@ -1,4 +1,4 @@
-import /checks/inputs { read_study }
+import /checks/inputs { first_trains, read_study }
 import ./encounter { wave_rows }
 import ./outcome { Peaks }
 import ./samples { box_ship, curve_of, sea_for, small_study }
@@ -15,7 +15,7 @@ fn beam_sea_study() -> Study {
 }
 
 fn verdicts(entered: Study, worst: Peaks?, start_tilt: F64 = 1.0) -> List<Verdict> {
-  trains = List.filled_by(20, number => wave_rows(entered.ship, entered.sea.train(1, number)))
+  trains = first_trains(entered.sea, 1, 20).map(train => wave_rows(entered.ship, train))
   run = entered.ship.plan_run(entered.sea, 5.0, start_tilt, 60.0) catch _ { panic("it's short") }
   screen(entered, trains, 5.0, run, [Course { degrees: 90.0, worst }]).verdicts[0]
 }

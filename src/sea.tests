@@ -1,8 +1,10 @@
+import /checks/inputs { first_trains }
+
 const gale = WaveSystem { height: 6.0, period: 12.0, from: 90.0, spread: 20.0, peakedness: 3.3 }
 
 fn sea_of(systems: [WaveSystem]) -> Sea { Sea { systems, resonance: 0.25 } }
 fn energy(waves: [Wave]) -> F64 { waves.sum(wave => wave.amplitude * wave.amplitude / 2.0) }
-fn many_waves(sea: Sea) -> List<Wave> { List.filled_by(100, i => sea.train(1, i).waves).flatten() }
+fn many_waves(sea: Sea) -> List<Wave> { first_trains(sea, 1, 100).flat_map(train => train.waves) }
 
 test "every train has the significant height" (seed: Int, number: u16) {
   expect (4.0 * energy(sea_of([gale]).train(seed, number).waves).sqrt()).is_near(6.0, 1e-9)

@@ -1,5 +1,5 @@
 import random
-import /checks/inputs { read_study }
+import /checks/inputs { read_study, whole_trial }
 import ./encounter { Heading, wave_rows }
 import ./lanes { Trial }
 import ./samples { any_ship, sea_for }
@@ -98,12 +98,9 @@ test "the exact roll stays within the margins on a wave that she nearly keeps pa
   }
 
   run = Run { start_tilt: 5.0, seconds: 800.0, steps: 2000 }
-  trials = List.filled_by(rows.lanes, k => Trial {
-    train: 0,
-    knots: gravity / 0.5 / metres_a_second_in_a_knot * (1.0 + 0.01 * (-0.57).powi(k)),
-    course: 180.0,
-    run,
-    last_step: run.steps,
+  trials = List.filled_by(rows.lanes, k => {
+    knots = gravity / 0.5 / metres_a_second_in_a_knot * (1.0 + 0.01 * (-0.57).powi(k))
+    whole_trial(0, knots, 180.0, run)
   })
 
   exact = lanes.tilts(ship, [train], trials, run.steps + 1)

@@ -32,8 +32,6 @@ pub data Sweep {
   ledgers: ProofOnly<List<List<Entry>>> = proof_only([]),
 }
 
-pub fn Sweep.grades(self) -> List<Grade> { @tallies.map(tally => tally.grade()) }
-
 // Returns a sweep for each of the study's speeds.
 pub fn run_trials(study: Study) -> List<Sweep> {
   claim if succeeds {

@@ -1,5 +1,5 @@
 import random
-import /checks/inputs { read_study }
+import /checks/inputs { read_study, study_trains }
 import ./plain { roll_plainly }
 import ./reference { roll_for_reference }
 import ./samples { any_sea, any_study, small_study }
@@ -10,7 +10,9 @@ test "the chart agrees with rolling every trial plainly, and judging it by hand"
   entered = read_study(small_study)
   sweeps = run_trials(entered)
   expect sweeps.map(sweep => sweep.knots) == [0.0, 12.0]
-  expect Grade.all.all(grade => sweeps.any(sweep => sweep.grades().has(grade)))
+  expect Grade.all.all(
+    grade => sweeps.any(sweep => sweep.tallies.any(tally => tally.grade() == grade))
+  )
   for sweep in sweeps {
     expect sweep.run.seconds == 60.0 and sweep.run.start_tilt == 1.0
     expect sweep.tallies.size == 8
@@ -35,7 +37,7 @@ test "the chart agrees with rolling every trial plainly, and judging it by hand"
 }
 
 fn expect_reference_tallies(entered: Study) {
-  trains = List.filled_by(entered.trials, number => entered.sea.train(entered.seed, number))
+  trains = study_trains(entered)
   for sweep in run_trials(entered) {
     for i, tally in sweep.tallies {
       outcomes =
