@@ -1,4 +1,4 @@
-// A ship and a sea for other modules' tests.
+// Ships, seas and studies for other modules' tests.
 import random
 import ./combined { Ring }
 import ./curve { Curve, Point }
@@ -8,6 +8,7 @@ import ./selection { Selection }
 import ./ship { Cargo, Ship }
 import ./study { Study }
 import ./tally { Limits, Tally }
+import ./variants
 
 pub fn curve_of(pairs: [(F64, F64)]) -> Curve {
   Curve.new(pairs.map(((tilt, lever)) => Point { tilt, lever })) catch e { panic("{e.message}") }
@@ -120,6 +121,19 @@ pub const small_study = """
   chart speeds=0,12 course_step=45
   trials count=3 minutes=1 seed=5
   """
+
+const large_ship_bytes: [u8] = embed "../studies/large-ship.txt"
+
+pub fn large_ship_study() -> Text { large_ship_bytes.utf8_lossy() }
+
+// What's wrong with a study, after its line's number or else 0.
+pub fn problem(text: Str) -> Text {
+  _ = variants.parse(text) catch e { return "{e.line else 0}: {e.message}" }
+  "nothing"
+}
+
+// What's wrong with the small study after one replacement.
+pub fn problem_with(before: Str, after: Str) -> Text { problem(small_study.replace(before, after)) }
 
 // The small study's one piece of cargo, as it's shown when none is named.
 pub const small_cargo = Selection { positions: [0], is_by_name: false }

@@ -2,7 +2,7 @@ import random
 import /checks/inputs { read_study, whole_trial }
 import ./encounter { Heading, wave_rows }
 import ./lanes { Trial }
-import ./samples { any_ship, sea_for }
+import ./samples { any_ship, large_ship_study, sea_for }
 import ./sea { Train, Wave, gravity }
 import ./ship { Run, Ship, metres_a_second_in_a_knot }
 import ./sketcher { Sketcher }
@@ -137,14 +137,12 @@ test "any tilt within its margin has an acceleration within its margin" (seed: u
   expect instants[0].acceleration[0].is_near(-righting[0], margins.acceleration[0])
 }
 
-const large_ship: [u8] = embed "../studies/large-ship.txt"
-
 // This trial's sketch passes the end of the curve, though the exact roll never does. Its margins
 // once missed that, because they left out the blur at the curve's corners.
 test "a violent roll's margins grow before its sketch goes wrong" {
   set_time_limit(120s)
   entered = read_study(
-    large_ship.utf8_lossy()
+    large_ship_study()
       .replace("height=6 period=13", "height=7 period=14")
       .replace("height=3 period=17", "height=3.5 period=18")
   )

@@ -1,5 +1,5 @@
 import /checks/inputs { read_study }
-import ./samples { curve_of, small_study }
+import ./samples { curve_of, large_ship_study, problem_with, small_study }
 
 test "every field reaches its place" {
   ship = Ship {
@@ -37,15 +37,13 @@ test "waves and cargo may be repeated, and cargo may be left out" {
   expect read_study(small_study.replace("cargo", "#")).ship.cargo.is_empty()
 }
 
-const large_ship: [u8] = embed "../studies/large-ship.txt"
-
 fn steps_a_trial(text: Str) -> Int {
   entered = read_study(text)
   entered.ship.plan_run(entered.sea, 10.0, 1.0, 1800.0).steps
 }
 
 test "a sheer drop at the end of the large ship's curve adds no steps" {
-  text = large_ship.utf8_lossy()
+  text = large_ship_study()
   expect steps_a_trial(text + "righting tilt=60.001 lever=0") == steps_a_trial(text)
 }
 
@@ -72,35 +70,28 @@ test "a drop within half a degree leaves the study as it was, and a wider one en
   }
 }
 
-// What's wrong with the small study after one replacement.
-fn problem(before: Str, after: Str) -> Text {
-  _ = read_study(small_study.replace(before, after)) catch e {
-    return "{e.line else 0}: {e.message}"
-  }
-
-  "nothing"
-}
-
 test "a mistake is named, with its line" {
-  expect problem("damping", "dumping").starts_with("2: a line can't begin with dumping, only with")
-  expect problem("damping", "#") == "0: there's no damping line"
-  expect problem("righting", "#") == "0: there's no righting line"
-  expect problem("waves", "#") == "0: there's no waves line"
-  expect problem("seed=5", "\nlimits tilt=9") == "10: there's already a limits line"
-  expect problem("seed=5", "sead=5").starts_with("9: trials has no sead.")
-  expect problem("gm_change=0.3", "") == "1: ship needs gm_change="
-  expect problem("linear=0.04", "linear=-1") == "2: linear must be a number that's 0 or more"
-  expect problem("lever=0.2", "lever=0")
+  expect problem_with("damping", "dumping")
+    .starts_with("2: a line can't begin with dumping, only with")
+  expect problem_with("damping", "#") == "0: there's no damping line"
+  expect problem_with("righting", "#") == "0: there's no righting line"
+  expect problem_with("waves", "#") == "0: there's no waves line"
+  expect problem_with("seed=5", "\nlimits tilt=9") == "10: there's already a limits line"
+  expect problem_with("seed=5", "sead=5").starts_with("9: trials has no sead.")
+  expect problem_with("gm_change=0.3", "") == "1: ship needs gm_change="
+  expect problem_with("linear=0.04", "linear=-1") == "2: linear must be a number that's 0 or more"
+  expect problem_with("lever=0.2", "lever=0")
     == "0: the first righting lever past upright must be above 0"
-  expect problem("height=4", "height=28").starts_with("5: waves of this period would break")
-  expect problem("height=4", "height=26") == "nothing"
-  expect problem("from=90", "from=361") == "5: from must be a compass direction, from 0 to 360"
-  expect problem("spread=10", "peakedness=0.5") == "5: peakedness must be 1 or more"
-  expect problem("crane", each("", "a,b", "\"", "a\u{1b}[2J")).starts_with("6: a name must be")
-  expect problem("limits", "cargo name=crane\nlimits") == "7: there's already a cargo named crane"
-  expect problem("0,12", "12,12") == "8: speeds must rise"
-  expect problem("=45", "=50") == "8: course_step must divide 360"
-  expect problem("count=3", "count=0") == "9: count must be a whole number from 1 to 1000000"
-  expect problem("seed=5", "start_tilt=0") == "9: start_tilt must be a number above 0"
-  expect problem("seed=5", "start_tilt=18").starts_with("9: start_tilt must be before")
+  expect problem_with("height=4", "height=28").starts_with("5: waves of this period would break")
+  expect problem_with("height=4", "height=26") == "nothing"
+  expect problem_with("from=90", "from=361") == "5: from must be a compass direction, from 0 to 360"
+  expect problem_with("spread=10", "peakedness=0.5") == "5: peakedness must be 1 or more"
+  expect problem_with("crane", each("", "a,b", "\"", "a\u{1b}[2J")).starts_with("6: a name must be")
+  expect problem_with("limits", "cargo name=crane\nlimits")
+    == "7: there's already a cargo named crane"
+  expect problem_with("0,12", "12,12") == "8: speeds must rise"
+  expect problem_with("=45", "=50") == "8: course_step must divide 360"
+  expect problem_with("count=3", "count=0") == "9: count must be a whole number from 1 to 1000000"
+  expect problem_with("seed=5", "start_tilt=0") == "9: start_tilt must be a number above 0"
+  expect problem_with("seed=5", "start_tilt=18").starts_with("9: start_tilt must be before")
 }

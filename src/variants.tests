@@ -1,5 +1,5 @@
 import /checks/inputs { read_study }
-import ./samples { small_study }
+import ./samples { problem, problem_with, small_study }
 
 // Its lines and fields aren't in the chart's order.
 fn study_with(values: [Str]) -> Text {
@@ -50,13 +50,6 @@ test "a study with no list is its own only variant" {
   expect found.count() == 1 and not found.has_lists()
   expect found.best_guess == read_study(small_study) and found.study(0) == found.best_guess
 }
-
-fn problem(text: Str) -> Text {
-  _ = parse(text) catch e { return "{e.line else 0}: {e.message}" }
-  "nothing"
-}
-
-fn problem_with(before: Str, after: Str) -> Text { problem(small_study.replace(before, after)) }
 
 test "a number can't be listed twice, however it's spelled" {
   expect problem_with("roll_period=12", "roll_period=24,22,24.0") == "1: roll_period lists 24 twice"
