@@ -1,4 +1,5 @@
 import random
+import /checks/estimates { Estimates, sketched_tilt }
 import /checks/inputs { read_study, whole_trial }
 import ./encounter { Heading, wave_rows }
 import ./lanes { Trial }
@@ -34,35 +35,17 @@ fn expect_within_margins(
   }))
 
   var sketcher = Sketcher.new(hull, passages, edit surface)
-  var lows = List.filled(1 + ship.cargo.size, 0.0), highs = copy lows
+  var estimates = Estimates.new(ship.cargo)
   for outcome in outcomes {
     :finished(peaks) = outcome else break
     (extremes, margins) = sketcher.advance(edit surface)
-    var found: List<(F64, F64, F64)> = [
-      (F64(extremes.tilt[0]), F64(margins.tilt[0]), peaks.tilt.to_radians()),
-    ]
-    for i, cargo in ship.cargo {
-      loads = sketcher.block_instants().map(
-        now => (
-          gravity * F64(now.lean[0]).sin()
-            - cargo.height * F64(now.acceleration[0])
-            + cargo.offset * F64(now.rate[0]).powi(2)
-        ).abs()
-      )
-      swing = F64(margins.rate[0] * (2.0 * extremes.rate[0] + margins.rate[0]))
-      margin = gravity * F64(margins.lean[0])
-        + cargo.height.abs() * F64(margins.acceleration[0])
-        + cargo.offset.abs() * swing
-      found.push((loads.max() else 0.0, margin, peaks.forces[i] / cargo.tonnes))
-    }
-
-    for i, (peak, margin, exact) in found {
-      (lows[i], highs[i]) = (max(lows[i], peak - margin), max(highs[i], peak + margin))
-      expect lows[i] <= exact <= highs[i]
+    estimates.raise(ship.cargo, sketcher.block_instants(), extremes, margins, 0)
+    for (estimate, exact) in estimates.beside(ship.cargo, peaks) {
+      expect max(estimate.low, 0.0) <= exact <= estimate.high
     }
   }
 
-  highs[0] / lows[0] - 1.0
+  estimates.tilt.high / max(estimates.tilt.low, 0.0) - 1.0
 }
 
 test "the exact roll stays within a sketch's margins" (seed: u32) {
@@ -109,9 +92,9 @@ test "the exact roll stays within the margins on a wave that she nearly keeps pa
   var surface = Surface.new(8, run), sketcher = Sketcher.new(hull, passages, edit surface)
   while sketcher.next_step <= run.steps {
     margins = sketcher.advance(edit surface).1
-    for step, now in sketcher.block_instants() {
+    for step in 0..sketcher.block_instants().size {
       for k in 0..rows.lanes {
-        tilt = now.lean[k] + sketcher.water[2 * step].slope[k]
+        tilt = sketched_tilt(sketcher, step, k)
         expect tilt.is_near(exact[sketcher.first_step + step][k], margins.tilt[k])
       }
     }
