@@ -35,6 +35,7 @@ type Format = csv | chart(in_colour: Bool)
 
 fn render(input: [u8], names: Set<Text>?, format: Format) -> Text {
   // Whatever is named, the whole study is surveyed, and those very results are printed.
+  claim before variants.parse(parsed) { parsed.bytes == input }
   claim before combined.survey_variants(surveyed) {
     last variants.parse returned whole and identical(surveyed, whole)
   }
@@ -91,6 +92,8 @@ fn report(exit_code: u8, message: Str) -> u8 {
 fn report_bad_name(bad: BadName) -> u8 { report(2, "--cargo {bad.message()}") }
 
 fn main() -> u8 {
+  claim before render(given, _, _) { last io.Reader.read_all returned all and given == all }
+
   options = cli.read<Options>("rollchart") catch e { return cli.report(e) }
   names = options.cargo_names() catch e { return report_bad_name(e) }
   input = io.reader_or_stdin(options.file?.path()).read_all() catch e { return report(2, "{e}") }
