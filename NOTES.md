@@ -11,25 +11,21 @@
 
 ## Other rules
 - The width of a drop at the righting curve's end is between the two tilts as they were written, so 31.8 to 32.3 is half a degree. A `start_tilt` on a narrower drop is refused, as it's past the end.
-- "A calmer region" is the calmest grade that any course has at the same speed: calm if there is one, and otherwise over the limits but with no failures.
-- There's one limit for tilt, and one for the sideways force on each piece of cargo. A peak that equals its limit isn't under it.
 - The tolerance is 1% of the plain integrator's peak, over two minutes of rolling. Not every accepted study meets it, and the chart doesn't warn of that, so users must be told. Against four times as many steps, the sample ships were within 0.5%, and 12 of 432,000 trials of drawn merchant ships were over 1%, and the worst was 2.3% out. Six more failed at one step size and not at the other. Small boats with little damping, or jagged curves, can be 35% out, and 5% even against the same steps in 64 bits.
 - A long, sensitive trial needn't end just as one particular integrator says. We aim for it anyway, so that tuning changes no chart.
 - A line that ends `name=bay#3 offset=18` is a cargo named `bay` on the centreline, with no warning.
 - The righting curve is straight between its points, and the same to both sides. A ship whose first lever isn't positive is refused, since she has no upright roll period.
 - A trial starts at rest, heeled to starboard by `start_tilt`, in the full sea. Its peaks and its failure are judged at every step, including the start. A tilt that overflows to something that isn't a number counts as a failure.
 - Within a variant, every speed and course meets the same wave trains. Raising `count` keeps the earlier trains and adds more.
-- Where any trial failed, no peaks are shown, since nothing is known past the curve's end. The CSV leaves them blank.
-- The grades are calm, rough (over a limit, with no failures) and failing. A CSV turn is in degrees, positive to starboard, and blank if no course is calmer.
-- A turn keeps the speed, and ends on one of the chart's courses. A tie goes to starboard, unless only port avoids swinging through failures. The smallest turn is shown even if it swings through some, with a warning. Any failing course between its start and its end counts, even one in the patch that she's leaving.
+- The CSV leaves the peaks blank where any trial failed. Its turn is in degrees, positive to starboard, and blank if no course is calmer. It has none of the summary's warnings.
+- A tie between turns goes to starboard, unless only port avoids swinging through failures. The smallest turn is shown even if it swings through some, with a warning. Any failing course between its start and its end counts, even one in the patch that she's leaving.
 - Peaks are judged before they're rounded for printing.
-- Where several speeds or courses share a character of the rose, the worst shows. The rose is coloured only on a terminal, and not if NO_COLOR is set.
+- The rose is coloured only on a terminal, and not if NO_COLOR is set.
 - A number in a study is 0, or from a millionth to a million in size, so that 32-bit lanes can hold what's made from it. A seed is any whole number from 0 up to 2^63 - 1. A trial that needs over 2^24 steps, about a month at sea, is refused as too long to be accurate.
 - A list of `linear` values that repeats a number, such as `linear=2,2`, is refused for the repeat, even if it's also 1 or more.
 - Waves higher than a seventh of their length are refused, as they would break. So are unknown or repeated fields, and cargo names that repeat or have a comma, a quote or a control character.
 - Mistakes in lists are refused before any rolling. A repeated number is reported first, then too many variants, then a variant that would be refused alone, and last a trial that's too long.
 - Numbers in a list are compared by value, so 0 and -0 are a repeat. `from=0,360` isn't one.
-- The CSV has none of the summary's warnings.
 - The summary names only the numbers that it names without lists, so a list of `gm_change`, `linear` or `quadratic` shows just in the chart's last section.
 - That section goes by field, whatever the order of the study's lines, and gives all of one `waves` line's lists before the next one's. A lone `waves` line is `waves 1`.
 - A count has commas in a sentence, as in "1,000 variants", and none in a table or the CSV.
