@@ -4,14 +4,13 @@
 1. A speed and course is marked calm only if every one of its trials stays under the limits, in every variant, and for every piece of cargo, whether it's shown or not.
 2. A trial that passes the end of the righting curve is counted as a failure, exactly once, and no other trial is.
 3. Every speed and course gets just the number of trials that I asked for in each variant, and they're the very trials that the variant would get as a study alone. Its counts are the sums of the variants' own, and its peaks are the worst of theirs, so adding a value never makes it calmer.
-4. Short runs match a plain integrator within tolerance.
+4. Short runs match a plain integrator within tolerance, which is 1% of its peak over two minutes. README.md must tell users of the ships that miss it, and that a sketch's margins are only estimates.
 5. The turn that I'm shown leads somewhere calmer, and no smaller turn gets as calm.
 6. The same study always gives the same chart, or the same mistake on the same line, whichever line endings it uses.
 7. `--cargo` only chooses whose forces are printed. It changes no peak, grade, count or turn, and adds no time.
 
 ## Other rules
 - The width of a drop at the righting curve's end is between the two tilts as they were written, so 31.8 to 32.3 is half a degree. A `start_tilt` on a narrower drop is refused, as it's past the end.
-- The tolerance is 1% of the plain integrator's peak, over two minutes of rolling. Not every accepted study meets it, and the chart doesn't warn of that, so users must be told. Against four times as many steps, the sample ships were within 0.5%, and 12 of 432,000 trials of drawn merchant ships were over 1%, and the worst was 2.3% out. Six more failed at one step size and not at the other. Small boats with little damping, or jagged curves, can be 35% out, and 5% even against the same steps in 64 bits.
 - A long, sensitive trial needn't end just as one particular integrator says. We aim for it anyway, so that tuning changes no chart.
 - A line that ends `name=bay#3 offset=18` is a cargo named `bay` on the centreline, with no warning.
 - The righting curve is straight between its points, and the same to both sides. A ship whose first lever isn't positive is refused, since she has no upright roll period.
