@@ -63,6 +63,7 @@ pub fn screen(
   var surface = Surface.new(spacing, run), sieve = Sieve.new(study, courses)
   count = trains.size * courses.size
   while sieve.findings.size < count {
+    // All that the sieve holds is borne out by the sketches so far.
     invariant sieve.findings.size <= count and sieve.is_true(study, courses, run)
     invariant are_labelled(sieve.evidence, trains, headings)
 

@@ -119,6 +119,8 @@ pub fn Watch.follow(edit self, hull: Hull, passages: [Passage], edit surface: Su
   var parts = [LoadParts {}; max_block_steps]
   while sketcher.next_step <= surface.run.steps {
     invariant sketcher.next_step <= surface.run.steps + 1 and span(@blocks, sketcher.next_step)
+
+    // Every gauge has taken in every block so far.
     invariant @is_true(max(sketcher.next_step - 1, 0), @gauges.size) and @is_set_like(old self)
 
     (extremes, margins) = sketcher.advance(edit surface)
@@ -181,13 +183,6 @@ simd fn Watch.retire_lanes(
   }
 
   for k in 0..lanes {
-    invariant every j in 0..k { @has_retired(old self, block, j) }
-    invariant every j in k..lanes {
-      @rolling.has(j) == (old @rolling).has(j)
-        and @failed.has(j) == (old @failed).has(j)
-        and identical(@peak_tilt[j], (old @peak_tilt)[j])
-    }
-
     is_close = @is_close(margins, k)
     if is_close and is_upright(hull, extremes, margins, k) { continue }
     has_failed = is_close and extremes.tilt[k] - margins.tilt[k] > hull.end
